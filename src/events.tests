@@ -1,0 +1,33 @@
+const songkran = 1_776_070_800_000  // 13 April 2026, 09:00 UTC
+
+test "a line is a time, a name and some words" {
+  line = each(
+    "2026-04-13T09:00:00Z Noi see you: soon",
+    "2026-04-13 09:00 Noi: see you: soon",
+    "2026-04-13 16:00:00 +0700   Noi   see you: soon ",
+    "\u{200e}[2026-04-13 09:00:00] <Noi> see you: soon",
+    `1776070800 "Noi": see you: soon`,
+  )
+  expect parse(line) == Event { time: songkran, name: "Noi", words: "see you: soon" }
+}
+
+expect parse("1776070800 db-1") == Event { time: songkran, name: "db-1", words: "" }
+expect parse("1776070800 <ป้า น้อย> สวัสดี").name == "ป้า น้อย"
+
+test "a name that's a number isn't part of the time" {
+  expect parse("2026-04-13 12 up").name == "12"
+  expect parse("2026-04-13 09:00 +20 up") == Event { time: songkran, name: "+20", words: "up" }
+}
+
+expect parse("hello there") fails :no_time
+expect parse("2026-04-13 25:00 Noi") fails :no_time
+expect parse("2026-04-13 09:00") fails :no_name
+expect parse("2026-04-13 09:00 <> hi") fails :no_name
+
+test "any line is an event with a name, or is refused" (start: Text, rest: Text, is_timed: Bool) {
+  found = parse(if is_timed { "2026-04-13 {start} {rest}" } else { start + rest }) catch _ {
+    return
+  }
+
+  expect not found.name.is_blank()
+}

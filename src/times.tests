@@ -1,0 +1,33 @@
+const songkran = 1_776_070_800_000  // 13 April 2026, 09:00 UTC
+
+test "one instant can be written in many ways" {
+  text = each(
+    "2026-04-13T09:00:00Z",
+    "2026-04-13 09:00",
+    "2026-04-13T16:00:00+07:00",
+    "2026-04-13 16:00:00 +0700",
+    "1776070800",
+    "1776070800.000200",
+    "1776070800000",
+  )
+  expect parse(text) == songkran
+}
+
+expect parse("1776070800.25") == songkran + 250
+expect parse("2026-04-13") == songkran - 9 * hour
+expect parse("20260413") == songkran - 9 * hour
+
+test "what isn't a time is refused" {
+  text = each("", "noon", "2026-02-30", "13/04/2026", "12.", "12.x", "999999999999999999")
+  expect parse(text) is none
+}
+
+test "any time can be described" (time: Time, span: Span) {
+  expect not describe(time).is_empty()
+  expect not describe_span(span).is_empty()
+}
+
+expect describe(songkran) == "13 Apr 2026, 09:00"
+expect describe_span(36 * hour) == "36 hours"
+expect describe_span(7 * day - minute) == "7 days"
+expect describe_span(250) == "250 ms"
