@@ -1,0 +1,121 @@
+// Judges a silence against a name's own habit.
+import ./times { Span, Time }
+
+// How far down a figure has dried, from the head (1) to the feet (100).
+pub type Dryness = Int where 1 <= it <= 100
+
+pub type Habit = Span where it > 0
+
+// `habit` is none for a name that has come only once.
+pub data Rhythm { habit: Habit?, silence: Span }
+
+spec fn time_in_gaps_over(gaps: [Span], wait: Int) -> Int {
+  gaps.sum(gap => if gap > wait { gap } else { 0 })
+}
+
+// Returns the shortest wait that accounts for four fifths of the time spent between events.
+//
+// The gaps are weighed by their length and not by their number. Otherwise a weekly visitor who
+// chatters for an hour would have a habit of seconds, and an office worker would dry every weekend.
+pub fn usual_wait(gaps: [Span]) -> Span {
+  claim result == 0 or gaps.has(result)
+  claim 5 * time_in_gaps_over(gaps, result) <= gaps.sum()
+  claim result == 0 or 5 * time_in_gaps_over(gaps, result - 1) > gaps.sum()
+
+  rising = gaps.sorted()
+  total = rising.sum()
+  var covered = 0
+  for at, gap in rising {
+    invariant covered == rising[..at].sum() and (at == 0 or 5 * covered < 4 * total)
+
+    covered += gap
+    if 5 * covered >= 4 * total {
+      proof splits_at(rising, at)
+      proof permutation_sum(gaps, rising, other => if other > gap { other } else { 0 })
+      proof permutation_sum(gaps, rising, other => if other > gap - 1 { other } else { 0 })
+      return gap
+    }
+  }
+
+  0
+}
+
+// In a sorted list, the longer gaps come after `at`, and the shorter ones before it.
+proof fn splits_at(rising: [Span], at: Int) {
+  require 0 <= at < rising.size, rising.is_sorted()
+  claim time_in_gaps_over(rising, rising[at]) <= rising.sum() - rising[..at + 1].sum()
+  claim time_in_gaps_over(rising, rising[at] - 1) >= rising.sum() - rising[..at].sum()
+
+  prove rising == rising[..at + 1] + rising[at + 1..]
+  prove rising == rising[..at] + rising[at..]
+  prove time_in_gaps_over(rising[..at + 1], rising[at]) == 0
+  prove time_in_gaps_over(rising[at + 1..], rising[at]) <= rising[at + 1..].sum()
+  prove time_in_gaps_over(rising[at..], rising[at] - 1) == rising[at..].sum()
+  prove time_in_gaps_over(rising[..at], rising[at] - 1) >= 0
+}
+
+// `seen` is in order. A history that's no longer than `sitting` is a single visit.
+pub fn measure(seen: [Time], sitting: Span, now: Time) -> Rhythm {
+  require not seen.is_empty()
+  claim result.silence == now - seen[seen.size - 1]
+  claim (result.habit is none) == (seen[seen.size - 1] - seen[0] <= sitting)
+
+  // A habit is a wait that this name really had, so one who comes like clockwork has their period.
+  claim if result.habit is some(habit) {
+    any at in 1..seen.size { habit == seen[at] - seen[at - 1] }
+  }
+
+  latest = seen[seen.size - 1]
+  silence = now - latest
+  if latest - seen[0] <= sitting { return Rhythm { habit: none, silence } }
+
+  gaps = List<Span>.filled_by(seen.size - 1, at => seen[at + 1] - seen[at])
+  Rhythm { habit: usual_wait(gaps), silence }
+}
+
+// Anyone may be late by half their habit.
+pub fn Rhythm.is_overdue(self) -> Bool { @habit is some(habit) and 2 * @silence > 3 * habit }
+
+// Returns none for someone who isn't drying.
+pub fn Rhythm.dryness(self) -> Dryness? {
+  // Nobody dries within one and a half of their own habits, and everybody does after that.
+  claim (result is not none) == (@habit is some(habit) and 2 * @silence > 3 * habit)
+
+  // They're dry to the feet after six.
+  claim (result == 100) == (@habit is some(habit) and @silence >= 6 * habit)
+
+  if not @is_overdue() { return none }
+  habit = try @habit
+  min(1 + 11 * (2 * @silence - 3 * habit) / habit, 100)
+}
+
+// Staying away never makes anyone wetter.
+pub proof fn drying_only_goes_on(earlier: Rhythm, later: Rhythm) {
+  require earlier.habit == later.habit, earlier.silence <= later.silence
+  claim (earlier.dryness() else 0) <= (later.dryness() else 0)
+}
+
+// Whether `a` has been quiet for more multiples of its habit than `b`.
+fn is_later(a: Rhythm, b: Rhythm) -> Bool {
+  a.habit is some(a_habit)
+    and b.habit is some(b_habit)
+    and i128(a.silence) * b_habit > i128(b.silence) * a_habit
+}
+
+// Returns the position of the most overdue. The first wins a tie.
+pub fn most_overdue(rhythms: [Rhythm]) -> Size? {
+  claim (result is none) == rhythms.all(rhythm => rhythm.dryness() is none)
+  claim if result is some(at) { at < rhythms.size and rhythms[at].dryness() is not none }
+  claim if result is some(at) {
+    every other in rhythms { not is_later(other, rhythms[at]) }
+  }
+
+  var found: Size? = none
+  for at, rhythm in rhythms {
+    if not rhythm.is_overdue() { continue }
+    if found is some(best) and not is_later(rhythm, rhythms[best]) { continue }
+    found = at
+  }
+
+  found
+}
