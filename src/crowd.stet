@@ -1,0 +1,75 @@
+// Gathers a log's events by name, and says how each name stands.
+import unicode
+import ./events { Event }
+import ./rhythm { Dryness, Rhythm }
+import ./times { Span, Time }
+
+type Attendance { name: Text, seen: List<Time> = [], last_spoke: Event? = none }
+
+// The events read so far, in any order.
+pub type Roll { by_name: Map<Text, Attendance> = Map() }
+
+pub type Standing =
+  | drenched
+  | passerby  // came once, and not lately
+  | drying(Dryness)
+
+// `seen` is in order, and is never empty.
+pub data Person { name: Text, seen: List<Time>, last_words: Text, rhythm: Rhythm }
+
+// `watched` is the position of the person whom the elephant looks at.
+pub type Crowd {
+  pub readonly start: Time,
+  pub readonly now: Time,
+  pub readonly people: List<Person>,
+  pub readonly watched: Size?,
+}
+  claim (@watched is none) == @people.all(person => person.rhythm.dryness() is none)
+  claim if @watched is some(at) {
+    at < @people.size and @people[at].rhythm.dryness() is not none
+  }
+
+pub type Refusal = no_events | event_after_now(Time)
+
+pub fn Roll.new() -> Roll { Roll {} }
+
+pub fn Roll.add(edit self, event: Event) {
+  edit attendance =
+    @by_name.get_or_insert_by(unicode.name_key(event.name), () => Attendance { name: event.name })
+  attendance.seen.push(event.time)
+  is_superseded = attendance.last_spoke is some(other) and other.time > event.time
+  if not event.words.is_empty() and not is_superseded { attendance.last_spoke = event }
+}
+
+// A name's whole history is one visit if it's this short. It's less in a brief log, where half an
+// hour could be a long and steady record.
+fn sitting(log_span: Span) -> Span { min(log_span / 100, 30 * times.minute) }
+
+// Judges everyone as of `chosen_now`, or else as of the last event.
+pub fn Roll.judge(self, chosen_now: Time?) -> Crowd {
+  var everyone = @by_name.entry_list().sorted_by(entry => entry.key[..]).map(entry => entry.value)
+  for edit attendance in everyone { attendance.seen.sort() }
+  start = everyone.filter_map(one => one.seen.first()).min() else fail Refusal.no_events
+  end = everyone.filter_map(one => one.seen.last()).max() else fail Refusal.no_events
+  now = chosen_now else end
+  if now < end { fail Refusal.event_after_now(end) }
+
+  people = everyone.map(one => Person {
+    name: one.name,
+    seen: one.seen,
+    last_words: one.last_spoke?.words else "",
+    rhythm: rhythm.measure(one.seen, sitting(end - start), now),
+  })
+
+  Crowd { start, now, people, watched: rhythm.most_overdue(people.map(person => person.rhythm)) }
+}
+
+pub fn Crowd.standing(self, person: Person) -> Standing {
+  claim (result is :drying(_)) == (person.rhythm.dryness() is not none)
+
+  if person.rhythm.dryness() is some(dryness) { return :drying(dryness) }
+  came_lately = 10 * person.rhythm.silence <= @now - @start
+  if person.rhythm.habit is none and not came_lately { :passerby } else { :drenched }
+}
+
+pub fn Crowd.event_count(self) -> Int { @people.sum(person => person.seen.size) }

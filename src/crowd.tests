@@ -1,0 +1,59 @@
+import ./samples { Visit, crowd_of, neighbors, on_days }
+import ./times { day, minute }
+
+test "each name is judged by its own rhythm" {
+  found = crowd_of(neighbors())
+  expect found.people.map(person => found.standing(person))
+    == [:drenched, :drying(100), :drenched, :passerby]
+  expect found.watched == 1
+  expect found.people[1].last_words == "Bo on day 8"
+}
+
+test "a newcomer is drenched" {
+  found = crowd_of(on_days("Ann", [0, 30]) + on_days("Bo", [29]))
+  expect found.standing(found.people[1]) == :drenched
+}
+
+test "a stranger's one burst of chatter doesn't take the elephant's eye from a regular" {
+  burst = [0, 1, 2].map(at => Event { time: at * minute, name: "Zed", words: "buy now" })
+  expect crowd_of(neighbors() + burst).watched == 1
+}
+
+test "a name is the same in any case" {
+  found = crowd_of(on_days("Ann", [0]) + on_days("ANN", [1]))
+  expect found.people.map(person => (person.name, person.seen.size)) == [("Ann", 2)]
+}
+
+test "the last words are the latest in time, skipping events that have none" {
+  log = [(2, "first"), (2, "last"), (1, "earlier"), (3, "")].map(((time, words)) => Event {
+    time,
+    name: "Ann",
+    words,
+  })
+
+  expect crowd_of(log).people[0].last_words == "last"
+}
+
+test "now can be later than the log, but not earlier" {
+  log = on_days("Ann", [0, 1, 2])
+  expect crowd_of(log).watched is none
+  expect crowd_of(log, 9 * day).watched == 0
+  expect crowd_of(log, day) fails :event_after_now(_)
+  expect crowd_of([]) fails :no_events
+}
+
+test "every event goes to its own name, in whatever order the log is" (visits: List<Visit>) {
+  if visits.is_empty() { return }
+  log = visits.map(visit => visit.event())
+  found = crowd_of(log)
+  expect found.event_count() == log.size
+  expect found.people.map(person => person.name)
+    == Set.of(log.map(event => event.name)).keys().sorted()
+  for person in found.people {
+    expect person.seen == log.filter(event => event.name == person.name).map(e => e.time).sorted()
+  }
+
+  backward = crowd_of(log.reversed())
+  expect backward.people.map(person => person.rhythm) == found.people.map(person => person.rhythm)
+  expect backward.watched == found.watched
+}
