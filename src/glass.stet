@@ -101,3 +101,23 @@ pub fn definitions() -> Html {
 pub fn ripple(outline: Str) -> Html {
   "<path d='{outline}' fill-opacity='0' filter='url(#ripple)' pointer-events='none'/>"
 }
+
+// Draws parts that were made around the origin.
+pub fn placed(origin: Point, scale: F64, parts: [Html]) -> Html {
+  "<g transform='translate({shapes.pair(origin)}) scale({scale.round_to(5)})'>{parts}</g>"
+}
+
+const jewels: List<Tint> = [
+  tint(0.6, 0.22, 20),
+  tint(0.76, 0.14, 195),
+  tint(0.8, 0.17, 80),
+  tint(0.62, 0.22, 310),
+  tint(0.7, 0.19, 150),
+  tint(0.7, 0.19, 48),
+  tint(0.68, 0.16, 245),
+  tint(0.68, 0.22, 352),
+  tint(0.8, 0.19, 122),
+]
+
+// The color that a commuter shares with their ribbon.
+pub fn jewel(lane: Size) -> Tint { jewels[lane % jewels.size] }

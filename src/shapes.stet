@@ -64,3 +64,10 @@ pub fn Curve.at(self, share: F64) -> Point {
 
 expect box(0, 0, 1.006, 2) == "M0 0 1.01 0 1.01 2 0 2Z"
 expect circle(point(5, 5), 2) == "M3 5a2 2 0 1 0 4 0a2 2 0 1 0 -4 0Z"
+
+// A bar with round ends.
+pub fn limb(from: Point, to: Point, width: F64) -> Text {
+  side = (to - from).normalize_or_zero().perpendicular() * (width / 2)
+  cap = "A{short(width / 2)} {short(width / 2)} 0 0 0"
+  "M{pair(from + side)} {pair(to + side)}{cap} {pair(to - side)}L{pair(from - side)}{cap} {pair(from + side)}Z"
+}

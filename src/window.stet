@@ -1,8 +1,10 @@
 // Puts the whole window together.
 import markup
+import ./commuters
 import ./crowd { Crowd }
 import ./frame
 import ./glass
+import ./places
 import ./shapes { point }
 
 pub fn draw(everyone: Crowd) -> Text {
@@ -12,7 +14,8 @@ pub fn draw(everyone: Crowd) -> Text {
     90,
     _ => glass.sapphire,
   )
-  picture = frame.around([glass.leaded(3, [sky])])
+  layout = places.arrange(everyone.people.size, everyone.watched)
+  picture = frame.around([glass.leaded(3, [sky]), commuters.draw(everyone, layout)])
   svg: Html = """
     <svg xmlns="http://www.w3.org/2000/svg" viewBox="0 0 {frame.width} {frame.height}" role="img"
     stroke-linejoin="round" stroke-linecap="round">

@@ -1,0 +1,77 @@
+// Draws the people at the bus stop, as wet or as dry as they are.
+import markup
+import ./crowd { Crowd, Standing }
+import ./glass { Tint, chip, leaded, piece, tint }
+import ./places { Places }
+import ./rhythm { Dryness }
+import ./shapes { point }
+import ./wardrobe { Cut }
+
+pub fn draw(everyone: Crowd, layout: Places) -> Html {
+  var parts = List<Html>()
+  for lane, person in everyone.people {
+    body = figure(wardrobe.dress(person.name, glass.jewel(lane)), everyone.standing(person), lane)
+    placed = glass.placed(layout.feet(lane), layout.scale(), body)
+    parts.push("<g class='commuter'><title>{person.name}</title>{placed}</g>\n")
+  }
+
+  "{parts}"
+}
+
+fn figure(cuts: [Cut], standing: Standing, lane: Size) -> List<Html> {
+  match standing {
+    :drenched => [puddle(), glazed(cuts, shade => shade), face(), splash()]
+    :passerby => [glazed(cuts, faded), face()]
+    :drying(dryness) => [dried(cuts), still_wet(cuts, waterline(dryness), lane)]
+  }
+}
+
+fn glazed(cuts: [Cut], recolor: fn(Tint) -> Tint) -> Html {
+  leaded(3, cuts.map(cut => {
+    shade = recolor(cut.shade)
+    if cut.is_fine { leaded(1.2, [chip(cut.outline, shade)]) } else { piece(cut.outline, shade) }
+  }))
+}
+
+fn faded(shade: Tint) -> Tint {
+  tint(0.3 + shade.lightness * 0.62, shade.chroma * 0.5, shade.hue)
+}
+
+// Clear glass, through which the bus stop shows a little.
+fn dried(cuts: [Cut]) -> Html {
+  clear = glazed(cuts, shade => tint(0.95 + shade.lightness * 0.05, 0.012, 200))
+  "<g opacity='.84'>{clear}</g>"
+}
+
+// The height above which a figure is clear. The whole head goes at once, so that it's plain who
+// is overdue.
+fn waterline(dryness: Dryness) -> F64 { shapes.mix(-232, 12, shapes.fraction(dryness - 1, 99)) }
+
+fn still_wet(cuts: [Cut], level: F64, lane: Size) -> Html {
+  below = "M-70 {shapes.short(level)}q10-7 20 0t20 0 20 0 20 0 20 0 20 0 20 0V30H-70Z"
+  glass.clipped("wet", below, [glazed(cuts, shade => shade)], lane)
+}
+
+// Closed, smiling eyes, and cheeks daubed with white din so phong clay.
+fn face() -> Html {
+  features = glass.stroke("M-16-267q5-6 11 0M5-267q6-6 11 0M-2-258q2 2 4 0M-8-252q8 8 16 0", 2.2)
+  clay = "M-17-258l2 1M17-258l-2 1"
+  "<g class='face'>{features}<path d='{clay}' stroke='#fffaf0' stroke-width='7' opacity='.75'/></g>"
+}
+
+fn puddle() -> Html {
+  leaded(2.5, [piece("M-54-5C-54-22 54-22 54-5C54 6-54 6-54-5Z", glass.aqua)])
+}
+
+// Water bursts over the head, and runs down the clothes.
+fn splash() -> Html {
+  crown = [-74.0, -50, -26, 26, 50, 74].map(degrees => {
+    direction = shapes.toward(degrees)
+    shapes.petal(point(0, -280) + direction * 58, point(0, -280) + direction * 35, 13)
+  })
+
+  runs = [point(-24, -212), point(26, -108), point(-17, -74), point(-50, -92), point(51, -52)].map(
+    top => shapes.petal(top + point(0, 18), top, 11)
+  )
+  leaded(1.4, [chip((crown + runs).join(""), glass.aqua.lighter(0.12))])
+}
