@@ -6,6 +6,7 @@ import ./frame
 import ./glass
 import ./places
 import ./shapes { point }
+import ./spray
 
 pub fn draw(everyone: Crowd) -> Text {
   sky = glass.quarries(
@@ -15,7 +16,11 @@ pub fn draw(everyone: Crowd) -> Text {
     _ => glass.sapphire,
   )
   layout = places.arrange(everyone.people.size, everyone.watched)
-  picture = frame.around([glass.leaded(3, [sky]), commuters.draw(everyone, layout)])
+  picture = frame.around([
+    glass.leaded(3, [sky]),
+    spray.draw(everyone, layout),
+    commuters.draw(everyone, layout),
+  ])
   svg: Html = """
     <svg xmlns="http://www.w3.org/2000/svg" viewBox="0 0 {frame.width} {frame.height}" role="img"
     stroke-linejoin="round" stroke-linecap="round">
