@@ -84,7 +84,7 @@ fn Ribbon.stub(self) -> Html {
   smoky(shapes.polygon([left, left + drop * 2, @at(0.5, 1) + drop, right + drop * 2, right]), smoke)
 }
 
-fn smoky(outline: Str, shade: Tint) -> Html { "<g fill-opacity='.86'>{piece(outline, shade)}</g>" }
+fn smoky(outline: Str, shade: Tint) -> Html { "<g fill-opacity='.94'>{piece(outline, shade)}</g>" }
 
 // Stray drops beside the wet part of a ribbon, if there's room for them.
 fn Ribbon.drops(self, wet_slots: Size, edit rng: Rng) -> Html {
@@ -132,8 +132,8 @@ pub fn draw(everyone: Crowd, layout: Places) -> Html {
 fn burst() -> Html {
   drops = List.filled_by(9, at => {
     direction = shapes.toward(180 + 27 * F64(at - 4))
-    piece(shapes.petal(nozzle + direction * (burst_radius + 1), nozzle, 30), water.lighter(0.07))
+    piece(shapes.petal(nozzle + direction * (burst_radius + 1), nozzle, 34), water.lighter(0.07))
   })
 
-  leaded(2, [piece(shapes.circle(nozzle, burst_radius), glass.aqua)] + drops)
+  leaded(2, drops)
 }

@@ -2,6 +2,7 @@
 import markup
 import ./commuters
 import ./crowd { Crowd }
+import ./elephant
 import ./frame
 import ./glass
 import ./places
@@ -16,9 +17,13 @@ pub fn draw(everyone: Crowd) -> Text {
     _ => glass.sapphire,
   )
   layout = places.arrange(everyone.people.size, everyone.watched)
+  watching = everyone.watched.map(lane => layout.above(lane, places.figure_height))
+  sight: Html = if watching is some(head) { elephant.line_of_sight(head) } else { "" }
   picture = frame.around([
     glass.leaded(3, [sky]),
+    elephant.draw(watching),
     spray.draw(everyone, layout),
+    sight,
     commuters.draw(everyone, layout),
   ])
   svg: Html = """
