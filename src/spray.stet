@@ -13,7 +13,7 @@ pub const nozzle = Point { x: frame.middle, y: 1010 }
 const burst_radius: F64 = 62
 const bottom: F64 = 1690
 
-const smoke = tint(0.43, 0.025, 50)
+const smoke = tint(0.48, 0.022, 30)
 const water = tint(0.87, 0.1, 208)
 
 // The water shows along both edges of the panes, by this share of their width.

@@ -6,36 +6,39 @@ import ./elephant
 import ./frame
 import ./glass
 import ./places
-import ./shapes { point }
+import ./scenery
 import ./spray
 
 pub fn draw(everyone: Crowd) -> Text {
-  sky = glass.quarries(
-    point(frame.left, 90),
-    point(frame.right, frame.bottom),
-    90,
-    _ => glass.sapphire,
-  )
-  layout = places.arrange(everyone.people.size, everyone.watched)
-  watching = everyone.watched.map(lane => layout.above(lane, places.figure_height))
-  sight: Html = if watching is some(head) { elephant.line_of_sight(head) } else { "" }
-  picture = frame.around([
-    glass.leaded(3, [sky]),
-    elephant.draw(watching),
-    spray.draw(everyone, layout),
-    sight,
-    commuters.draw(everyone, layout),
-  ])
   svg: Html = """
     <svg xmlns="http://www.w3.org/2000/svg" viewBox="0 0 {frame.width} {frame.height}" role="img"
     stroke-linejoin="round" stroke-linecap="round">
     <title>The Ones Still Dry</title>
     <desc>{description(everyone)}</desc>
     {glass.definitions()}
-    {picture}
+    {frame.around(layers(everyone))}
     </svg>
     """
   svg.xml() + "\n"
+}
+
+// From back to front.
+fn layers(everyone: Crowd) -> List<Html> {
+  layout = places.arrange(everyone.people.size, everyone.watched)
+  watching = everyone.watched.map(lane => layout.above(lane, places.figure_height))
+  var parts: List<Html> = [
+    scenery.backdrop(layout),
+    elephant.draw(watching),
+    spray.draw(everyone, layout),
+    scenery.bus_sign(),
+  ]
+  if watching is some(head) { parts.push(elephant.line_of_sight(head)) }
+  if everyone.watched is some(lane) {
+    parts.push(scenery.sunlight(layout.feet(lane), layout.scale()))
+  }
+
+  parts.push(commuters.draw(everyone, layout))
+  parts
 }
 
 fn description(everyone: Crowd) -> Text {
