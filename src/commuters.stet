@@ -1,21 +1,46 @@
 // Draws the people at the bus stop, as wet or as dry as they are.
 import markup
-import ./crowd { Crowd, Standing }
+import ./crowd { Crowd, Person, Standing }
 import ./glass { Tint, chip, leaded, piece, tint }
+import ./lettering
 import ./places { Places }
 import ./rhythm { Dryness }
 import ./shapes { point }
+import ./times
 import ./wardrobe { Cut }
 
 pub fn draw(everyone: Crowd, layout: Places) -> Html {
   var parts = List<Html>()
   for lane, person in everyone.people {
     body = figure(wardrobe.dress(person.name, glass.jewel(lane)), everyone.standing(person), lane)
-    placed = glass.placed(layout.feet(lane), layout.scale(), body)
-    parts.push("<g class='commuter'><title>{person.name}</title>{placed}</g>\n")
+    plate = name_plate(person, min(layout.room() / layout.scale() - 8, 170))
+    placed = glass.placed(layout.feet(lane), layout.scale(), body + [plate])
+    parts.push("<g class='commuter'><title>{summary(person)}</title>{placed}</g>\n")
   }
 
   "{parts}"
+}
+
+// What a viewer shows when the pointer rests on a figure.
+fn summary(person: Person) -> Text {
+  habit = if person.rhythm.habit is some(wait) {
+    "usually back within {times.describe_span(wait)}"
+  } else {
+    "one visit"
+  }
+
+  last_seen = times.describe(person.seen[person.seen.size - 1])
+  "{lettering.plain(person.name)}: {event_count(person)}, {habit}, last seen {last_seen} UTC"
+}
+
+fn event_count(person: Person) -> Text { person.seen.size.with_noun("event", "events") }
+
+fn name_plate(person: Person, width: F64) -> Html {
+  leaded(2.5, [
+    piece(shapes.box(-width / 2, 5, width / 2, places.plate_height), glass.ivory),
+    lettering.paint(person.name, point(0, 19), 22, width - 8),
+    lettering.paint(event_count(person), point(0, 37), 12.5, width - 8),
+  ])
 }
 
 fn figure(cuts: [Cut], standing: Standing, lane: Size) -> List<Html> {

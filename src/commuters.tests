@@ -23,3 +23,11 @@ test "each name is one commuter" {
   expect text.count("class='commuter'") == 4
   expect text.count("class='face'") == 3
 }
+
+test "a figure tells its count, its habit and when it was last seen" {
+  people = crowd_of(neighbors()).people
+  expect summary(people[2])
+    == "Chai: 5 events, usually back within 7 days, last seen 29 Jan 1970, 00:00 UTC"
+  expect summary(people[3]) == "Dao: 1 event, one visit, last seen 4 Jan 1970, 00:00 UTC"
+  expect name_plate(people[2], 100).text().contains(">Chai</text>")
+}

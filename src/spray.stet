@@ -5,6 +5,7 @@ import random { Rng }
 import ./crowd { Crowd }
 import ./frame
 import ./glass { Tint, leaded, piece, tint }
+import ./lettering
 import ./panes { Pane }
 import ./places { Places }
 import ./shapes { Curve, Point, fraction, mix, pair, point, short }
@@ -62,7 +63,17 @@ fn Ribbon.pane(self, pane: Pane, busiest: Size, edit rng: Rng) -> Html {
   glare = F64(pane.events).ln() / F64(max(busiest, 4)).ln()
   bright = piece(outline, glass.jewel(@lane).lighter(0.03 + 0.1 * glare).varied(edit rng))
   count = pane.events.with_noun("event", "events")
-  "<g data-events='{pane.events}'><title>{count}</title>{bright}</g>"
+  "<g data-events='{pane.events}'><title>{count}</title>{bright}{@numeral(pane)}</g>"
+}
+
+// A merged pane has its count painted on its wide side, if there's room to read it.
+fn Ribbon.numeral(self, pane: Pane) -> Html {
+  wide_side: F64 = if pane.first % 2 == 0 { 0.32 } else { 0.68 }
+  center = @joint(wide_side, pane.first).mix(@joint(wide_side, pane.end), 0.5)
+  room = @width(fraction(pane.first, panes.slots)) * 0.55
+  count = "{pane.events}"
+  if pane.events == 1 or room < 7 * lettering.measure(count) + 3 { return "" }
+  lettering.paint(count, center, 10, room)
 }
 
 // The water narrows to a thread, which falls between the people on the steps behind.
@@ -122,7 +133,7 @@ pub fn draw(everyone: Crowd, layout: Places) -> Html {
   for lane, person in everyone.people {
     cut = panes.cut(person.seen, everyone.start, everyone.now)
     ribbon = Ribbon { layout, lane }.draw(cut, everyone.standing(person) is :drenched, edit rng)
-    parts.push("<g class='ribbon'><title>{person.name}</title>{ribbon}</g>\n")
+    parts.push("<g class='ribbon'><title>{lettering.plain(person.name)}</title>{ribbon}</g>\n")
   }
 
   "{parts}{burst()}"

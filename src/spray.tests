@@ -23,3 +23,9 @@ test "a ribbon stays in the window, and ends above its own person" {
     }
   }
 }
+
+test "a merged pane shows its count, and a single one doesn't" {
+  ribbon = Ribbon { layout: places.arrange(3, none), lane: 1 }
+  expect ribbon.numeral(Pane { first: 40, end: 41, events: 12 }).text().contains(">12</text>")
+  expect ribbon.numeral(Pane { first: 40, end: 41, events: 1 }).text() == ""
+}

@@ -12,7 +12,8 @@ import ./spray
 pub fn draw(everyone: Crowd) -> Text {
   svg: Html = """
     <svg xmlns="http://www.w3.org/2000/svg" viewBox="0 0 {frame.width} {frame.height}" role="img"
-    stroke-linejoin="round" stroke-linecap="round">
+    stroke-linejoin="round" stroke-linecap="round" text-anchor="middle" font-weight="bold"
+    font-family="Georgia, 'Liberation Serif', serif">
     <title>The Ones Still Dry</title>
     <desc>{description(everyone)}</desc>
     {glass.definitions()}
