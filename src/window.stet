@@ -5,6 +5,7 @@ import ./crowd { Crowd }
 import ./elephant
 import ./frame
 import ./glass
+import ./inscription
 import ./places
 import ./scenery
 import ./spray
@@ -39,6 +40,7 @@ fn layers(everyone: Crowd) -> List<Html> {
   }
 
   parts.push(commuters.draw(everyone, layout))
+  parts.push(inscription.draw(everyone, layout))
   parts
 }
 

@@ -1,0 +1,32 @@
+import ./events { Event }
+import ./samples { crowd_of, neighbors, on_days }
+import ./times { day }
+
+fn drawn(log: [Event]) -> Text {
+  everyone = crowd_of(log)
+  draw(everyone, places.arrange(everyone.people.size, everyone.watched)).into_text()
+}
+
+test "the last words of the most overdue are painted" {
+  text = drawn(neighbors())
+  expect text.contains(">“Bo on day 8”</text>")
+  expect text.contains(">Bo · quiet for 22 days, usually back within 2 days</text>")
+  expect text.contains(">42 events, falling from 1 Jan 1970, 00:00 at the trunk to 31 Jan 1970")
+}
+
+test "someone who never spoke is given no words" {
+  silent = [0, 1].map(number => Event { time: number * day, name: "db", words: "" })
+  expect drawn(on_days("Ann", [0, 30]) + silent).contains(">(no words were logged)</text>")
+}
+
+test "if nobody is overdue, the scroll greets you" {
+  expect drawn(on_days("Ann", [0, 1])).contains("Nobody is overdue.")
+}
+
+test "words are painted whole until four small rows are full" {
+  words = "see you at the stop tomorrow ".repeat(each(1, 3, 6, 9)).trim()
+  expect typeset(words).1.join(" ") == words
+
+  (_, rows) = typeset("x".repeat(5000))
+  expect rows.size == 4 and rows[3].ends_with("…")
+}
