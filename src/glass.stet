@@ -91,7 +91,7 @@ pub fn definitions() -> Html {
     </radialGradient>
     <filter id="ripple" x="0" y="0" width="1" height="1">
     <feTurbulence type="fractalNoise" baseFrequency=".05 .018" numOctaves="3" seed="13"/>
-    <feColorMatrix values="0 0 0 0 .02 0 0 0 0 0 0 0 0 0 .05 .55 0 0 0 -.22"/>
+    <feColorMatrix values="0 0 0 0 .02 0 0 0 0 0 0 0 0 0 .05 .4 0 0 0 -.17"/>
     </filter>
     </defs>
     """

@@ -8,7 +8,15 @@ import ./places { Places }
 import ./shapes { Point, box, circle, fraction, mix, petal, point, toward }
 
 pub fn backdrop(layout: Places) -> Html {
-  leaded(3, [sky(), sun(), both_sides(blossom()), hill(), shelter(), pavement(layout)])
+  leaded(3, [
+    sky(),
+    sun(),
+    both_sides(blossom()),
+    hill(),
+    shelter(),
+    bench(layout),
+    pavement(layout),
+  ])
 }
 
 fn sky() -> Html {
@@ -81,6 +89,7 @@ fn hill() -> Html {
 
 const ridge: F64 = 1745
 const eaves: F64 = 1850
+const timber = tint(0.45, 0.1, 45)
 
 fn shelter() -> Html {
   wall = quarries(
@@ -89,13 +98,10 @@ fn shelter() -> Html {
     70,
     _ => glass.sapphire.lighter(-0.07),
   )
-  timber = tint(0.45, 0.1, 45)
   post = piece(box(104, eaves, 126, places.bottom), timber)
   bracket = piece("M126 {eaves}H196Q136 {eaves + 14} 126 {eaves + 84}Z", glass.amber)
-  bench = [2140.0, 2172, 2222].map(y => piece(box(126, y, middle, y + 20), timber))
-    + [190.0, 400].map(x => piece(box(x, 2242, x + 16, places.bottom), timber))
   inside = glass.clipped("shelter", box(left, eaves, right, places.bottom), [wall])
-  "{inside}{roof_tiles()}{both_sides(leaded(3, bench + [bracket, post] + roof_trim()))}"
+  "{inside}{roof_tiles()}{both_sides(leaded(3, [bracket, post] + roof_trim()))}"
 }
 
 fn roof_tiles() -> Html {
@@ -120,6 +126,19 @@ fn roof_trim() -> List<Html> {
     piece(box(205, ridge - 7, middle, ridge + 7), glass.gold),
     piece(box(96, eaves - 4, middle, eaves + 10), glass.gold),
   ]
+}
+
+// The bench is as high as the people in front of it need.
+fn bench(layout: Places) -> Html {
+  board = box(126, -9 * layout.scale(), middle, 9 * layout.scale())
+  slats = [150.0, 120, 75].map(height => {
+    glass.placed(point(0, layout.ground(0) - height * layout.scale()), 1, [piece(board, timber)])
+  })
+
+  seat = layout.ground(0) - 66 * layout.scale()
+  legs =
+    [190.0, 400].map(x => piece(box(x, seat, x + 16 * layout.scale(), layout.ground(0)), timber))
+  both_sides(leaded(3 * layout.scale(), legs + slats))
 }
 
 // Each row has a step of red and white curb, as on a Thai street.
