@@ -7,12 +7,26 @@ pub data Event { time: Time, name: Text, words: Text }
 pub table Problem | message: LogLine {
   no_time         | "no time could be read"
   no_name         | "there's a time but no name"
+  no_speaker      | "there's no colon after a name"
+}
+
+// How a log is written.
+pub data Style {
+  today: Moment,               // for times that have no year
+  time_pattern: Text? = none,  // in place of the usual forms of time
+  is_chat: Bool = false,       // a name runs to a colon, and may have spaces
 }
 
 // Reads a time, then a name, and then any words.
-pub fn parse(line: Str) -> Event {
-  (time, rest) = leading_time(tidy(line)) else fail Problem.no_time
-  (name, words) = cut_name(tidy(rest))
+pub fn Style.parse(self, line: Str) -> Event {
+  (time, after) = @leading_time(tidy(line)) else fail Problem.no_time
+  rest = tidy(tidy(after).trim_prefix("- "))
+  if not @is_chat {
+    (name, words) = cut_name(rest)
+    return event(time, name, words)
+  }
+
+  (name, some(words)) = rest.cut(':') else fail Problem.no_speaker
   event(time, name, words)
 }
 
@@ -27,18 +41,47 @@ pub fn tidy(text: Str) -> Str {
 }
 
 // Returns the time that starts the line, and what follows it.
-fn leading_time(line: Str) -> (Time, Str)? {
-  if line.strip_prefix("[") is some(inside) {
-    (text, rest) = inside.cut(']')
-    return (try times.parse(text), try rest)
+fn Style.leading_time(self, line: Str) -> (Time, Str)? {
+  if line.strip_prefix("[")?.cut(']') is some((inside, some(rest))) {
+    if @whole_time(inside) is some(time) { return (time, rest) }
   }
 
+  if @time_pattern is some(pattern) { return leading_match(pattern, line) }
+  end = if line.bytes is ['A'..='Z', ..] {
+    line.first_bytes(syslog_size).size
+  } else {
+    iso_size(line)
+  }
+
+  (try @whole_time(line[..end]), line[end..])
+}
+
+const syslog_size = 15
+
+fn Style.whole_time(self, text: Str) -> Time? {
+  if @time_pattern is some(pattern) { return times.parse_as(pattern, text) }
+  if text.bytes is ['A'..='Z', ..] { times.parse_syslog(text, @today) } else { times.parse(text) }
+}
+
+// Finds the longest run of words that matches. No directive stands for more than 16 bytes for each
+// of its own, which spares a long line from being tried at every word.
+fn leading_match(pattern: Str, line: Str) -> (Time, Str)? {
+  for end in reverse 1..=min(line.size, 16 * pattern.size) {
+    if end < line.size and not line[end].is_space() { continue }
+    if times.parse_as(pattern, line[..end]) is some(time) { return (time, line[end..]) }
+  }
+
+  none
+}
+
+// The size of the ISO or Unix time that starts the line, if one does.
+fn iso_size(line: Str) -> Size {
   // A word only joins the time if it's shaped like a clock or an offset. ISO 8601 alone would read
   // a name such as 12 or +20 as an hour or an offset.
   var end = line.bytes.find_or_end(' ')
   if is_clock(word_after(line, end)) { end += 1 + word_after(line, end).size }
   if is_offset(word_after(line, end)) { end += 1 + word_after(line, end).size }
-  (try times.parse(line[..end]), line[end..])
+  end
 }
 
 fn word_after(line: Str, at: Size) -> Str { line[at..].trim_prefix(" ").cut(' ').0 }

@@ -1,4 +1,7 @@
 const songkran = 1_776_070_800_000  // 13 April 2026, 09:00 UTC
+const usual = Style { today: Moment.from_ms(songkran) }
+
+fn parse(line: Str) -> Event { usual.parse(line) }
 
 test "a line is a time, a name and some words" {
   line = each(
@@ -6,6 +9,8 @@ test "a line is a time, a name and some words" {
     "2026-04-13 09:00 Noi: see you: soon",
     "2026-04-13 16:00:00 +0700   Noi   see you: soon ",
     "\u{200e}[2026-04-13 09:00:00] <Noi> see you: soon",
+    "Apr 13 09:00:00 Noi see you: soon",
+    "2026-04-13 09:00:00,000 - Noi see you: soon",
     `1776070800 "Noi": see you: soon`,
   )
   expect parse(line) == Event { time: songkran, name: "Noi", words: "see you: soon" }
@@ -31,3 +36,18 @@ test "any line is an event with a name, or is refused" (start: Text, rest: Text,
 
   expect not found.name.is_blank()
 }
+
+expect parse("5 people are coming") fails :no_time
+
+test "a chat export has its own form of time, and names with spaces" {
+  (pattern, line) = each(
+    ("%d/%m/%Y, %H:%M", "13/04/2026, 09:00 - Auntie Noi: see you: soon"),
+    ("%m/%d/%y, %I:%M:%S %p", "\u{200e}[4/13/26, 9:00:00\u{202f}AM] Auntie Noi: see you: soon"),
+    ("[%F %R]", "[2026-04-13 09:00] Auntie Noi: see you: soon"),
+  )
+  chat = Style { ..usual, time_pattern: pattern, is_chat: true }
+  expect chat.parse(line) == Event { time: songkran, name: "Auntie Noi", words: "see you: soon" }
+}
+
+expect Style { ..usual, is_chat: true }.parse("2026-04-13 Noi joined") fails :no_speaker
+expect Style { ..usual, time_pattern: "%s" }.parse("5 db").time == 5000

@@ -13,10 +13,14 @@ data Options {
   log: cli.FileOrDash?,   // the log, or else standard input
   out: cli.FileOrDash?,   // save the window here, and don't print it
   now: Text?,             // judge the silences at this time, or "now" (default: the last event)
+  chat: Bool,             // a name runs up to a colon, and may have spaces
+  time_format: Text?,     // a strptime pattern for the log's times, such as '%d/%m/%Y, %H:%M'
   skip_unreadable: Bool,  // leave out lines that aren't events, and say how many
 }
 
-Options is cli.Cli { log as "LOG", out as "-o --out FILE", now as "--now TIME" }
+Options is cli.Cli {
+  log as "LOG", out as "-o --out FILE", now as "--now TIME", time_format as "--time-format PATTERN"
+}
 
 // Each holds the message for the user.
 type Failure = bad_log(Text) | bad_request(Text) | write_failed(Text)
@@ -39,12 +43,18 @@ fn open_log(options: Options) -> io.Reader {
 }
 
 fn read_log(options: Options) -> Roll {
+  style = events.Style {
+    today: Clock.now(),
+    time_pattern: options.time_format,
+    is_chat: options.chat,
+  }
+
   var roll = Roll.new(), line_number = 0, skipped = 0, first_skipped = ""
   open_log(options).each_line(bytes => {
     line_number += 1
     line = bytes.utf8_lossy()
     if events.tidy(line).is_empty() { return }
-    event = events.parse(line) catch problem {
+    event = style.parse(line) catch problem {
       complaint = "line {line_number}: {problem.message}"
       if not options.skip_unreadable {
         fail Failure.bad_log("{complaint} (--skip-unreadable leaves such lines out)")

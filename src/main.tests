@@ -71,3 +71,11 @@ test "the log is never overwritten" with scenarios {
 test "whatever fails, a saved window is the old one or the new one" with scenarios {
   with_tool(() => check_all_or_nothing("log -o old.svg"))
 }
+
+test "a chat export is read with --chat and --time-format" with scenarios {
+  with_tool(() => {
+    chat = "1/4/2026 - Khun Bo: hi\n2/4/2026 - Khun Bo: bye\n13/4/2026 - Khun Ann: hi\n"
+    expect run_command("--chat --time-format %d/%m/%Y", input: chat).stdout
+      .contains("3 events from 2 names. The elephant looks at Khun Bo.")
+  })
+}

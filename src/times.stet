@@ -1,4 +1,5 @@
 // Times as logs write them, and as the window words them.
+import time
 import zone
 
 // Milliseconds since 1970, in the years 0 to 9999.
@@ -11,17 +12,34 @@ pub const minute = 60_000
 pub const hour = 60 * minute
 pub const day = 24 * hour
 
-// Reads an ISO 8601 time or a Unix time. One that has no offset is in UTC.
+// Reads an ISO 8601 time or a Unix time. One that has no offset is in UTC. A Unix time needs nine
+// digits, so that a line such as "5 people are coming" isn't an event in 1970.
 pub fn parse(text: Str) -> Time? {
   (whole, fraction) = text.cut('.')
 
-  // Eight digits are a date, such as 20260413, if they can be.
-  if whole.size == 8 and parse_iso(text) is some(date) { return date }
-  if whole.parse_digits(10) is some(number) { return unix_time(number, fraction else "0") }
-  parse_iso(text)
+  if whole.size >= 9 and whole.parse_digits(10) is some(number) {
+    return unix_time(number, fraction else "0")
+  }
+
+  from_parsed(try zone.parse_iso8601(text))
 }
 
-fn parse_iso(text: Str) -> Time? { from_parsed(try zone.parse_iso8601(text)) }
+// Reads a time by a strptime pattern, such as %d/%m/%Y %H:%M.
+pub fn parse_as(pattern: Str, text: Str) -> Time? { from_parsed(try zone.parse(pattern, text)) }
+
+// Reads a syslog time, such as Apr 13 09:00:00. It has no year, so it's taken to be the latest such
+// time that has come. A day is allowed for the log's unknown time zone.
+pub fn parse_syslog(text: Str, today: Moment) -> Time? {
+  limit = today + 24h
+
+  // Leap days can be eight years apart.
+  for years_ago in 0..=8 {
+    found = parse_as("%Y %b %e %T", "{time.date(limit).year - years_ago} {text}") else continue
+    if found <= limit.ms() { return found }
+  }
+
+  none
+}
 
 fn from_parsed(parsed: zone.ParsedTime) -> Time? {
   local = parsed.local_time()
@@ -35,7 +53,7 @@ fn unix_time(number: Int, fraction: Str) -> Time? {
   Time.of(number * 1000 + try fraction.pad_end(3, '0').first_bytes(3).parse_digits(10))
 }
 
-pub fn describe(time: Time) -> Text { zone.format("%-d %b %Y, %H:%M", Moment.from_ms(time)) }
+pub fn describe(when: Time) -> Text { zone.format("%-d %b %Y, %H:%M", Moment.from_ms(when)) }
 
 const units: List<(Int, Text)> = [
   (365 * day, "year"),

@@ -18,12 +18,23 @@ expect parse("2026-04-13") == songkran - 9 * hour
 expect parse("20260413") == songkran - 9 * hour
 
 test "what isn't a time is refused" {
-  text = each("", "noon", "2026-02-30", "13/04/2026", "12.", "12.x", "999999999999999999")
+  text = each(
+    "",
+    "noon",
+    "2026-02-30",
+    "13/04/2026",
+    "5",
+    "1776070800.",
+    "1776070800.x",
+    "12.",
+    "12.x",
+    "999999999999999999",
+  )
   expect parse(text) is none
 }
 
-test "any time can be described" (time: Time, span: Span) {
-  expect not describe(time).is_empty()
+test "any time can be described" (when: Time, span: Span) {
+  expect not describe(when).is_empty()
   expect not describe_span(span).is_empty()
 }
 
@@ -31,3 +42,13 @@ expect describe(songkran) == "13 Apr 2026, 09:00"
 expect describe_span(36 * hour) == "36 hours"
 expect describe_span(7 * day - minute) == "7 days"
 expect describe_span(250) == "250 ms"
+
+test "a syslog time is the latest one that has come" {
+  today = Moment.from_ms(songkran)
+  expect parse_syslog("Apr 13 09:00:00", today) == songkran
+  expect parse_syslog("Apr 13 16:00:00", today) == songkran + 7 * hour
+  expect parse_syslog("Jan  1 00:00:00", today) == parse("2026-01-01")
+  expect parse_syslog("Dec 31 00:00:00", today) == parse("2025-12-31")
+  expect parse_syslog("Feb 29 00:00:00", today) == parse("2024-02-29")
+  expect parse_syslog("Feb 30 00:00:00", today) is none
+}
