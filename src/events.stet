@@ -86,9 +86,13 @@ fn iso_size(line: Str) -> Size {
 
 fn word_after(line: Str, at: Size) -> Str { line[at..].trim_prefix(" ").cut(' ').0 }
 
-fn is_clock(word: Str) -> Bool { word.bytes is ['0'..='9', '0'..='9', ':', '0'..='9', ..] }
+fn is_clock(word: Str) -> Bool {
+  word.bytes is ['0'..='9', '0'..='9', ':', '0'..='9', ..] | ['0'..='9', ':', '0'..='9', ..]
+}
 
+// AM and PM count, so that such a time is refused, and isn't read as a visit by someone called PM.
 fn is_offset(word: Str) -> Bool {
+  if word is "UTC" | "GMT" | "AM" | "PM" { return true }
   word.bytes is ['+' | '-', '0'..='9', '0'..='9', '0'..='9', '0'..='9']
     | ['+' | '-', '0'..='9', '0'..='9', ':', '0'..='9', '0'..='9']
 }

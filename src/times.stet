@@ -21,7 +21,7 @@ pub fn parse(text: Str) -> Time? {
     return unix_time(number, fraction else "0")
   }
 
-  from_parsed(try zone.parse_iso8601(text))
+  from_parsed(try zone.parse_iso8601(text.trim_suffix(" UTC").trim_suffix(" GMT")))
 }
 
 // Reads a time by a strptime pattern, such as %d/%m/%Y %H:%M.
