@@ -30,7 +30,7 @@ pub fn Style.parse(self, line: Str) -> Event {
   event(time, name, words)
 }
 
-fn event(time: Time, name: Str, words: Str) -> Event {
+pub fn event(time: Time, name: Str, words: Str) -> Event {
   if tidy(name).is_empty() { fail Problem.no_name }
   Event { time, name: tidy(name), words: tidy(words) }
 }
@@ -58,7 +58,7 @@ fn Style.leading_time(self, line: Str) -> (Time, Str)? {
 
 const syslog_size = 15
 
-fn Style.whole_time(self, text: Str) -> Time? {
+pub fn Style.whole_time(self, text: Str) -> Time? {
   if @time_pattern is some(pattern) { return times.parse_as(pattern, text) }
   if text.bytes is ['A'..='Z', ..] { times.parse_syslog(text, @today) } else { times.parse(text) }
 }

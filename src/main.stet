@@ -4,6 +4,7 @@ import io
 import system
 import ./crowd { Roll }
 import ./events
+import ./logs
 import ./times { Time }
 import ./window
 
@@ -49,12 +50,11 @@ fn read_log(options: Options) -> Roll {
     is_chat: options.chat,
   }
 
-  var roll = Roll.new(), line_number = 0, skipped = 0, first_skipped = ""
+  var reader = logs.Reader.new(style), roll = Roll.new()
+  var line_number = 0, skipped = 0, first_skipped = ""
   open_log(options).each_line(bytes => {
     line_number += 1
-    line = bytes.utf8_lossy()
-    if events.tidy(line).is_empty() { return }
-    event = style.parse(line) catch problem {
+    found = reader.read(bytes.utf8_lossy()) catch problem {
       complaint = "line {line_number}: {problem.message}"
       if not options.skip_unreadable {
         fail Failure.bad_log("{complaint} (--skip-unreadable leaves such lines out)")
@@ -65,7 +65,7 @@ fn read_log(options: Options) -> Roll {
       return
     }
 
-    roll.add(event)
+    if found is some(event) { roll.add(event) }
   }) catch io.Error(e) {
     fail Failure.bad_request("{e}")
   }

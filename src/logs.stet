@@ -1,0 +1,86 @@
+// Reads a log a line at a time, whether it's plain text or a table with commas or tabs.
+import csv
+import ./events { Event, Problem, Style }
+
+type Separator = comma | tab
+
+// What a table's heading says. With no column of words, a row has none.
+data Columns { separator: Separator, time: Size, name: Size, words: Size? }
+
+pub type Reader { style: Style, columns: Columns? = none, has_events: Bool = false }
+
+const time_headings: List<Text> = ["time", "timestamp", "datetime", "when", "ts", "date"]
+const name_headings: List<Text> = ["name", "who", "user", "author", "sender", "from", "host"]
+const words_headings: List<Text> = ["words", "message", "msg", "text", "content"]
+
+pub fn Reader.new(style: Style) -> Reader { Reader { style } }
+
+// Returns none for a blank line or a heading.
+pub fn Reader.read(edit self, line: Str) -> Event? {
+  if events.tidy(line).is_empty() { return none }
+
+  // Only a line that isn't an event can be a heading, and a log that began plain stays plain.
+  event = @event(line) catch problem {
+    if @has_events and @columns is none { fail problem }
+    @columns =
+      Separator.all.filter_map(separator => heading(separator, line)).first() else fail problem
+    return none
+  }
+
+  @has_events = true
+  event
+}
+
+fn Reader.event(self, line: Str) -> Event {
+  if @columns is some(columns) { return row(@style, columns, line) else fail Problem.no_time }
+  if @style.is_chat { return @style.parse(line) }
+  if bare_row(@style, line, time_at: 0) is some(event) { return event }
+  @style.parse(line) catch problem { bare_row(@style, line, time_at: 1) else fail problem }
+}
+
+// A row whose quotes aren't valid CSV is split at every comma.
+fn Separator.cells(self, line: Str) -> List<Text> {
+  if self is :tab { return line.split('\t').map(cell => Text(cell)) }
+  rows = csv.rows(line, ',') catch _ { [] }
+  if rows is [cells] { cells } else { line.split(',').map(cell => Text(cell)) }
+}
+
+fn heading(separator: Separator, line: Str) -> Columns? {
+  titles = separator.cells(line).map(cell => events.tidy(cell).lower_ascii())
+  Columns {
+    separator,
+    time: try column(titles, time_headings),
+    name: try column(titles, name_headings),
+    words: column(titles, words_headings),
+  }
+}
+
+fn column(titles: [Text], headings: [Text]) -> Size? {
+  headings.filter_map(wanted => titles.find(wanted)).first()
+}
+
+fn row(style: Style, columns: Columns, line: Str) -> Event? {
+  cells = columns.separator.cells(line)
+  time = try style.whole_time(events.tidy(try cells.get(columns.time)))
+  words = if columns.words is some(at) { cells.get(at) else "" } else { "" }
+  events.event(time, cells.get(columns.name) else "", words)
+}
+
+// Reads a row of a table that has no heading: a time and a name, in either order, and then words.
+fn bare_row(style: Style, line: Str, time_at: Int) -> Event? {
+  for separator in [Separator.tab, Separator.comma] {
+    (mark, joiner) = if separator is :tab { ("\t", " ") } else { (",", ",") }
+    if not line.contains(mark) { continue }
+    cells = separator.cells(line)
+    if cells.size < 2 or (separator is :comma and starts_with_milliseconds(cells[1])) { continue }
+    time = style.whole_time(events.tidy(cells[time_at])) else continue
+    return events.event(time, cells[1 - time_at], cells[2..].join(joiner))
+  }
+
+  none
+}
+
+// Python and Java log a time as 09:00:00,123.
+fn starts_with_milliseconds(cell: Str) -> Bool {
+  cell.bytes is ['0'..='9', '0'..='9', '0'..='9', ' ', ..]
+}

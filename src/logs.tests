@@ -1,0 +1,51 @@
+const songkran = 1_776_070_800_000  // 13 April 2026, 09:00 UTC
+
+fn read_all(log: Str) -> List<Event> {
+  var reader = Reader.new(Style { today: Moment.from_ms(songkran) }), found = List<Event>()
+  for line in log.lines() {
+    if reader.read(line) is some(event) { found.push(event) }
+  }
+
+  found
+}
+
+test "a table can have commas or tabs, and a heading or none" {
+  log = each(
+    "2026-04-13 09:00,Auntie Noi,yes, soon",
+    "\"2026-04-13 09:00\",\"Auntie Noi\",\"yes, soon\"",
+    "Auntie Noi, 1776070800, yes, soon",
+    "2026-04-13 09:00\tAuntie Noi\tyes, soon",
+    "Auntie Noi\t2026-04-13 09:00\tyes, soon",
+    "id,Message,User,Timestamp\n\n7,\"yes, soon\",Auntie Noi,2026-04-13T09:00Z",
+    "who\twhen\twords\nwho\twhen\twords\nAuntie Noi\t1776070800\tyes, soon",
+  )
+  expect read_all(log) == [Event { time: songkran, name: "Auntie Noi", words: "yes, soon" }]
+}
+
+test "a comma doesn't make a plain line a table" {
+  expect read_all("2026-04-13 09:00:00,250 db-1 up, again")
+    == [Event { time: songkran + 250, name: "db-1", words: "up, again" }]
+  expect read_all("2026-04-13 09:00 Noi let's say,2026-05-01")[0].name == "Noi"
+}
+
+test "an event isn't mistaken for a heading" {
+  expect read_all("2026-04-13,user,time")[0].name == "user"
+  expect read_all("2026-04-13 Noi send the,name,time")[0].name == "Noi"
+}
+
+expect read_all("2026-04-13T09:00:00,101,up")[0].name == "101"
+expect read_all("2026-04-13,Noi,a 5\" nail")[0].words == "a 5\" nail"
+expect read_all("2026-04-13,,hello") fails :no_name
+expect read_all("time,name\nsoon,Noi") fails :no_time
+expect read_all("2026-04-13 Noi please send:\nname, time") fails :no_time
+
+test "a damaged line is an event, blank or refused" (position: u8, damage: Char?) {
+  line = each("[2026-04-13 09:00] <น้อย> hi", "Apr 13 09:00:00 db up", "น้อย,2026-04-13,\"hi\"")
+  var chars = line.char_list()
+  at = Int(position) % chars.size
+  if damage is some(c) { chars[at] = c } else { chars.truncate(at) }
+  damaged = chars.map(c => "{c}").join("")
+  var reader = Reader.new(Style { today: Moment.from_ms(songkran) })
+  found = reader.read(damaged) catch _ { return }
+  expect found is not none or damaged.is_blank()
+}
