@@ -12,7 +12,7 @@ import ./wardrobe { Cut }
 pub fn draw(everyone: Crowd, layout: Places) -> Html {
   var parts = List<Html>()
   for lane, person in everyone.people {
-    body = figure(wardrobe.dress(person.name, glass.jewel(lane)), everyone.standing(person), lane)
+    body = figure(wardrobe.dress(person.name, layout.jewel(lane)), everyone.standing(person), lane)
     plate = name_plate(person, min(layout.room() / layout.scale() - 8, 170))
     placed = glass.placed(layout.feet(lane), layout.scale(), body + [plate])
     parts.push("<g class='commuter'><title>{summary(person)}</title>{placed}</g>\n")

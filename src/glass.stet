@@ -107,7 +107,7 @@ pub fn placed(origin: Point, scale: F64, parts: [Html]) -> Html {
   "<g transform='translate({shapes.pair(origin)}) scale({scale.round_to(5)})'>{parts}</g>"
 }
 
-const jewels: List<Tint> = [
+pub const jewels: List<Tint> = [
   tint(0.6, 0.22, 20),
   tint(0.76, 0.14, 195),
   tint(0.8, 0.17, 80),
@@ -118,6 +118,3 @@ const jewels: List<Tint> = [
   tint(0.68, 0.22, 352),
   tint(0.8, 0.19, 122),
 ]
-
-// The color that a commuter shares with their ribbon.
-pub fn jewel(lane: Size) -> Tint { jewels[lane % jewels.size] }

@@ -1,6 +1,7 @@
 // Decides where each commuter stands. Everyone has a lane of their own, for their ribbon to fall
 // in, and a large crowd takes the lanes in turn on several steps of the pavement.
 import ./frame
+import ./glass { Tint }
 import ./shapes { Point, point }
 
 // The room that a commuter and their name need, at a scale of 1.
@@ -56,4 +57,11 @@ pub fn Places.feet(self, lane: Size) -> Point {
 // The point that is `height` above a commuter's feet, at a scale of 1.
 pub fn Places.above(self, lane: Size, height: F64) -> Point {
   @feet(lane) - point(0, height * @scale())
+}
+
+// The color that a commuter shares with their ribbon. In a great crowd, neighbors share one too,
+// since fine threads of every color would blend into gray.
+pub fn Places.jewel(self, lane: Size) -> Tint {
+  band = if @people > 45 { @people.ceil_div(18) } else { 1 }
+  glass.jewels[lane / band % glass.jewels.size]
 }

@@ -19,3 +19,8 @@ test "everyone fits in the window, and nobody hides anyone else" {
 
 expect arrange(7, none).rows == 1
 expect arrange(40, none).rows == 3
+
+test "neighbors differ in color, except in a great crowd" {
+  expect arrange(45, none).jewel(0) != arrange(45, none).jewel(1)
+  expect arrange(200, none).jewel(0) == arrange(200, none).jewel(1)
+}

@@ -5,7 +5,7 @@ import random
 import ./frame { both_sides, left, middle, right }
 import ./glass { chip, leaded, piece, quarries, stroke, tint }
 import ./places { Places }
-import ./shapes { Point, box, circle, fraction, mix, petal, point, toward }
+import ./shapes { box, circle, fraction, mix, petal, point, toward }
 
 pub fn backdrop(layout: Places) -> Html {
   leaded(3, [
@@ -178,13 +178,16 @@ pub fn bus_sign() -> Html {
   ])
 }
 
-// The sun catches the head of the figure whom the elephant is waiting for.
-pub fn sunlight(feet: Point, scale: F64) -> Html {
-  head = point(0, -272)
+// The sun catches the head of the figure whom the elephant is waiting for. It stays large
+// enough to find in a great crowd.
+pub fn sunlight(layout: Places, lane: Size) -> Html {
+  head = point(0, 0)
   rays = List.filled_by(16, at => {
     direction = toward(22.5 * F64(at))
     piece(petal(head + direction * 30, head + direction * 66, 24), glass.gold.lighter(0.04))
   })
 
-  glass.placed(feet, scale, [leaded(2, rays + [piece(circle(head, 44), glass.amber)])])
+  glass.placed(layout.above(lane, 272), max(layout.scale(), 0.42), [
+    leaded(2, rays + [piece(circle(head, 44), glass.amber)]),
+  ])
 }

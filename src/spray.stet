@@ -61,7 +61,7 @@ fn Ribbon.pane(self, pane: Pane, busiest: Size, edit rng: Rng) -> Html {
 
   // The more events a pane holds, the more light it lets through.
   glare = F64(pane.events).ln() / F64(max(busiest, 4)).ln()
-  bright = piece(outline, glass.jewel(@lane).lighter(0.03 + 0.1 * glare).varied(edit rng))
+  bright = piece(outline, @layout.jewel(@lane).lighter(0.03 + 0.1 * glare).varied(edit rng))
   count = pane.events.with_noun("event", "events")
   "<g data-events='{pane.events}'><title>{count}</title>{bright}{@numeral(pane)}</g>"
 }

@@ -117,7 +117,8 @@ fn upper_garment(outfit: Outfit, cloth: Tint) -> List<Cut> {
       fine(circle(center, 3.5), glass.amber),
     ])
     :sabai => [
-      cut("M12-237L36-227Q20-175-31-148L-31-186Q0-200 12-237Z", cloth.lighter(0.2)),
+      // The shawl contrasts with the rest, or a yellow outfit could be taken for a monk's robe.
+      cut("M12-237L36-227Q20-175-31-148L-31-186Q0-200 12-237Z", tint(0.85, 0.1, cloth.hue + 150)),
       fine("M-32-143H32V-133H-32Z", glass.gold),
       fine(shapes.flower(point(0, -138), 12, 4), glass.gold),
     ]

@@ -35,9 +35,7 @@ fn layers(everyone: Crowd) -> List<Html> {
     scenery.bus_sign(),
   ]
   if watching is some(head) { parts.push(elephant.line_of_sight(head)) }
-  if everyone.watched is some(lane) {
-    parts.push(scenery.sunlight(layout.feet(lane), layout.scale()))
-  }
+  if everyone.watched is some(lane) { parts.push(scenery.sunlight(layout, lane)) }
 
   parts.push(commuters.draw(everyone, layout))
   parts.push(inscription.draw(everyone, layout))
