@@ -97,6 +97,10 @@ pub proof fn drying_only_goes_on(earlier: Rhythm, later: Rhythm) {
 
 // Whether `a` has been quiet for more multiples of its habit than `b`.
 fn is_later(a: Rhythm, b: Rhythm) -> Bool {
+  claim if a.habit is some(a_habit) and b.habit is some(b_habit) {
+    result == (a.silence * b_habit > b.silence * a_habit)
+  }
+
   a.habit is some(a_habit)
     and b.habit is some(b_habit)
     and i128(a.silence) * b_habit > i128(b.silence) * a_habit
@@ -108,6 +112,15 @@ pub fn most_overdue(rhythms: [Rhythm]) -> Size? {
   claim if result is some(at) { at < rhythms.size and rhythms[at].dryness() is not none }
   claim if result is some(at) {
     every other in rhythms { not is_later(other, rhythms[at]) }
+  }
+
+  // The elephant never passes over someone who has a longer silence and no longer a habit.
+  claim if result is some(at) and rhythms[at].habit is some(watched_habit) {
+    every other in rhythms {
+      if other.habit is some(habit) and habit <= watched_habit {
+        other.silence <= rhythms[at].silence
+      }
+    }
   }
 
   var found: Size? = none
