@@ -1,0 +1,64 @@
+#!/usr/bin/env python3
+"""Reads the built program's windows back with a strict XML parser, on hostile and on large logs."""
+import os
+import subprocess
+import xml.etree.ElementTree as xml
+
+SVG = "{http://www.w3.org/2000/svg}"
+START = 1_776_000_000
+
+
+def draw(log):
+    return xml.fromstring(subprocess.run([os.environ["PROGRAM"]], input=log, stdout=subprocess.PIPE, check=True).stdout)
+
+
+def of_class(element, name):
+    return element.findall(f".//{SVG}g[@class='{name}']")
+
+
+def title(element):
+    return element.find(SVG + "title").text
+
+
+def events_by_name(window):
+    return {
+        title(ribbon): sum(int(pane.get("data-events", 0)) for pane in ribbon.iter())
+        for ribbon in of_class(window, "ribbon")
+    }
+
+
+def hostile_text_stays_text():
+    for text in [
+        b"</text></svg><script>alert(1)</script>",
+        b"' onload='x\" & ]]> <!--",
+        b"a\x00\x01\x1b[31m\xff\xfe\xef\xbf\xbf\xe2\x80\xaeb",
+        "ป้าน้อย 🐘".encode(),
+        b"w" * 100_000,
+    ]:
+        log = b"".join(b"%d\t%s\t%s\n" % (START + day * 86400, text, text) for day in (0, 1))
+        window = draw(log + b"%d\tAnn\n" % (START + 30 * 86400))
+        assert sorted(events_by_name(window).values()) == [1, 2], text[:40]
+        assert len(of_class(window, "line-of-sight")) == 1, text[:40]
+        for element in window.iter():
+            assert "script" not in element.tag and "onload" not in element.attrib, text[:40]
+
+
+def a_million_heartbeats_are_all_counted():
+    counts = {f"host-{n}": 1000 for n in range(1000)} | {"host-7": 990, "host-512": 400}
+    log = "".join(
+        f"{START + beat * 60} {name} beat {beat} of {name}\n"
+        for name, count in counts.items()
+        for beat in range(count)
+    )
+    window = draw(log.encode())
+    assert events_by_name(window) == counts
+
+    commuters = of_class(window, "commuter")
+    assert len(commuters) == len(counts)
+    faceless = [title(one).split(":")[0] for one in commuters if not of_class(one, "face")]
+    assert faceless == ["host-512", "host-7"], faceless
+    assert title(of_class(window, "scroll")[0]) == "“beat 399 of host-512”"
+
+
+hostile_text_stays_text()
+a_million_heartbeats_are_all_counted()
