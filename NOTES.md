@@ -8,6 +8,9 @@
 - **Who is "most overdue"?** Whoever has been quiet for the most multiples of their own habit, and not
   for the longest time. A server that missed a day of heartbeats comes before a friend who missed a
   month of Sundays.
+- **Is one long absence a habit?** It is until it's no more than a fifth of the name's history, since it
+  can't be told from the wait between a weekly visitor's first two visits. So a server that's just
+  back from a long outage is slow to dry again.
 
 ## Rules that must always hold
 1. Every event is counted, even when crowded panes merge. No line is dropped without my being told.
@@ -17,3 +20,20 @@
 5. The elephant looks at the most overdue figure, whose last words are underfoot. It looks at me only
    if nobody is overdue.
 6. Nothing that's written in a log can break the picture, and my log is never overwritten.
+
+## Other rules
+- A name has come "only once" if its whole history fits in half an hour, or in a hundredth of the log
+  if that's less. It came "lately" if that was in the last tenth of the ribbons' time.
+- Names that differ only in case are one person, spelled as on their first line. People stand in
+  order of name, and the first wins a tie for most overdue.
+- A name is one word, unless it's in `<>` or quotes, in a table's cell, or read with `--chat`.
+- The last words are from the latest event that had any, and the later line wins a tie. Words beyond
+  four rows end in "…", and a long name loses its middle. Both are whole under the pointer.
+- Times are kept to the millisecond, and shown in UTC. One with no offset is in UTC. A Unix time has
+  nine digits or more, and is in milliseconds from twelve.
+- A syslog time has no year, so it's the latest such time up to a day from the clock's now.
+- `--now` before the last event is refused, since some events would go uncounted.
+- An event is one line. The later lines of a message, and a chat's notices, are unreadable lines.
+- Bytes that aren't UTF-8 are painted as U+FFFD.
+- Clothes, hair and skin are drawn by lot from the name, and say nothing about the person.
+- The same log and options give the same window, apart from `--now now` and syslog's years.
