@@ -23,11 +23,7 @@ fn tally(seen: [Time], start: Time, now: Time) -> List<Size> {
   claim result.size == slots and result.sum() == seen.size
 
   var counts = List<Size>.filled(slots, 0)
-  for at, time in seen {
-    invariant counts.size == slots and counts.sum() == at
-
-    counts[slot_of(time, start, now)] += 1
-  }
+  for time in seen { counts[slot_of(time, start, now)] += 1 }
 
   counts
 }
@@ -43,7 +39,6 @@ pub fn cut(seen: [Time], start: Time, now: Time) -> List<Pane> {
   var panes = List<Pane>(), first = 0
   for slot, events in counts {
     invariant panes.sum(pane => pane.events) == counts[..slot].sum()
-    invariant every pane in panes { pane.events == 0 or pane.end == pane.first + 1 }
     invariant 0 <= first <= slot and (first == slot or counts.get(slot) == 0)
 
     end = slot + 1

@@ -47,10 +47,7 @@ proof fn splits_at(rising: [Span], at: Int) {
   claim time_in_gaps_over(rising, rising[at] - 1) >= rising.sum() - rising[..at].sum()
 
   prove rising == rising[..at + 1] + rising[at + 1..]
-  prove rising == rising[..at] + rising[at..]
-  prove time_in_gaps_over(rising[..at + 1], rising[at]) == 0
   prove time_in_gaps_over(rising[at + 1..], rising[at]) <= rising[at + 1..].sum()
-  prove time_in_gaps_over(rising[at..], rising[at] - 1) == rising[at..].sum()
   prove time_in_gaps_over(rising[..at], rising[at] - 1) >= 0
 }
 
