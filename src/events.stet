@@ -31,7 +31,7 @@ pub fn Style.parse(self, line: Str) -> Event {
 }
 
 pub fn event(time: Time, name: Str, words: Str) -> Event {
-  if tidy(name).is_empty() { fail Problem.no_name }
+  if tidy(name).is_blank() { fail Problem.no_name }
   Event { time, name: tidy(name), words: tidy(words) }
 }
 

@@ -28,6 +28,7 @@ expect parse("hello there") fails :no_time
 expect parse("2026-04-13 25:00 Noi") fails :no_time
 expect parse("2026-04-13 09:00") fails :no_name
 expect parse("2026-04-13 09:00 <> hi") fails :no_name
+expect parse("2026-04-13 \u{200d} hi") fails :no_name
 
 test "any line is an event with a name, or is refused" (start: Text, rest: Text, is_timed: Bool) {
   found = parse(if is_timed { "2026-04-13 {start} {rest}" } else { start + rest }) catch _ {
