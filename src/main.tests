@@ -1,5 +1,6 @@
 // These tests run the real main on a simulated machine.
 import server/scenarios { CommandResult, check_all_or_nothing, read_file, run_command }
+import ./times { minute }
 
 const log = """
   2026-04-01 Ann hello
@@ -77,5 +78,80 @@ test "a chat export is read with --chat and --time-format" with scenarios {
     chat = "1/4/2026 - Khun Bo: hi\n2/4/2026 - Khun Bo: bye\n13/4/2026 - Khun Ann: hi\n"
     expect run_command("--chat --time-format %d/%m/%Y", input: chat).stdout
       .contains("3 events from 2 names. The elephant looks at Khun Bo.")
+  })
+}
+
+fn window_of(lines: Str, options: Str = "") -> Text {
+  expect run_command("-o w.svg {options}", input: lines) == CommandResult {}
+  read_file("w.svg") else panic("the window wasn't saved")
+}
+
+// The part of a window that draws this commuter, beginning with what its title says of them.
+fn figure_of(svg: Str, name: Str) -> Text {
+  rest = svg.cut_text("<g class='commuter'><title>{name}: ").1 else panic("no such commuter")
+  rest.cut('\n').0
+}
+
+// A drenched figure stands in a puddle, and a drying one is wet below a waterline.
+fn look_of(svg: Str, name: Str) -> Str {
+  figure = figure_of(svg, name)
+  if figure.contains("class='face'") {
+    if figure.contains("d='M-54-5C") { "drenched" } else { "pale" }
+  } else {
+    if figure.contains("d='M-70 12q") { "clear to the feet" } else { "drying" }
+  }
+}
+
+// `count` lines that are `step` apart.
+fn beats(first: Str, count: Int, step: Int, name_and_words: Str) -> Text {
+  start = times.parse(first) else panic("not a time")
+  List.filled_by(count, at => "{Moment.from_ms(start + at * step)} {name_and_words}\n").join("")
+}
+
+const mali_stops_coming = """
+  2026-04-01 08:00 Mali morning
+  2026-04-02 08:00 Mali morning
+  2026-04-03 08:00 Mali see you tomorrow
+  2026-04-13 09:00 Noi happy new year
+  """
+
+test "a guest's one conversation doesn't take the elephant's eye" with scenarios {
+  with_tool(() => {
+    svg = window_of("""
+      2026-01-05 09:00 Guest is this the cycling club?
+      2026-01-05 09:40 Guest oops, wrong group
+      {mali_stops_coming}
+      """)
+    expect figure_of(svg, "Guest").starts_with("2 events, one visit,")
+    expect look_of(svg, "Guest") == "pale"
+    expect svg.contains("looks at Mali.") and svg.contains(">“see you tomorrow”</text>")
+  })
+}
+
+test "a visit can last twelve hours, and no longer" with scenarios {
+  with_tool(() => {
+    svg = window_of("""
+      2026-01-05 09:00 Longer hello
+      2026-01-05 09:00 Twelve hello
+      2026-01-05 21:00 Twelve bye
+      2026-01-05 21:01 Longer bye
+      {mali_stops_coming}
+      """)
+    expect figure_of(svg, "Twelve").starts_with("2 events, one visit,")
+    expect figure_of(svg, "Longer").starts_with("2 events, usually back within 12 hours,")
+    expect svg.contains("looks at Longer.")
+  })
+}
+
+test "a hundred events are a record, and 99 are a visit" with scenarios {
+  with_tool(() => {
+    svg = window_of(
+      beats("2026-01-05T09:00", 100, minute, "old-100")
+        + beats("2026-01-05T09:00", 99, minute, "old-99")
+        + mali_stops_coming
+    )
+    expect figure_of(svg, "old-99").starts_with("99 events, one visit,")
+    expect figure_of(svg, "old-100").starts_with("100 events, usually back within 60 seconds,")
+    expect svg.contains("looks at old-100.")
   })
 }
