@@ -29,6 +29,23 @@ pub type Crowd {
     at < @people.size and @people[at].rhythm.dryness() is not none
   }
 
+  // Everyone has a habit except those who came only once, and they never take the elephant's eye.
+  claim every person in @people { (person.rhythm.habit is none) == came_once(person, @people) }
+  claim if @watched is some(at) { at < @people.size and not came_once(@people[at], @people) }
+
+// The time from the first event of `from` to the last event of `to`.
+spec fn time_spanned(from: Person, to: Person) -> Int {
+  (to.seen.last() else 0) - (from.seen.first() else 0)
+}
+
+spec fn came_once(person: Person, people: [Person]) -> Bool {
+  history = time_spanned(person, person)
+  is_brief = history <= 30 * times.minute or (person.seen.size < 100 and history <= 12 * times.hour)
+  is_brief and any from in people {
+    any to in people { 100 * history <= time_spanned(from, to) }
+  }
+}
+
 pub type Refusal = no_events | event_after_now(Time)
 
 pub fn Roll.new() -> Roll { Roll {} }
