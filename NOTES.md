@@ -1,13 +1,6 @@
 # Notes
 
 ## Open questions
-- **When is "now"?** The spec doesn't say. It's the log's last event, so that an old log still makes
-  sense and always gives the same window. A log in which everyone fell silent together needs `--now`.
-- **Can someone who came only once be overdue?** They have no habit to break, so here they can't. They
-  stand in pale colors, with a face, unless they came lately.
-- **Who is "most overdue"?** Whoever has been quiet for the most multiples of their own habit, and not
-  for the longest time. A server that missed a day of heartbeats comes before a friend who missed a
-  month of Sundays.
 - **Is one long absence a habit?** It is until it's no more than a fifth of the name's history, since it
   can't be told from the wait between a weekly visitor's first two visits. So a server that's just
   back from a long outage is slow to dry again.
@@ -20,10 +13,10 @@
 5. The elephant looks at the most overdue figure, whose last words are underfoot. It looks at me only
    if nobody is overdue.
 6. Nothing that's written in a log can break the picture, and my log is never overwritten.
+7. Someone who came only once is never overdue, and never takes the elephant's eye.
 
 ## Other rules
-- A name has come "only once" if its whole history fits in half an hour, or in a hundredth of the log
-  if that's less. It came "lately" if that was in the last tenth of the ribbons' time.
+- Someone who came only once came "lately" if that was in the last tenth of the ribbons' time.
 - Names that differ only in case are one person, spelled as on their first line. People stand in
   order of name, and the first wins a tie for most overdue.
 - A name is one word, unless it's in `<>` or quotes, in a table's cell, or read with `--chat`.

@@ -15,9 +15,16 @@ Open window.svg in a browser. With no file it reads standard input, and with no 
 - **A name's habit** is the shortest wait that accounts for four fifths of the time between its
   events. So a burst of chatter doesn't shorten it, and a regular weekend off is part of it.
 - **After one and a half habits of silence,** a figure's head turns to clear glass with no face. After
-  six, it's clear to the feet. Someone who came just once, and not lately, stands in pale colors.
+  six, it's clear to the feet.
+- **Someone who came only once** has no habit and is never overdue. Unless they came lately, they stand
+  in pale colors. A name came only once if its whole history, first event to last, fits in both twelve
+  hours and a hundredth of the log, and exactly fitting counts. With 100 events or more, it has to fit
+  in half an hour too. The log runs from its first event to its last, whatever `--now` is.
 - **A thread of gold** runs from the elephant's eye to whoever has missed the most habits. Their last
   words are on the scroll below. If nobody is overdue, it looks at you.
+
+No log can always tell a visit from a rhythm. A guest who comes back the next day has a habit, and so
+can take the elephant's eye.
 
 Silences are judged as of the log's last event, unless you give `--now now` or a time:
 
@@ -48,6 +55,8 @@ beyond about forty, and thousands make a file that's slow to open.
 
 ## What's proved
 - A name's panes add up to the number of its events, and a bright pane is one slot long.
+- A name has no habit exactly when it came only once, by the rule above, and the elephant never watches
+  such a name.
 - A habit is a wait that the name really had. The function that picks it from the waits follows the
   four-fifths rule.
 - A name is drying exactly when its silence is over one and a half habits, and is wholly dry exactly

@@ -58,9 +58,11 @@ pub fn Roll.add(edit self, event: Event) {
   if not event.words.is_empty() and not is_superseded { attendance.last_spoke = event }
 }
 
-// A name's whole history is one visit if it's this short. It's less in a brief log, where half an
-// hour could be a long and steady record.
-fn sitting(log_span: Span) -> Span { min(log_span / 100, 30 * times.minute) }
+// A name's whole history is one visit if it's this short. It's less for a name with many events, or
+// in a brief log, where a few hours could be a long and steady record.
+fn sitting(event_count: Size, log_span: Span) -> Span {
+  min(log_span / 100, if event_count < 100 { 12 * times.hour } else { 30 * times.minute })
+}
 
 // Judges everyone as of `chosen_now`, or else as of the last event.
 pub fn Roll.judge(self, chosen_now: Time?) -> Crowd {
@@ -75,8 +77,14 @@ pub fn Roll.judge(self, chosen_now: Time?) -> Crowd {
     name: one.name,
     seen: one.seen,
     last_words: one.last_spoke?.words else "",
-    rhythm: rhythm.measure(one.seen, sitting(end - start), now),
+    rhythm: rhythm.measure(one.seen, sitting(one.seen.size, end - start), now),
   })
+
+  prove any from in people { from.seen.first() == start }
+  prove any to in people { to.seen.last() == end }
+  prove every one in people {
+    start <= (one.seen.first() else 0) and (one.seen.last() else 0) <= end
+  }
 
   Crowd { start, now, people, watched: rhythm.most_overdue(people.map(person => person.rhythm)) }
 }

@@ -1,5 +1,5 @@
 import ./samples { Visit, crowd_of, neighbors, on_days }
-import ./times { day, minute }
+import ./times { day, hour, minute }
 
 test "each name is judged by its own rhythm" {
   found = crowd_of(neighbors())
@@ -17,6 +17,28 @@ test "a newcomer is drenched" {
 test "a stranger's one burst of chatter doesn't take the elephant's eye from a regular" {
   burst = [0, 1, 2].map(at => Event { time: at * minute, name: "Zed", words: "buy now" })
   expect crowd_of(neighbors() + burst).watched == 1
+}
+
+// Zed's `count` events take `history` from first to last, in a log that takes `log_span`. It's
+// judged long afterward, which doesn't make the log any longer.
+fn is_one_visit(count: Int, history: Int, log_span: Int) -> Bool {
+  zed = List.filled_by(count, at => Event {
+    time: history * at / (count - 1),
+    name: "Zed",
+    words: "",
+  })
+
+  found = crowd_of(zed + [Event { time: log_span, name: "Ann", words: "" }], 900 * day)
+  found.people[1].rhythm.habit is none
+}
+
+test is_one_visit {
+  99, 12 * hour, 50 * day         => true
+  99, 12 * hour, 50 * day - 1     => false
+  2, 12 * hour + 1, 365 * day     => false
+  100, 30 * minute, 50 * hour     => true
+  100, 30 * minute, 50 * hour - 1 => false
+  100, 30 * minute + 1, 365 * day => false
 }
 
 test "a name is the same in any case" {
