@@ -1,6 +1,6 @@
 // These tests run the real main on a simulated machine.
 import server/scenarios { CommandResult, check_all_or_nothing, read_file, run_command }
-import ./times { minute }
+import ./times { hour, minute }
 
 const log = """
   2026-04-01 Ann hello
@@ -153,5 +153,49 @@ test "a hundred events are a record, and 99 are a visit" with scenarios {
     expect figure_of(svg, "old-99").starts_with("99 events, one visit,")
     expect figure_of(svg, "old-100").starts_with("100 events, usually back within 60 seconds,")
     expect svg.contains("looks at old-100.")
+  })
+}
+
+test "a server that dies is noticed, despite one outage" with scenarios {
+  with_tool(() => {
+    lines = beats("2026-04-01", 25, hour, "db-1 ok") + beats("2026-04-04", 85, hour, "db-1 ok")
+    svg = window_of(lines, "--now 2026-04-08T00:00")
+    expect figure_of(svg, "db-1").starts_with("110 events, usually back within 60 minutes,")
+    expect look_of(svg, "db-1") == "clear to the feet"
+    expect svg.contains("looks at db-1.")
+
+    // The ribbon has every event, and the outage is still a silence on it.
+    panes = svg.split_text("data-events='").filter_map(rest => rest.cut('\'').0.to_int())
+    expect panes.sum() == 110
+    expect panes.count(events => events > 0) == 7 + 25  // The slots are 3.5 hours long.
+  })
+}
+
+test "the week between two chatty visits isn't an outage" with scenarios {
+  with_tool(() => {
+    lines = beats("2026-04-01T09:00", 13, 5 * minute, "Chai chatter")
+      + beats("2026-04-08T09:00", 13, 5 * minute, "Chai chatter")
+    svg = window_of(lines, "--now 2026-04-10T10:00")
+    expect figure_of(svg, "Chai").starts_with("26 events, usually back within 7 days,")
+    expect look_of(svg, "Chai") == "drenched"
+    expect svg.contains("looks at you.")
+  })
+}
+
+test "an outage is over five times each other wait, and no more than their total" with scenarios {
+  with_tool(() => {
+    lines = beats("2026-04-13T00:00", 4, hour, "Ann")
+      + beats("2026-04-13T09:00", 4, hour, "Ann")
+      + beats("2026-04-13T01:00", 4, hour, "Bo")
+      + beats("2026-04-13T09:00", 4, hour, "Bo")
+      + beats("2026-04-13T01:00", 4, hour, "Cat")
+      + beats("2026-04-13T10:00", 3, hour, "Cat")
+    svg = window_of(lines, "--now 2026-04-13T14:00")
+    expect figure_of(svg, "Ann").starts_with("8 events, usually back within 60 minutes,")
+    expect figure_of(svg, "Bo").starts_with("8 events, usually back within 5 hours,")
+    expect figure_of(svg, "Cat").starts_with("7 events, usually back within 6 hours,")
+    expect look_of(svg, "Ann") == "drying"
+    expect look_of(svg, each("Bo", "Cat")) == "drenched"
+    expect svg.contains("looks at Ann.")
   })
 }
