@@ -51,6 +51,26 @@ proof fn splits_at(rising: [Span], at: Int) {
   prove time_in_gaps_over(rising[..at], rising[at] - 1) >= 0
 }
 
+// Whether the gap at `at` is over five times each of the others, and no longer than all of them.
+spec fn is_outage(gaps: [Span], at: Int) -> Bool {
+  0 <= at < gaps.size
+    and gaps[at] <= gaps.without(at).sum()
+    and every other in 0..gaps.size { other == at or gaps[at] > 5 * gaps[other] }
+}
+
+// Whether `wait` is the shortest that accounts for four fifths of the time in `gaps`.
+spec fn is_usual(wait: Int, gaps: [Span]) -> Bool {
+  5 * time_in_gaps_over(gaps, wait) <= gaps.sum() < 5 * time_in_gaps_over(gaps, wait - 1)
+}
+
+fn gaps_between(seen: [Time]) -> List<Span> {
+  require not seen.is_empty()
+  claim result.size == seen.size - 1
+  claim every at, gap in result { gap == seen[at + 1] - seen[at] }
+
+  List<Span>.filled_by(seen.size - 1, at => seen[at + 1] - seen[at])
+}
+
 // `seen` is in order. A history that's no longer than `sitting` is a single visit.
 pub fn measure(seen: [Time], sitting: Span, now: Time) -> Rhythm {
   require not seen.is_empty()
@@ -62,12 +82,35 @@ pub fn measure(seen: [Time], sitting: Span, now: Time) -> Rhythm {
     any at in 1..seen.size { habit == seen[at] - seen[at - 1] }
   }
 
+  // It's the usual wait of them all, or of all but an outage.
+  spec waits = gaps_between(seen)
+  claim if result.habit is some(habit) {
+    if any at in 0..waits.size { is_outage(waits, at) } {
+      every at in 0..waits.size {
+        if is_outage(waits, at) { is_usual(habit, waits.without(at)) }
+      }
+    } else {
+      is_usual(habit, waits)
+    }
+  }
+
+  // A regular who stops is noticed within a third of the time that their outage took.
+  claim every at, wait in waits {
+    if is_outage(waits, at) and result.habit is not none and 3 * result.silence >= wait {
+      result.dryness() is not none
+    }
+  }
+
+  // Nobody dries during a wait that they've had before, if it was over half of their history.
+  claim every wait in waits {
+    if 2 * wait > waits.sum() and result.silence <= wait { result.dryness() is none }
+  }
+
   latest = seen[seen.size - 1]
   silence = now - latest
   if latest - seen[0] <= sitting { return Rhythm { habit: none, silence } }
 
-  gaps = List<Span>.filled_by(seen.size - 1, at => seen[at + 1] - seen[at])
-  Rhythm { habit: usual_wait(gaps), silence }
+  Rhythm { habit: usual_wait(gaps_between(seen)), silence }
 }
 
 // Anyone may be late by half their habit.
