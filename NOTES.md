@@ -1,19 +1,24 @@
 # Notes
 
 ## Open questions
-- **Is one long absence a habit?** It is until it's no more than a fifth of the name's history, since it
-  can't be told from the wait between a weekly visitor's first two visits. So a server that's just
-  back from a long outage is slow to dry again.
+- **May a weekly visitor who stays for days dry after their second visit?** If they've come just twice,
+  and the two stays together are as long as the wait between them (56 hours each is enough), their log
+  can be the same as a server's with one outage. Rules 3 and 8 then ask for opposite things. The outage
+  rule is followed as written, so they dry early until their third visit. So does someone who works
+  days of over twelve hours, on their second weekend.
 
 ## Rules that must always hold
 1. Every event is counted, even when crowded panes merge. No line is dropped without my being told.
 2. Every name is one commuter with one ribbon, however many there are.
-3. Nobody dries while they keep to their own rhythm. A weekly visitor isn't a ghost after two days.
+3. Nobody dries while they keep to their own rhythm. A weekly visitor isn't a ghost after two days,
+   however much they chatter. The one exception is in the open question above.
 4. Whoever has stopped turning up loses their face, and dries further down the longer they stay away.
 5. The elephant looks at the most overdue figure, whose last words are underfoot. It looks at me only
    if nobody is overdue.
 6. Nothing that's written in a log can break the picture, and my log is never overwritten.
 7. Someone who came only once is never overdue, and never takes the elephant's eye.
+8. A name's habit is a wait that it really had, and a regular who stops is noticed despite one outage,
+   as README.md defines it.
 
 ## Other rules
 - Someone who came only once came "lately" if that was in the last tenth of the ribbons' time.

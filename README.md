@@ -14,6 +14,9 @@ Open window.svg in a browser. With no file it reads standard input, and with no 
   their count painted on it if there's room. Rest the pointer on a pane or a figure for its numbers.
 - **A name's habit** is the shortest wait that accounts for four fifths of the time between its
   events. So a burst of chatter doesn't shorten it, and a regular weekend off is part of it.
+- **One outage is left out of a habit.** That's a name's longest wait, if it's more than five times as
+  long as each of its other waits, and no longer than all of them together. The four fifths are then of
+  the waits that remain. The ribbon still shows that silence, and every event.
 - **After one and a half habits of silence,** a figure's head turns to clear glass with no face. After
   six, it's clear to the feet.
 - **Someone who came only once** has no habit and is never overdue. Unless they came lately, they stand
@@ -23,8 +26,12 @@ Open window.svg in a browser. With no file it reads standard input, and with no 
 - **A thread of gold** runs from the elephant's eye to whoever has missed the most habits. Their last
   words are on the scroll below. If nobody is overdue, it looks at you.
 
-No log can always tell a visit from a rhythm. A guest who comes back the next day has a habit, and so
-can take the elephant's eye.
+No log can always tell a visit or an absence from a rhythm, so those two rules have limits:
+- A guest who comes back the next day has a habit, and so can take the elephant's eye.
+- Two outages of like length may make a habit, and so does one that's longer than the rest of the
+  name's history.
+- A regular break can pass for an outage until it has happened twice. So a weekly visitor who stays for
+  well over two days at a time may dry early between their second visit and their third.
 
 Silences are judged as of the log's last event, unless you give `--now now` or a time:
 
@@ -57,14 +64,16 @@ beyond about forty, and thousands make a file that's slow to open.
 - A name's panes add up to the number of its events, and a bright pane is one slot long.
 - A name has no habit exactly when it came only once, by the rule above, and the elephant never watches
   such a name.
-- A habit is a wait that the name really had. The function that picks it from the waits follows the
-  four-fifths rule.
+- A habit is a wait that the name really had. It follows the four-fifths rule, on all of the name's
+  waits but an outage.
+- A name with a habit and an outage is drying once it has been silent for a third as long as the
+  outage. If one wait was over half of a name's history, no silence up to that long dries it.
 - A name is drying exactly when its silence is over one and a half habits, and is wholly dry exactly
   from six. With the same habit, a longer silence is never wetter.
 - The elephant watches nobody exactly when nobody is drying, and otherwise it watches someone who is.
   The function that picks them finds one who has missed the most habits.
 
-The rest is only tested: reading the log, gathering events by name, finding the last words, putting
-events in the right slots, and all of the drawing, including that the SVG shows the counts, faces and
-gaze that were worked out, and that text from a log can't break it. That `-o` isn't the log itself is
-checked on each run.
+The rest is only tested: reading the log, gathering events by name and in order, finding the last
+words, putting events in the right slots, and all of the drawing, including that the SVG shows the
+counts, faces and gaze that were worked out, and that text from a log can't break it. That `-o` isn't
+the log itself is checked on each run.

@@ -71,6 +71,15 @@ fn gaps_between(seen: [Time]) -> List<Span> {
   List<Span>.filled_by(seen.size - 1, at => seen[at + 1] - seen[at])
 }
 
+// Leaves out the longest gap if it dwarfs each of the others. It stays if it's longer than all of
+// them together, as the week between a weekly visitor's first two visits is.
+fn without_outage(take gaps: List<Span>) -> List<Span> {
+  at = gaps.find_max_by(gap => gap) else return gaps
+  var others = copy gaps
+  longest = others.remove(at)
+  if others.all(gap => longest > 5 * gap) and longest <= others.sum() { others } else { gaps }
+}
+
 // `seen` is in order. A history that's no longer than `sitting` is a single visit.
 pub fn measure(seen: [Time], sitting: Span, now: Time) -> Rhythm {
   require not seen.is_empty()
@@ -110,7 +119,7 @@ pub fn measure(seen: [Time], sitting: Span, now: Time) -> Rhythm {
   silence = now - latest
   if latest - seen[0] <= sitting { return Rhythm { habit: none, silence } }
 
-  Rhythm { habit: usual_wait(gaps_between(seen)), silence }
+  Rhythm { habit: usual_wait(without_outage(gaps_between(seen))), silence }
 }
 
 // Anyone may be late by half their habit.

@@ -34,6 +34,49 @@ test "a server that beats each minute dries in minutes, despite one old outage" 
   expect after_silence(seen, 6 * minute).dryness() == 100
 }
 
+// The habit, in hours, of a name whose events are these hours apart.
+fn habit_from(waits: [Int]) -> Int? {
+  seen = List<Time>.filled_by(waits.size + 1, at => waits[..at].sum() * hour)
+  after_silence(seen, 0).habit.map(habit => habit / hour)
+}
+
+test "an outage is left out wherever it falls" {
+  var waits = List.filled(6, 1)
+  waits.insert(each(0..=6), 6)
+  expect habit_from(waits) == 1
+}
+
+test "the four-fifths rule applies to the waits that remain" {
+  expect habit_from(List.filled(12, 1) + [3, 3, 16]) == 3
+  expect habit_from(List.filled(16, 1) + [3, 16]) == 1
+}
+
+test "at most one wait is left out, and neither of two that are alike" {
+  expect habit_from(List.filled(30, 1) + [8, 8]) == 8
+  expect habit_from(List.filled(36, 1) + [9, 45]) == 45
+  expect habit_from(List.filled(39, 1) + [10, 10, 51]) == 10
+}
+
+test "the only real wait stays, among events at the same time" {
+  expect habit_from([6]) == 6
+  expect habit_from([0, 6, 0]) == 6
+}
+
+// A weekly visitor who writes hourly for `hours` on each visit.
+fn weekly_stays(visits: Int, hours: Int) -> List<Time> {
+  repeating(7 * day, visits, List.filled_by(hours + 1, at => at * hour))
+}
+
+test "a weekly visitor who stays for days isn't a ghost after two more" {
+  expect after_silence(weekly_stays(2, each(12, 48, 55)), 2 * day).dryness() is none
+  expect after_silence(weekly_stays(each(3, 10), each(55, 56, 96)), 2 * day).dryness() is none
+}
+
+// NOTES.md asks about this. It's the same log as a server's that had one outage.
+test "the wait between just two stays of 56 hours is taken for an outage" {
+  expect after_silence(weekly_stays(2, 56), 0).habit == hour
+}
+
 test "one visit isn't a habit" {
   expect measure([5], 0, day).habit is none
   expect measure([5, 5, 5], 0, day).habit is none
