@@ -93,7 +93,7 @@ pub fn draw(everyone: Crowd, layout: Places) -> Html {
   if everyone.watched is some(lane) {
     x = layout.feet(lane).x
     pointer = [point(x - 26, top + 2), point(x, places.bottom + 1), point(x + 26, top + 2)]
-    parts.push(piece(shapes.polygon(pointer), glass.gold))
+    parts.push("<g class='pointer'>{piece(shapes.polygon(pointer), glass.gold)}</g>")
     parts.push(scroll_for(everyone.people[lane]).draw(x))
   } else {
     parts.push(greeting.draw(middle))

@@ -187,7 +187,8 @@ pub fn sunlight(layout: Places, lane: Size) -> Html {
     piece(petal(head + direction * 30, head + direction * 66, 24), glass.gold.lighter(0.04))
   })
 
-  glass.placed(layout.above(lane, 272), max(layout.scale(), 0.42), [
+  halo = glass.placed(layout.above(lane, 272), max(layout.scale(), 0.42), [
     leaded(2, rays + [piece(circle(head, 44), glass.amber)]),
   ])
+  "<g class='sunlight'>{halo}</g>"
 }
