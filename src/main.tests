@@ -1,6 +1,7 @@
 // These tests run the real main on a simulated machine.
 import server/scenarios { CommandResult, check_all_or_nothing, read_file, run_command }
 import ./times { hour, minute }
+import ./viewer { look_of }
 
 const log = """
   2026-04-01 Ann hello
@@ -90,16 +91,6 @@ fn window_of(lines: Str, options: Str = "") -> Text {
 fn figure_of(svg: Str, name: Str) -> Text {
   rest = svg.cut_text("<g class='commuter'><title>{name}: ").1 else panic("no such commuter")
   rest.cut('\n').0
-}
-
-// A drenched figure stands in a puddle, and a drying one is wet below a waterline.
-fn look_of(svg: Str, name: Str) -> Str {
-  figure = figure_of(svg, name)
-  if figure.contains("class='face'") {
-    if figure.contains("d='M-54-5C") { "drenched" } else { "pale" }
-  } else {
-    if figure.contains("d='M-70 12q") { "clear to the feet" } else { "drying" }
-  }
 }
 
 // `count` lines that are `step` apart.
