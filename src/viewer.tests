@@ -33,6 +33,12 @@ pub fn title(part: Str) -> Text {
   rest.cut('<').0
 }
 
+// The first text that's painted in a part, or else "".
+pub fn painted(part: Str) -> Text {
+  (before, some(_)) = part.cut_text("</text>") else return ""
+  before.cut_last('>').1 else ""
+}
+
 const separators = ascii_set_where(c => c is not '0'..='9' | '.' | '-')
 
 pub fn numbers(text: Str) -> List<F64> {
