@@ -29,6 +29,10 @@ pub type Crowd {
     at < @people.size and @people[at].rhythm.dryness() is not none
   }
 
+  claim if @watched is some(at) {
+    rhythm.is_most_overdue(@people.map(person => person.rhythm), at)
+  }
+
   // Everyone has a habit except those who came only once, and they never take the elephant's eye.
   claim every person in @people { (person.rhythm.habit is none) == came_once(person, @people) }
   claim if @watched is some(at) { at < @people.size and not came_once(@people[at], @people) }

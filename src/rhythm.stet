@@ -155,6 +155,19 @@ fn is_later(a: Rhythm, b: Rhythm) -> Bool {
     and i128(a.silence) * b_habit > i128(b.silence) * a_habit
 }
 
+// Whether nobody has missed more habits than the one at `at`, and nobody before them as many.
+pub spec fn is_most_overdue(rhythms: [Rhythm], at: Int) -> Bool {
+  0 <= at < rhythms.size and rhythms[at].habit is some(habit) and every position, other in rhythms {
+    if other.habit is some(other_habit) {
+      if position < at {
+        other.silence * habit < rhythms[at].silence * other_habit
+      } else {
+        other.silence * habit <= rhythms[at].silence * other_habit
+      }
+    }
+  }
+}
+
 // Returns the position of the most overdue. The first wins a tie.
 pub fn most_overdue(rhythms: [Rhythm]) -> Size? {
   claim (result is none) == rhythms.all(rhythm => rhythm.dryness() is none)
@@ -162,6 +175,8 @@ pub fn most_overdue(rhythms: [Rhythm]) -> Size? {
   claim if result is some(at) {
     every other in rhythms { not is_later(other, rhythms[at]) }
   }
+
+  claim if result is some(at) { is_most_overdue(rhythms, at) }
 
   // The elephant never passes over someone who has a longer silence and no longer a habit.
   claim if result is some(at) and rhythms[at].habit is some(watched_habit) {
