@@ -14,7 +14,6 @@ pub type Standing =
   | passerby  // came once, and not lately
   | drying(Dryness)
 
-// `seen` is in order, and is never empty.
 pub data Person { name: Text, seen: List<Time>, last_words: Text, rhythm: Rhythm }
 
 // `watched` is the position of the person whom the elephant looks at.
@@ -24,6 +23,33 @@ pub type Crowd {
   pub readonly people: List<Person>,
   pub readonly watched: Size?,
 }
+  // Each person's events are in order, and their rhythm is measured from those, as of `now`.
+  claim every person in @people { not person.seen.is_empty() and person.seen.is_sorted() }
+  claim every person in @people {
+    every time in person.seen { @start <= time <= @now }
+  }
+  claim every person in @people { person.rhythm.silence == absence(person, @now) }
+  claim every person in @people {
+    if person.rhythm.habit is some(habit) {
+      rhythm.is_habit(habit, rhythm.waits_between(person.seen))
+    }
+  }
+
+  // Nobody dries before they've been away for as long as they always are.
+  claim every person in @people {
+    if rhythm.waits_between(person.seen).all(wait => wait == 0 or absence(person, @now) <= wait) {
+      person.rhythm.dryness() is none
+    }
+  }
+
+  // A regular who has been away for twice as long as they ever were is drying.
+  claim every person in @people {
+    if rhythm.waits_between(person.seen).all(wait => absence(person, @now) >= 2 * wait) {
+      came_once(person, @people) or person.rhythm.dryness() is not none
+    }
+  }
+
+  // The elephant watches the most overdue, if anyone is drying.
   claim (@watched is none) == @people.all(person => person.rhythm.dryness() is none)
   claim if @watched is some(at) {
     at < @people.size and @people[at].rhythm.dryness() is not none
@@ -36,6 +62,8 @@ pub type Crowd {
   // Everyone has a habit except those who came only once, and they never take the elephant's eye.
   claim every person in @people { (person.rhythm.habit is none) == came_once(person, @people) }
   claim if @watched is some(at) { at < @people.size and not came_once(@people[at], @people) }
+
+spec fn absence(person: Person, now: Int) -> Int { now - (person.seen.last() else 0) }
 
 // The time from the first event of `from` to the last event of `to`.
 spec fn time_spanned(from: Person, to: Person) -> Int {
@@ -95,6 +123,11 @@ pub fn Roll.judge(self, chosen_now: Time?) -> Crowd {
 
 pub fn Crowd.standing(self, person: Person) -> Standing {
   claim (result is :drying(_)) == (person.rhythm.dryness() is not none)
+  claim if result is :drying(dryness) { dryness == person.rhythm.dryness() }
+
+  // Only someone who came once, and before the last tenth of the ribbons' time, is a passerby.
+  claim (result is :passerby)
+    == (person.rhythm.habit is none and 10 * person.rhythm.silence > @now - @start)
 
   if person.rhythm.dryness() is some(dryness) { return :drying(dryness) }
   came_lately = 10 * person.rhythm.silence <= @now - @start

@@ -14,6 +14,13 @@ test "a newcomer is drenched" {
   expect found.standing(found.people[1]) == :drenched
 }
 
+test "one visit is lately if it was in the last tenth of the ribbons' time" {
+  (visit, standing) = each((90 * day, Standing.drenched), (90 * day - 1, Standing.passerby))
+  log = on_days("Ann", [0, 50]) + [Event { time: visit, name: "Bo", words: "" }]
+  found = crowd_of(log, 100 * day)
+  expect found.standing(found.people[1]) == standing
+}
+
 test "a stranger's one burst of chatter doesn't take the elephant's eye from a regular" {
   burst = [0, 1, 2].map(at => Event { time: at * minute, name: "Zed", words: "buy now" })
   expect crowd_of(neighbors() + burst).watched == 1

@@ -9,7 +9,7 @@ pub type Habit = Span where it > 0
 // `habit` is none for a name that has come only once.
 pub data Rhythm { habit: Habit?, silence: Span }
 
-spec fn time_in_gaps_over(gaps: [Span], wait: Int) -> Int {
+spec fn time_in_gaps_over(gaps: [Int], wait: Int) -> Int {
   gaps.sum(gap => if gap > wait { gap } else { 0 })
 }
 
@@ -52,21 +52,38 @@ proof fn splits_at(rising: [Span], at: Int) {
 }
 
 // Whether the gap at `at` is over five times each of the others, and no longer than all of them.
-spec fn is_outage(gaps: [Span], at: Int) -> Bool {
+spec fn is_outage(gaps: [Int], at: Int) -> Bool {
   0 <= at < gaps.size
     and gaps[at] <= gaps.without(at).sum()
     and every other in 0..gaps.size { other == at or gaps[at] > 5 * gaps[other] }
 }
 
 // Whether `wait` is the shortest that accounts for four fifths of the time in `gaps`.
-spec fn is_usual(wait: Int, gaps: [Span]) -> Bool {
+spec fn is_usual(wait: Int, gaps: [Int]) -> Bool {
   5 * time_in_gaps_over(gaps, wait) <= gaps.sum() < 5 * time_in_gaps_over(gaps, wait - 1)
+}
+
+// Whether `habit` is one of these waits, and is the usual one of them all, or of all but an outage.
+pub spec fn is_habit(habit: Int, waits: [Int]) -> Bool {
+  waits.has(habit)
+    and if any at in 0..waits.size { is_outage(waits, at) } {
+      every at in 0..waits.size {
+        if is_outage(waits, at) { is_usual(habit, waits.without(at)) }
+      }
+    } else {
+      is_usual(habit, waits)
+    }
+}
+
+pub spec fn waits_between(seen: [Time]) -> [Int] {
+  range_list(1, seen.size).map(at => seen[at] - seen[at - 1])
 }
 
 fn gaps_between(seen: [Time]) -> List<Span> {
   require not seen.is_empty()
   claim result.size == seen.size - 1
   claim every at, gap in result { gap == seen[at + 1] - seen[at] }
+  claim result == waits_between(seen)
 
   List<Span>.filled_by(seen.size - 1, at => seen[at + 1] - seen[at])
 }
@@ -91,17 +108,8 @@ pub fn measure(seen: [Time], sitting: Span, now: Time) -> Rhythm {
     any at in 1..seen.size { habit == seen[at] - seen[at - 1] }
   }
 
-  // It's the usual wait of them all, or of all but an outage.
-  spec waits = gaps_between(seen)
-  claim if result.habit is some(habit) {
-    if any at in 0..waits.size { is_outage(waits, at) } {
-      every at in 0..waits.size {
-        if is_outage(waits, at) { is_usual(habit, waits.without(at)) }
-      }
-    } else {
-      is_usual(habit, waits)
-    }
-  }
+  spec waits = waits_between(seen)
+  claim if result.habit is some(habit) { is_habit(habit, waits) }
 
   // A regular who stops is noticed within a third of the time that their outage took.
   claim every at, wait in waits {
