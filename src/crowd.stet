@@ -1,13 +1,33 @@
 // Gathers a log's events by name, and says how each name stands.
-import unicode
+import unicode { name_key }
 import ./events { Event }
 import ./rhythm { Dryness, Rhythm }
 import ./times { Span, Time }
 
 type Attendance { name: Text, seen: List<Time> = [], last_spoke: Event? = none }
 
-// The events read so far, in any order.
-pub type Roll { by_name: Map<Text, Attendance> = Map() }
+// The events read so far, in any order. `log` is all of them, line by line, and only proofs keep
+// it.
+pub type Roll {
+  by_name: Map<Text, Attendance> = Map(),
+  log: ProofOnly<List<Event>> = proof_only([]),
+}
+  claim every event in @log { @by_name.has(name_key(event.name)) }
+  claim every key, one in @by_name { key == name_key(one.name) }
+  claim every key, one in @by_name { events_of(@log, key).first()?.name == one.name }
+  claim every key, one in @by_name { one.seen == events_of(@log, key).map(event => event.time) }
+  claim @by_name.values().sum(one => one.seen.size) == @log.size
+
+spec fn events_of(log: [Event], key: Str) -> [Event] {
+  log.filter(event => name_key(event.name) == key)
+}
+
+// Whether `seen` has the time of each of this name's events, and it's spelled as on the first.
+spec fn is_history(name: Str, seen: [Time], log: [Event]) -> Bool {
+  opaque
+  own = events_of(log, name_key(name))
+  own.first()?.name == name and is_permutation(seen, own.map(event => event.time))
+}
 
 pub type Standing =
   | drenched
@@ -80,11 +100,18 @@ spec fn came_once(person: Person, people: [Person]) -> Bool {
 
 pub type Refusal = no_events | event_after_now(Time)
 
-pub fn Roll.new() -> Roll { Roll {} }
+pub fn Roll.new() -> Roll {
+  claim result.log.is_empty()
+
+  Roll {}
+}
 
 pub fn Roll.add(edit self, event: Event) {
+  claim @log == old @log + [event]
+
+  @log = proof_only(@log + [event])
   edit attendance =
-    @by_name.get_or_insert_by(unicode.name_key(event.name), () => Attendance { name: event.name })
+    @by_name.get_or_insert_by(name_key(event.name), () => Attendance { name: event.name })
   attendance.seen.push(event.time)
   is_superseded = attendance.last_spoke is some(other) and other.time > event.time
   if not event.words.is_empty() and not is_superseded { attendance.last_spoke = event }
@@ -96,14 +123,107 @@ fn sitting(event_count: Size, log_span: Span) -> Span {
   min(log_span / 100, if event_count < 100 { 12 * times.hour } else { 30 * times.minute })
 }
 
+// Everyone in order of name, each with their events in order of time.
+fn Roll.in_order(self) -> List<Attendance> {
+  claim every one in result { is_history(one.name, one.seen, @log) }
+  claim every one in result { not one.seen.is_empty() and one.seen.is_sorted() }
+  claim every one in result {
+    every time in one.seen { @log.any(event => event.time == time) }
+  }
+
+  claim every event in @log { result.any(one => one.seen.has(event.time)) }
+  claim every at in 1..result.size { name_key(result[at - 1].name) < name_key(result[at].name) }
+  claim result.sum(one => one.seen.size) == @log.size
+
+  entries = @by_name.entry_list().sorted_by(entry => entry.key[..])
+  prove every entry in entries {
+    @by_name.get(entry.key) is some(one) and identical(one, entry.value)
+  }
+
+  prove every at in 1..entries.size { entries[at - 1].key < entries[at].key } by {
+    permutation_distinct(entries, @by_name.entry_list(), entry => entry.key)
+  }
+
+  prove every event in @log { entries.any(entry => entry.key == name_key(event.name)) }
+  prove entries.sum(entry => entry.value.seen.size) == @log.size by {
+    permutation_sum(entries, @by_name.entry_list(), entry => entry.value.seen.size)
+  }
+
+  var everyone = entries.map(entry => entry.value)
+  for edit attendance in everyone { attendance.seen.sort() }
+  prove everyone.size == entries.size
+  prove every at, one in everyone {
+    one.name == entries[at].value.name and is_permutation(one.seen, entries[at].value.seen)
+  }
+
+  prove every one in everyone { is_history(one.name, one.seen, @log) }
+  prove every one in everyone {
+    every time in one.seen { @log.any(event => event.time == time) }
+  } by {
+    history_has_own_times(one.name, one.seen, @log)
+  }
+
+  prove every event in @log { entries.any(entry => entry.value.seen.has(event.time)) } by {
+    prove events_of(@log, name_key(event.name)).has(event)
+    prove @by_name[name_key(event.name)].seen.has(event.time)
+  }
+
+  prove every at, entry in entries {
+    every time in entry.value.seen { everyone[at].seen.has(time) }
+  }
+
+  everyone
+}
+
+proof fn history_has_own_times(name: Str, seen: [Time], log: [Event]) {
+  require is_history(name, seen, log)
+  claim every time in seen { log.any(event => event.time == time) }
+
+  own = events_of(log, name_key(name))
+  filter_is(log, event => name_key(event.name) == name_key(name))
+  permutation_has_same_items(seen, own.map(event => event.time))
+  prove every event in own { own.map(other => other.time).has(event.time) }
+  prove every time in seen { own.any(event => event.time == time) }
+}
+
 // Judges everyone as of `chosen_now`, or else as of the last event.
 pub fn Roll.judge(self, chosen_now: Time?) -> Crowd {
-  var everyone = @by_name.entry_list().sorted_by(entry => entry.key[..]).map(entry => entry.value)
-  for edit attendance in everyone { attendance.seen.sort() }
+  claim fails
+    == (@log.is_empty() or (chosen_now is some(time) and @log.any(event => event.time > time)))
+
+  // The ribbons run from the log's first event to the chosen time, or else to its last.
+  claim if succeeds { @log.any(event => event.time == result.start) }
+  claim if succeeds and chosen_now is some(time) { result.now == time }
+  claim if succeeds and chosen_now is none { @log.any(event => event.time == result.now) }
+
+  // People stand in order of name, and no name is there twice.
+  claim if succeeds {
+    every at in 1..result.people.size {
+      name_key(result.people[at - 1].name) < name_key(result.people[at].name)
+    }
+  }
+
+  // Each has all of their own events and no others. Those add up to the log, so no name is lost.
+  claim if succeeds {
+    every person in result.people { is_history(person.name, person.seen, @log) }
+  }
+
+  claim if succeeds { result.people.sum(person => person.seen.size) == @log.size }
+
+  everyone = @in_order()
   start = everyone.filter_map(one => one.seen.first()).min() else fail Refusal.no_events
   end = everyone.filter_map(one => one.seen.last()).max() else fail Refusal.no_events
   now = chosen_now else end
   if now < end { fail Refusal.event_after_now(end) }
+
+  prove every one in everyone {
+    every time in one.seen { one.seen[0] <= time <= one.seen[one.seen.size - 1] }
+  }
+
+  prove every one in everyone { start <= one.seen[0] and one.seen[one.seen.size - 1] <= end }
+  prove every one in everyone {
+    every time in one.seen { start <= time <= end }
+  }
 
   people = everyone.map(one => Person {
     name: one.name,

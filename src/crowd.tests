@@ -53,6 +53,20 @@ test "a name is the same in any case" {
   expect found.people.map(person => (person.name, person.seen.size)) == [("Ann", 2)]
 }
 
+// The claims say who is one person by `name_key`, as the code does, so only this tests that choice.
+fn are_one_person(first: Str, second: Str) -> Bool {
+  crowd_of(on_days(first, [0]) + on_days(second, [1])).people.size == 1
+}
+
+test are_one_person {
+  "Émile", "éMILE"        => true
+  "Émile", "E\u{301}mile" => true
+  "Émile", "Emile"        => false
+  "น้อย", "นอย"            => false
+  "db-1", "db-10"         => false
+  "db-1", "db1"           => false
+}
+
 test "the last words are the latest in time, skipping events that have none" {
   log = [(2, "first"), (2, "last"), (1, "earlier"), (3, "")].map(((time, words)) => Event {
     time,
