@@ -17,6 +17,7 @@ pub type Roll {
   claim every key, one in @by_name { events_of(@log, key).first()?.name == one.name }
   claim every key, one in @by_name { one.seen == events_of(@log, key).map(event => event.time) }
   claim @by_name.values().sum(one => one.seen.size) == @log.size
+  claim every key, one in @by_name { spoke_last(one.last_spoke, events_of(@log, key)) }
 
 spec fn events_of(log: [Event], key: Str) -> [Event] {
   log.filter(event => name_key(event.name) == key)
@@ -27,6 +28,28 @@ spec fn is_history(name: Str, seen: [Time], log: [Event]) -> Bool {
   opaque
   own = events_of(log, name_key(name))
   own.first()?.name == name and is_permutation(seen, own.map(event => event.time))
+}
+
+// Whether no other of these events has words and is later, or is as late and on a later line.
+spec fn is_last_spoken(events: [Event], at: Int) -> Bool {
+  0 <= at < events.size and not events[at].words.is_empty() and every line, other in events {
+    other.words.is_empty()
+      or other.time < events[at].time
+      or (other.time == events[at].time and line <= at)
+  }
+}
+
+spec fn spoke_last(found: Event?, events: [Event]) -> Bool {
+  opaque
+  event = found else return events.all(other => other.words.is_empty())
+  any at in 0..events.size { is_last_spoken(events, at) and events[at] == event }
+}
+
+// Someone's last words are empty only if they never had any.
+spec fn are_last_words(words: Str, events: [Event]) -> Bool {
+  opaque
+  if words.is_empty() { return events.all(other => other.words.is_empty()) }
+  any at in 0..events.size { is_last_spoken(events, at) and events[at].words == words }
 }
 
 pub type Standing =
@@ -109,12 +132,38 @@ pub fn Roll.new() -> Roll {
 pub fn Roll.add(edit self, event: Event) {
   claim @log == old @log + [event]
 
+  spec earlier = events_of(@log, name_key(event.name))
+  prove events_of(@log + [event], name_key(event.name)) == earlier + [event]
+  prove every key, _ in @by_name {
+    key == name_key(event.name) or events_of(@log + [event], key) == events_of(@log, key)
+  }
+
+  prove @by_name.has(name_key(event.name)) or earlier.is_empty()
+
   @log = proof_only(@log + [event])
   edit attendance =
     @by_name.get_or_insert_by(name_key(event.name), () => Attendance { name: event.name })
+  proof one_more_event(attendance.last_spoke, earlier, event)
   attendance.seen.push(event.time)
   is_superseded = attendance.last_spoke is some(other) and other.time > event.time
   if not event.words.is_empty() and not is_superseded { attendance.last_spoke = event }
+}
+
+proof fn one_more_event(found: Event?, events: [Event], event: Event) {
+  require spoke_last(found, events)
+  claim if event.words.is_empty() or (found is some(other) and other.time > event.time) {
+    spoke_last(found, events + [event])
+  } else {
+    spoke_last(event, events + [event])
+  }
+
+  if event.words.is_empty() or (found is some(other) and other.time > event.time) {
+    prove every at in 0..events.size {
+      if is_last_spoken(events, at) and events[at] == found { is_last_spoken(events + [event], at) }
+    }
+  } else {
+    prove is_last_spoken(events + [event], events.size)
+  }
 }
 
 // A name's whole history is one visit if it's this short. It's less for a name with many events, or
@@ -134,6 +183,9 @@ fn Roll.in_order(self) -> List<Attendance> {
   claim every event in @log { result.any(one => one.seen.has(event.time)) }
   claim every at in 1..result.size { name_key(result[at - 1].name) < name_key(result[at].name) }
   claim result.sum(one => one.seen.size) == @log.size
+  claim every one in result {
+    spoke_last(one.last_spoke, events_of(@log, name_key(one.name)))
+  }
 
   entries = @by_name.entry_list().sorted_by(entry => entry.key[..])
   prove every entry in entries {
@@ -209,6 +261,13 @@ pub fn Roll.judge(self, chosen_now: Time?) -> Crowd {
   }
 
   claim if succeeds { result.people.sum(person => person.seen.size) == @log.size }
+
+  // Their last words are their own, and the latest that they had.
+  claim if succeeds {
+    every person in result.people {
+      are_last_words(person.last_words, events_of(@log, name_key(person.name)))
+    }
+  }
 
   everyone = @in_order()
   start = everyone.filter_map(one => one.seen.first()).min() else fail Refusal.no_events
