@@ -6,11 +6,10 @@ import ./times { Span, Time }
 
 type Attendance { name: Text, seen: List<Time> = [], last_spoke: Event? = none }
 
-// The events read so far, in any order. `log` is all of them, line by line, and only proofs keep
-// it.
+// The events read so far, in any order of time. Only proofs keep `log`, which has them as read.
 pub type Roll {
   by_name: Map<Text, Attendance> = Map(),
-  log: ProofOnly<List<Event>> = proof_only([]),
+  pub readonly log: ProofOnly<List<Event>> = proof_only([]),
 }
   claim every event in @log { @by_name.has(name_key(event.name)) }
   claim every key, one in @by_name { key == name_key(one.name) }

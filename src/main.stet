@@ -44,6 +44,15 @@ fn open_log(options: Options) -> io.Reader {
 }
 
 fn read_log(options: Options) -> Roll {
+  // Each event that's read goes on the roll, just once, and nothing else does.
+  claim if succeeds {
+    result.log == logs.Reader.read.calls.filter_map(call => call.result else none)
+  }
+
+  // No line is left out unless I allowed that, and then I'm told.
+  claim if succeeds and not options.skip_unreadable { logs.Reader.read never failed }
+  claim fails or logs.Reader.read never failed or io.print_error called
+
   style = events.Style {
     today: Clock.now(),
     time_pattern: options.time_format,
@@ -80,6 +89,10 @@ fn read_log(options: Options) -> Roll {
 }
 
 fn run(options: Options) {
+  // The window is all that's written, and only once the log has been opened safely and read.
+  claim before io.save_or_print(_, _) { open_log returned _ and read_log returned _ }
+  claim never uses files except [files.read, io.save_or_print]
+
   now = chosen_now(options)
   everyone = read_log(options).judge(now) catch crowd.Refusal(refusal) {
     fail match refusal {

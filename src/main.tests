@@ -48,6 +48,8 @@ test "no line is dropped in silence" with scenarios {
     expect skipping.stderr
       == "still-dry: skipped 2 lines, starting with line 7: no time could be read\n"
     expect skipping.stdout == run_command("log").stdout
+    expect run_command("--skip-unreadable", input: "hello?\n{log}").stderr
+      == "still-dry: skipped 1 line, starting with line 1: no time could be read\n"
   })
 }
 

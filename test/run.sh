@@ -31,6 +31,15 @@ expect_exit 2 "$PROGRAM" -o log < log
 expect_text err 'is the log itself'
 cmp log before
 
+# A link is the log too, on either side.
+ln -s log symbolic
+ln log hard
+for arguments in 'log -o symbolic' 'symbolic -o log' 'log -o hard'; do
+  expect_exit 2 "$PROGRAM" $arguments
+  expect_text err 'is the log itself'
+  cmp log before
+done
+
 expect_exit 2 "$PROGRAM" missing
 expect_text err 'no such file or folder'
 
