@@ -1,3 +1,5 @@
+import zone
+
 const songkran = 1_776_070_800_000  // 13 April 2026, 09:00 UTC
 
 fn read_all(log: Str) -> List<Event> {
@@ -48,4 +50,56 @@ test "a damaged line is an event, blank or refused" (position: u8, damage: Char?
   var reader = Reader.new(Style { today: Moment.from_ms(songkran) })
   found = reader.read(damaged) catch _ { return }
   expect found is not none or damaged.is_blank()
+}
+
+type Form = plain | bracketed | unix | syslog | commas | tabs | name_first | headed
+
+// A generated line. It's within the 50 days before Songkran, so that syslog finds its year.
+data Line { seconds_ago: u16, name: Nickname, words: List<Word> }
+
+table Nickname | text: Str {
+  latin        | "Noi"
+  thai         | "น้อย"
+  host         | "db-1.example"
+  number       | "101"
+  like_heading | "user"
+}
+
+table Word | text: Str {
+  greeting | "hi"
+  comma    | "yes,"
+  colon    | "note:"
+  quoted   | "\"so\""
+  date     | "2026-05-01"
+  clock    | "09:30"
+  heading  | "name,time"
+  markup   | "<b>"
+}
+
+fn Line.event(self) -> Event {
+  words = @words.map(word => word.text).join(" ")
+  Event { time: songkran - Int(@seconds_ago) * 61_000, name: @name.text, words }
+}
+
+fn written(event: Event, form: Form) -> Text {
+  at = Moment.from_ms(event.time)
+  (name, words) = (event.name, event.words)
+  cell = "\"{words.replace("\"", "\"\"")}\""
+  match form {
+    :plain => "{zone.format("%F %T", at)} {name}: {words}"
+    :bracketed => "[{at}] <{name}> {words}"
+    :unix => "{event.time / 1000} {name} {words}"
+    :syslog => "{zone.format("%b %e %T", at)} {name} {words}"
+    :commas => "{at},{name},{cell}"
+    :tabs => "{at}\t{name}\t{words}"
+    :name_first => "{name},{at},{cell}"
+    :headed => "{cell},7,{name},{event.time}"
+  }
+}
+
+test "a log in any form reads back as the events that were written" (lines: List<Line>) {
+  form = each(Form.all)
+  log = lines.map(line => line.event())
+  title = if form is :headed { "text,id,who,ts\n" } else { "" }
+  expect read_all(title + log.map(event => written(event, form)).join("\n")) == log
 }
