@@ -32,7 +32,8 @@
 - A syslog time has no year, so it's the latest such time up to a day from the clock's now.
 - `--now` before the last event is refused, since some events would go uncounted.
 - An event is one line. The later lines of a message, and a chat's notices, are unreadable lines.
-- A name that has only invisible characters is no name, so its line is unreadable.
+- A name that has only invisible characters is no name, so its line is unreadable. Words that
+  are wholly invisible are no words.
 - Bytes that aren't UTF-8 are painted as U+FFFD.
 - Clothes, hair and skin are drawn by lot from the name, and say nothing about the person.
 - The same log and options give the same window, apart from `--now now` and syslog's years.

@@ -31,8 +31,12 @@ pub fn Style.parse(self, line: Str) -> Event {
 }
 
 pub fn event(time: Time, name: Str, words: Str) -> Event {
-  if tidy(name).is_blank() { fail Problem.no_name }
-  Event { time, name: tidy(name), words: tidy(words) }
+  if is_invisible(name) { fail Problem.no_name }
+  Event { time, name: tidy(name), words: if is_invisible(words) { "" } else { tidy(words) } }
+}
+
+fn is_invisible(text: Str) -> Bool {
+  text.chars.all(c => c.is_space() or c.is_unsafe_to_print() or unicode.is_default_ignorable(c))
 }
 
 // Chat exports put invisible direction marks around their fields.

@@ -30,6 +30,14 @@ expect parse("2026-04-13 09:00") fails :no_name
 expect parse("2026-04-13 09:00 <> hi") fails :no_name
 expect parse("2026-04-13 \u{200d} hi") fails :no_name
 
+test "what's wholly invisible is no name, and no words" {
+  unseen = each("\u{ad}", "\u{fe0f}", "\u{3164}", "\u{200d} \u{200e}\u{2060}")
+  expect parse("2026-04-13 <{unseen}> hi") fails :no_name
+  expect parse("2026-04-13 Noi {unseen}").words == ""
+}
+
+expect parse("2026-04-13 ❤\u{fe0f} ❤\u{fe0f}").words == "❤\u{fe0f}"
+
 test "any line is an event with a name, or is refused" (start: Text, rest: Text, is_timed: Bool) {
   found = parse(if is_timed { "2026-04-13 {start} {rest}" } else { start + rest }) catch _ {
     return
