@@ -32,6 +32,7 @@
 - A syslog time has no year, so it's the latest such time up to a day from the clock's now.
 - `--now` before the last event is refused, since some events would go uncounted.
 - An event is one line. The later lines of a message, and a chat's notices, are unreadable lines.
+  So is a line that has several events with only carriage returns between them.
 - A name that has only invisible characters is no name, so its line is unreadable. Words that
   are wholly invisible are no words.
 - Bytes that aren't UTF-8 are painted as U+FFFD.

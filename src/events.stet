@@ -8,6 +8,7 @@ pub table Problem | message: LogLine {
   no_time         | "no time could be read"
   no_name         | "there's a time but no name"
   no_speaker      | "there's no colon after a name"
+  run_together    | "it has several events, with only carriage returns between them"
 }
 
 // How a log is written.

@@ -19,6 +19,11 @@ pub fn Reader.new(style: Style) -> Reader { Reader { style } }
 pub fn Reader.read(edit self, line: Str) -> Event? {
   if events.tidy(line).is_empty() { return none }
 
+  // Otherwise a log whose lines end in CR alone would be one event, with the rest as its words.
+  if line.has('\r') and line.split('\r').filter(part => @is_event(part)).size > 1 {
+    fail Problem.run_together
+  }
+
   // Only a line that isn't an event can be a heading, and a log that began plain stays plain.
   event = @event(line) catch problem {
     if @has_events and @columns is none { fail problem }
@@ -36,6 +41,11 @@ fn Reader.event(self, line: Str) -> Event {
   if @style.is_chat { return @style.parse(line) }
   if bare_row(@style, line, time_at: 0) is some(event) { return event }
   @style.parse(line) catch problem { bare_row(@style, line, time_at: 1) else fail problem }
+}
+
+fn Reader.is_event(self, line: Str) -> Bool {
+  _ = @event(line) catch _ { return false }
+  true
 }
 
 // A row whose quotes aren't valid CSV is split at every comma.

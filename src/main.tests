@@ -53,6 +53,20 @@ test "no line is dropped in silence" with scenarios {
   })
 }
 
+test "lines that end in a carriage return alone aren't taken for one event" with scenarios {
+  with_tool(() => {
+    lines =
+      each(log, "2026-04-01,Bo,hi\n2026-04-02,Bo", "time,name,text\n2026-04-01,Bo\n2026-04-02,Bo")
+    expect run_command("", input: lines.replace("\n", "\r")) == refusal(
+      1,
+      "line 1: it has several events, with only carriage returns between them (--skip-unreadable leaves such lines out)",
+    )
+
+    // A progress bar's returns are only part of its words.
+    expect run_command("", input: "2026-04-01 db 10%\r50%\r\r\n").stdout.contains("1 event from")
+  })
+}
+
 test "each refusal has its message and exit code" with scenarios {
   with_tool(() => {
     expect run_command("", input: "\n") == refusal(1, "the log has no events")
