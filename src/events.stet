@@ -96,7 +96,7 @@ fn is_clock(word: Str) -> Bool {
 }
 
 // AM and PM count, so that such a time is refused, and isn't read as a visit by someone called PM.
-fn is_offset(word: Str) -> Bool {
+pub fn is_offset(word: Str) -> Bool {
   if word is "UTC" | "GMT" | "AM" | "PM" { return true }
   word.bytes is ['+' | '-', '0'..='9', '0'..='9', '0'..='9', '0'..='9']
     | ['+' | '-', '0'..='9', '0'..='9', ':', '0'..='9', '0'..='9']

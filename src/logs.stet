@@ -82,7 +82,7 @@ fn bare_row(style: Style, line: Str, time_at: Int) -> Event? {
     (mark, joiner) = if separator is :tab { ("\t", " ") } else { (",", ",") }
     if not line.contains(mark) { continue }
     cells = separator.cells(line)
-    if cells.size < 2 or (separator is :comma and starts_with_milliseconds(cells[1])) { continue }
+    if cells.size < 2 or (separator is :comma and starts_with_fraction(cells[1])) { continue }
     time = style.whole_time(events.tidy(cells[time_at])) else continue
     return events.event(time, cells[1 - time_at], cells[2..].join(joiner))
   }
@@ -90,7 +90,12 @@ fn bare_row(style: Style, line: Str, time_at: Int) -> Event? {
   none
 }
 
-// Python and Java log a time as 09:00:00,123.
-fn starts_with_milliseconds(cell: Str) -> Bool {
-  cell.bytes is ['0'..='9', '0'..='9', '0'..='9', ' ', ..]
+const digits = ascii_set("0123456789")
+
+// Python and Java log a time as 09:00:00,123, and GNU date as 09:00:00,123456789+07:00.
+fn starts_with_fraction(cell: Str) -> Bool {
+  (word, some(_)) = cell.cut(' ') else return false
+  places = word.bytes.skip(0, digits)
+  zone = word[places..]
+  places is 3 | 6 | 9 and (zone is "" | "Z" or events.is_offset(zone))
 }

@@ -30,6 +30,18 @@ test "a comma doesn't make a plain line a table" {
   expect read_all("2026-04-13 09:00 Noi let's say,2026-05-01")[0].name == "Noi"
 }
 
+test "a fraction of a second after a comma isn't a name" {
+  time = each(
+    "2026-04-13 09:00:00,250000",
+    "2026-04-13T09:00:00,250Z",
+    "2026-04-13T16:00:00,250000000+07:00",
+  )
+  expect read_all("{time} db-1 up") == [Event { time: songkran + 250, name: "db-1", words: "up" }]
+
+  name = each("1234 Main St", "101-b west", "123456")
+  expect read_all("2026-04-13 09:00:00,{name},up") == [Event { time: songkran, name, words: "up" }]
+}
+
 test "an event isn't mistaken for a heading" {
   expect read_all("2026-04-13,user,time")[0].name == "user"
   expect read_all("2026-04-13 Noi send the,name,time")[0].name == "Noi"
