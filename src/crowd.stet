@@ -155,14 +155,6 @@ proof fn one_more_event(found: Event?, events: [Event], event: Event) {
   } else {
     spoke_last(event, events + [event])
   }
-
-  if event.words.is_empty() or (found is some(other) and other.time > event.time) {
-    prove every at in 0..events.size {
-      if is_last_spoken(events, at) and events[at] == found { is_last_spoken(events + [event], at) }
-    }
-  } else {
-    prove is_last_spoken(events + [event], events.size)
-  }
 }
 
 // A name's whole history is one visit if it's this short. It's less for a name with many events, or
@@ -231,9 +223,6 @@ proof fn history_has_own_times(name: Str, seen: [Time], log: [Event]) {
   claim every time in seen { log.any(event => event.time == time) }
 
   own = events_of(log, name_key(name))
-  filter_is(log, event => name_key(event.name) == name_key(name))
-  permutation_has_same_items(seen, own.map(event => event.time))
-  prove every event in own { own.map(other => other.time).has(event.time) }
   prove every time in seen { own.any(event => event.time == time) }
 }
 

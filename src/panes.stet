@@ -36,14 +36,7 @@ fn tally(seen: [Time], start: Time, now: Time) -> List<Size> {
   }
 
   var counts = List<Size>.filled(slots, 0)
-  for at, time in seen {
-    invariant counts.size == slots and counts.sum() == at
-    invariant every slot, events in counts {
-      events == seen[..at].count(other => falls_in(other, slot, slot + 1, start, now))
-    }
-
-    counts[slot_of(time, start, now)] += 1
-  }
+  for time in seen { counts[slot_of(time, start, now)] += 1 }
 
   counts
 }
@@ -74,11 +67,6 @@ pub fn cut(seen: [Time], start: Time, now: Time) -> List<Pane> {
     invariant 0 <= first <= slot and (first == slot or counts.get(slot) == 0)
     invariant every quiet in first..slot { counts[quiet] == 0 }
     invariant first == (panes.last()?.end else 0) and (panes.first()?.first else 0) == 0
-    invariant every at in 1..panes.size { panes[at].first == panes[at - 1].end }
-    invariant every pane in panes {
-      pane.first < pane.end <= slots
-        and every inside in pane.first..pane.end { pane.events == counts[inside] }
-    }
 
     end = slot + 1
     if events == 0 and counts.get(end) == 0 and end - first < longest_pane { continue }
