@@ -226,6 +226,26 @@ proof fn history_has_own_times(name: Str, seen: [Time], log: [Event]) {
   prove every time in seen { own.any(event => event.time == time) }
 }
 
+// The times of the first event and the last.
+fn extent(everyone: [Attendance]) -> (Time, Time)? {
+  proved require every one in everyone { not one.seen.is_empty() and one.seen.is_sorted() }
+  claim (result is none) == everyone.is_empty()
+  claim if result is some((start, end)) {
+    everyone.any(one => one.seen.first() == start) and everyone.any(one => one.seen.last() == end)
+  }
+
+  claim if result is some((start, end)) {
+    every one in everyone {
+      every time in one.seen { start <= time <= end }
+    }
+  }
+
+  start = try everyone.filter_map(one => one.seen.first()).min()
+  end = try everyone.filter_map(one => one.seen.last()).max()
+  prove every one in everyone { start <= one.seen[0] and one.seen[one.seen.size - 1] <= end }
+  (start, end)
+}
+
 // Judges everyone as of `chosen_now`, or else as of the last event.
 pub fn Roll.judge(self, chosen_now: Time?) -> Crowd {
   claim fails
@@ -258,19 +278,12 @@ pub fn Roll.judge(self, chosen_now: Time?) -> Crowd {
   }
 
   everyone = @in_order()
-  start = everyone.filter_map(one => one.seen.first()).min() else fail Refusal.no_events
-  end = everyone.filter_map(one => one.seen.last()).max() else fail Refusal.no_events
+  (start, end) = extent(everyone) else fail Refusal.no_events
+  prove @log.any(event => event.time == start) and @log.any(event => event.time == end)
+  prove every event in @log { event.time <= end }
+
   now = chosen_now else end
   if now < end { fail Refusal.event_after_now(end) }
-
-  prove every one in everyone {
-    every time in one.seen { one.seen[0] <= time <= one.seen[one.seen.size - 1] }
-  }
-
-  prove every one in everyone { start <= one.seen[0] and one.seen[one.seen.size - 1] <= end }
-  prove every one in everyone {
-    every time in one.seen { start <= time <= end }
-  }
 
   people = everyone.map(one => Person {
     name: one.name,
@@ -278,6 +291,11 @@ pub fn Roll.judge(self, chosen_now: Time?) -> Crowd {
     last_words: one.last_spoke?.words else "",
     rhythm: rhythm.measure(one.seen, sitting(one.seen.size, end - start), now),
   })
+
+  prove every at, one in everyone { people[at].seen == one.seen }
+  prove every one in everyone {
+    are_last_words(one.last_spoke?.words else "", events_of(@log, name_key(one.name)))
+  }
 
   prove any from in people { from.seen.first() == start }
   prove any to in people { to.seen.last() == end }
