@@ -17,6 +17,14 @@ pub fn Reader.new(style: Style) -> Reader { Reader { style } }
 
 // Returns none for a blank line or a heading.
 pub fn Reader.read(edit self, line: Str) -> Event? {
+  // No other line is passed over in silence, and a log that began plain has no headings.
+  claim if succeeds and result is none and not events.tidy(line).is_empty() {
+    (old @columns is not none or not old @has_events)
+      and (heading(:comma, line) is not none or heading(:tab, line) is not none)
+  }
+
+  claim if succeeds and result is not none { @has_events }
+
   if events.tidy(line).is_empty() { return none }
 
   // Otherwise a log whose lines end in CR alone would be one event, with the rest as its words.
