@@ -6,16 +6,21 @@
   can be the same as a server's with one outage. Rules 3 and 8 then ask for opposite things. The outage
   rule is followed as written, so they dry early until their third visit. So does someone who works
   days of over twelve hours, on their second weekend.
+- **Should `-o` refuse to replace a file that isn't an SVG?** Rule 6 says that my log is never
+  overwritten, but a log that comes through a pipe can't be recognized, so `cat log | still-dry -o log`
+  replaces it. Refusing would close that, but would also stop `-o` from replacing other old files, as
+  it does today.
 
 ## Rules that must always hold
 1. Every event is counted, even when crowded panes merge. No line is dropped without my being told.
 2. Every name is one commuter with one ribbon, however many there are.
 3. Nobody dries while they keep to their own rhythm. A weekly visitor isn't a ghost after two days,
-   however much they chatter. The one exception is in the open question above.
+   however much they chatter. The one exception is in the first open question.
 4. Whoever has stopped turning up loses their face, and dries further down the longer they stay away.
 5. The elephant looks at the most overdue figure, whose last words are underfoot. It looks at me only
    if nobody is overdue.
 6. Nothing that's written in a log can break the picture, and my log is never overwritten.
+   The one exception is in the second open question.
 7. Someone who came only once is never overdue, and never takes the elephant's eye.
 8. A name's habit is a wait that it really had, and a regular who stops is noticed despite one outage,
    as README.md defines it.
@@ -25,6 +30,8 @@
 - Names that differ only in case are one person, spelled as on their first line. People stand in
   order of name, and the first wins a tie for most overdue.
 - A name is one word, unless it's in `<>` or quotes, in a table's cell, or read with `--chat`.
+- A table's heading may be repeated or changed on a later line. Cells beyond it are ignored, so under
+  a heading, words that have commas need quotes.
 - The last words are from the latest event that had any, and the later line wins a tie. Words beyond
   four rows end in "…", and a long name loses its middle. Both are whole under the pointer.
 - Times are kept to the millisecond, and shown in UTC. One with no offset is in UTC. A Unix time has

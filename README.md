@@ -61,19 +61,51 @@ A million events take about a second. Every name is drawn, at some 20 KB each, s
 beyond about forty, and thousands make a file that's slow to open.
 
 ## What's proved
-- A name's panes add up to the number of its events, and a bright pane is one slot long.
-- A name has no habit exactly when it came only once, by the rule above, and the elephant never watches
-  such a name.
+The proofs start with the events that the lines were read as, and end with the numbers that the
+drawing is given. They cover every run that doesn't panic or run out of memory.
+
+**The log**
+- Every event that's read is counted once. An unreadable line stops the run, unless
+  `--skip-unreadable` is given, and then a message is printed. Only a blank line or a table's heading
+  is passed over in silence.
+- Every name is one person, in order of name, spelled as on its first line. Each has all of their own
+  events, in order of time, and no others.
+- A person's last words are from their own latest event that had any, and the later line wins a tie.
+- The ribbons' time runs from the first event to the chosen now, or else to the last event. Events
+  that were read are refused exactly when there are none, or one is after the chosen now.
+- The window isn't saved or printed until the log has been read.
+
+**The panes**
+- A name's panes fill its ribbon with no gap or overlap, and add up to the number of its events. Each
+  holds just the events of its own time, and a bright pane is one slot long.
+
+**Habits and drying**
+- A name has no habit exactly when it came only once, by the rule above. Such a name is a passerby
+  exactly when it didn't come lately.
 - A habit is a wait that the name really had. It follows the four-fifths rule, on all of the name's
-  waits but an outage.
-- A name with a habit and an outage is drying once it has been silent for a third as long as the
-  outage. If one wait was over half of a name's history, no silence up to that long dries it.
+  own waits but an outage. Its silence runs from its own last event to now.
 - A name is drying exactly when its silence is over one and a half habits, and is wholly dry exactly
   from six. With the same habit, a longer silence is never wetter.
-- The elephant watches nobody exactly when nobody is drying, and otherwise it watches someone who is.
-  The function that picks them finds one who has missed the most habits.
+- Nobody dries within the shortest wait that they've had. If one wait was over half of a name's
+  history, no silence up to that long dries it.
+- A name with a habit is drying once it has been silent for twice its longest wait, or for a third as
+  long as its outage.
 
-The rest is only tested: reading the log, gathering events by name and in order, finding the last
-words, putting events in the right slots, and all of the drawing, including that the SVG shows the
-counts, faces and gaze that were worked out, and that text from a log can't break it. That `-o` isn't
-the log itself is checked on each run.
+**The elephant**
+- It watches nobody exactly when nobody is drying. Otherwise it watches whoever has missed the most
+  habits, and the first of them in a tie. It never watches a name that came only once.
+
+## What's only tested
+- **Reading a line:** its time, name and words, and whether it's blank or a heading. Generated logs
+  are read back in eight forms.
+- **The command around it:** that every line is looked at, that the options and each stage's results
+  are passed on, and what the messages say.
+- **Which spellings are one name.** The proofs take that from the same library call as the code.
+- **All of the drawing.** The tests read the finished SVG back, on sample crowds. They check where the
+  eyes, the thread, the sunlight and the scroll point, each figure's colors, face and waterline, and
+  each pane's place, color and count. They don't render it, or check the ornament.
+- **That text from a log can't break the picture,** with a strict XML parser.
+
+## What's checked on each run
+`-o` is refused if it's the log itself, by any name or link, or by `< log`. A log that comes through a
+pipe can't be recognized, so `cat log | ./still-dry -o log` does overwrite it.
