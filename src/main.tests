@@ -86,6 +86,14 @@ test "the log is never overwritten" with scenarios {
   })
 }
 
+test "a log that's piped in isn't overwritten" with scenarios {
+  with_tool(() => {
+    expect run_command("-o log", input: log)
+      == refusal(2, "--out isn't a window, and may be the log that's piped in")
+    expect read_file("log") == log
+  })
+}
+
 test "whatever fails, a saved window is the old one or the new one" with scenarios {
   with_tool(() => check_all_or_nothing("log -o old.svg"))
 }
