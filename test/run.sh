@@ -45,3 +45,31 @@ expect_text err 'no such file or folder'
 
 expect_exit 0 "$PROGRAM" --help
 expect_text out usage
+
+# However the log gets here, and whatever --out calls it, it's refused and the log is as it was.
+printf '\n' | cat - before > spaced
+gzip -c before > zipped
+for original in before spaced zipped; do
+  for out in log ./log symbolic hard; do
+    for command in \
+      'gzip -cdf log | "$PROGRAM"' \
+      'gzip -cdf log | grep Bo | "$PROGRAM" -' \
+      'gzip -cdf log | "$PROGRAM" /dev/stdin' \
+      'exec <> log; "$PROGRAM"' \
+      'exec < log; read -r first; "$PROGRAM"'
+    do
+      cat "$original" > log
+      expect_exit 2 sh -c "$command -o $out"
+      cmp log "$original"
+    done
+  done
+done
+
+# A piped log can still be drawn into a new file, an empty one, an earlier window or a pipe.
+: > empty.svg
+echo '2026-04-01 Cat' | "$PROGRAM" -o earlier.svg
+for out in new.svg empty.svg earlier.svg; do
+  cat before | "$PROGRAM" -o "$out"
+  cmp "$out" window.svg
+done
+cat before | "$PROGRAM" -o /dev/stdout | cmp - window.svg
