@@ -6,10 +6,6 @@
   can be the same as a server's with one outage. Rules 3 and 8 then ask for opposite things. The outage
   rule is followed as written, so they dry early until their third visit. So does someone who works
   days of over twelve hours, on their second weekend.
-- **Should `-o` refuse to replace a file that isn't an SVG?** Rule 6 says that my log is never
-  overwritten, but a log that comes through a pipe can't be recognized, so `cat log | still-dry -o log`
-  replaces it. Refusing would close that, but would also stop `-o` from replacing other old files, as
-  it does today.
 
 ## Rules that must always hold
 1. Every event is counted, even when crowded panes merge. No line is dropped without my being told.
@@ -20,7 +16,6 @@
 5. The elephant looks at the most overdue figure, whose last words are underfoot. It looks at me only
    if nobody is overdue.
 6. Nothing that's written in a log can break the picture, and my log is never overwritten.
-   The one exception is in the second open question.
 7. Someone who came only once is never overdue, and never takes the elephant's eye.
 8. A name's habit is a wait that it really had, and a regular who stops is noticed despite one outage,
    as README.md defines it.

@@ -108,4 +108,5 @@ drawing is given. They cover every run that doesn't panic or run out of memory.
 
 ## What's checked on each run
 `-o` is refused if it's the log itself, by any name or link, or by `< log`. A log that comes through a
-pipe can't be recognized, so `cat log | ./still-dry -o log` does overwrite it.
+pipe can't be recognized, so `-o` then replaces only an earlier window or an empty file. The shell's own
+`> log` and `>> log` aren't checked.

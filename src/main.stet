@@ -32,14 +32,27 @@ fn chosen_now(options: Options) -> Time? {
   found else fail Failure.bad_request("--now needs a time such as 2026-04-13T09:00, or \"now\"")
 }
 
-// Refuses a log that saving the window would replace, even if it comes by `< log`.
-fn open_log(options: Options) -> io.Reader {
-  opened = if options.log?.path() is some(path) { io.open(path) } else { io.open_stdin() }
-  file = take opened else return io.stdin()
-  if options.out?.path() is some(out) and io.stat(out) is some(existing) {
-    if existing.is_same_file(file.stat()) { fail Failure.bad_request("--out is the log itself") }
+// Refuses an `out` that may be the log. A pipe doesn't say which file it was filled from, so a
+// piped log may only replace a window.
+fn spare_log(log: io.File?, out: Path) {
+  existing = io.stat(out) else return
+  if log is some(file) {
+    source = file.stat()
+    if existing.is_same_file(source) { fail Failure.bad_request("--out is the log itself") }
+    if source.kind is :file { return }
   }
 
+  if existing.kind is not :file or existing.size == 0 { return }
+  start = io.open(out).read_exact(0, window.opening.size) else []
+  if start != window.opening.bytes {
+    fail Failure.bad_request("--out isn't a window, and may be the log that's piped in")
+  }
+}
+
+fn open_log(options: Options) -> io.Reader {
+  opened = if options.log?.path() is some(path) { io.open(path) } else { io.open_stdin() }
+  if options.out?.path() is some(out) { spare_log(opened, out) }
+  file = take opened else return io.stdin()
   file.into_reader()
 }
 

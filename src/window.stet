@@ -10,6 +10,9 @@ import ./places
 import ./scenery
 import ./spray
 
+// How every window begins.
+pub const opening = "<svg xmlns="
+
 pub fn draw(everyone: Crowd) -> Text {
   svg: Html = """
     <svg xmlns="http://www.w3.org/2000/svg" viewBox="0 0 {frame.width} {frame.height}" role="img"
