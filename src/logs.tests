@@ -42,6 +42,26 @@ test "a fraction of a second after a comma isn't a name" {
   expect read_all("2026-04-13 09:00:00,{name},up") == [Event { time: songkran, name, words: "up" }]
 }
 
+test "the rest of a time isn't a commuter" {
+  line = each(
+    "2026-04-13 11:00:00 CEST Noi hi",
+    "2026-04-13 09:00 pm Noi hi",
+    "2026-04-13  09:00 Noi hi",
+    "2026-04-13,09:00,Noi,hi",
+  )
+  expect read_all(line) fails :no_time
+}
+
+test "a time ends where the name begins" {
+  (line, name, fraction) = each(
+    ("2026-04-13 16:00:00 +07 Noi up", "Noi", 0),
+    ("Apr 13 09:00:00.250000 db-1 up", "db-1", 250),
+    ("66812345678,2026-04-13 09:00,up", "66812345678", 0),
+    ("2026-04-13 09:00,101 Main St,up", "101 Main St", 0),
+  )
+  expect read_all(line) == [Event { time: songkran + fraction, name, words: "up" }]
+}
+
 test "an event isn't mistaken for a heading" {
   expect read_all("2026-04-13,user,time")[0].name == "user"
   expect read_all("2026-04-13 Noi send the,name,time")[0].name == "Noi"
