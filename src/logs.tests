@@ -135,3 +135,54 @@ test "a log in any form reads back as the events that were written" (lines: List
   title = if form is :headed { "text,id,who,ts\n" } else { "" }
   expect read_all(title + log.map(event => written(event, form)).join("\n")) == log
 }
+
+// Ways that programs write 09:00 UTC on Songkran, whether or not the reader knows them.
+fn any_spelling() -> Text {
+  (clock, zone_name) = each(
+    ("09:00", ""),
+    ("9:00", ""),
+    ("09:00:00.000000", ""),
+    ("09:00:00,0000000", ""),
+    ("09:00:00", " UTC"),
+    ("09:00:00", " utc"),
+    ("09:00:00", " +0000 UTC"),
+    ("16:00:00", " +07"),
+    ("16:00:00", "  +0700"),
+    ("16:00:00", " +0700 +07"),
+    ("16:00:00", " ICT"),
+    ("16:00:00", " UTC+7"),
+    ("05:00:00", " EDT"),
+    ("05:00:00", " GMT-0400"),
+    ("09:00:00", " AM"),
+    ("09:00:00", " am"),
+    ("09:00:00", " a.m."),
+  )
+  match each(0..4) {
+    0 => "2026-04-13{each("T", " ", "  ", ",", ", ", "\t", " - ")}{clock}{zone_name}"
+    1 => "Apr 13 {clock}{zone_name}"
+    2 => "[2026-04-13 {clock}{zone_name}]"
+    else => "[2026-04-13] [{clock}{zone_name}]"
+  }
+}
+
+test "however a time is spelled, its line is read rightly or refused" {
+  time = any_spelling()
+  line = each("{time} Noi hi", "{time} - Noi: hi", "{time},Noi,hi", "{time}\tNoi\thi")
+
+  // Digits that fill a cell are a name, as a test above asks.
+  if line.contains(",0000000,") { return }
+  found = read_all(line) catch _ { return }
+  expect found == [Event { time: songkran, name: "Noi", words: "hi" }]
+}
+
+test "a name that's a little like a time is still a name" {
+  name = each("Am", "Cat", "WEST", "Z", "+20", "10.0.0.1", "00:11:22:33:44:55", "66812345678")
+  event = Event { time: songkran, name, words: "hi" }
+  expect read_all(written(event, each(Form.all.filter(form => form is not :headed)))) == [event]
+}
+
+test "a name that's just like part of a time can be marked as a name" {
+  name = each("pm", "AM", "EST")
+  marked = each(" {name}: hi", " <{name}> hi", " \"{name}\" hi", ",{name},hi")
+  expect read_all("2026-04-13 09:00{marked}") == [Event { time: songkran, name, words: "hi" }]
+}
