@@ -25,6 +25,9 @@
 - Names that differ only in case are one person, spelled as on their first line. People stand in
   order of name, and the first wins a tie for most overdue.
 - A name is one word, unless it's in `<>` or quotes, in a table's cell, or read with `--chat`.
+- A line is unreadable if a clock or a date stands where its name should, or if a plain line's time runs
+  on into AM, PM or a common zone such as CEST. `--time-format` can read those, as in `'%F %T CEST'`.
+  Someone who's really called PM or EST needs a colon, `<>`, quotes or `--time-format`.
 - A table's heading may be repeated or changed on a later line. Cells beyond it are ignored, so under
   a heading, words that have commas need quotes.
 - The last words are from the latest event that had any, and the later line wins a tie. Words beyond

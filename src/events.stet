@@ -22,6 +22,10 @@ pub data Style {
 pub fn Style.parse(self, line: Str) -> Event {
   (time, after) = @leading_time(tidy(line)) else fail Problem.no_time
   rest = tidy(tidy(after).trim_prefix("- "))
+
+  // A time that's only partly read would be wrong, and the rest of it would become a commuter.
+  if @time_pattern is none and continues_time(rest) { fail Problem.no_time }
+
   if not @is_chat {
     (name, words) = cut_name(rest)
     return event(time, name, words)
@@ -29,6 +33,11 @@ pub fn Style.parse(self, line: Str) -> Event {
 
   (name, some(words)) = rest.cut(':') else fail Problem.no_speaker
   event(time, name, words)
+}
+
+fn continues_time(rest: Str) -> Bool {
+  (word, _) = unicode.split_prefix_where(rest, c => c != ',' and not c.is_space())
+  rest.starts_with(",") or times.is_when(word) or times.is_suffix(word)
 }
 
 pub fn event(time: Time, name: Str, words: Str) -> Event {
@@ -52,16 +61,15 @@ fn Style.leading_time(self, line: Str) -> (Time, Str)? {
   }
 
   if @time_pattern is some(pattern) { return leading_match(pattern, line) }
-  end = if line.bytes is ['A'..='Z', ..] {
-    line.first_bytes(syslog_size).size
-  } else {
-    iso_size(line)
-  }
-
+  end = if line.bytes is ['A'..='Z', ..] { syslog_size(line) } else { iso_size(line) }
   (try @whole_time(line[..end]), line[end..])
 }
 
-const syslog_size = 15
+// The clock is the word that follows a date such as "Apr 13 ".
+fn syslog_size(line: Str) -> Size {
+  date = line.first_bytes(7)
+  date.size + unicode.split_prefix_where(line[date.size..], c => not c.is_space()).0.size
+}
 
 pub fn Style.whole_time(self, text: Str) -> Time? {
   if @time_pattern is some(pattern) { return times.parse_as(pattern, text) }
@@ -84,23 +92,12 @@ fn iso_size(line: Str) -> Size {
   // A word only joins the time if it's shaped like a clock or an offset. ISO 8601 alone would read
   // a name such as 12 or +20 as an hour or an offset.
   var end = line.bytes.find_or_end(' ')
-  if is_clock(word_after(line, end)) { end += 1 + word_after(line, end).size }
-  if is_offset(word_after(line, end)) { end += 1 + word_after(line, end).size }
+  if times.is_clock(word_after(line, end)) { end += 1 + word_after(line, end).size }
+  if times.is_offset(word_after(line, end)) { end += 1 + word_after(line, end).size }
   end
 }
 
 fn word_after(line: Str, at: Size) -> Str { line[at..].trim_prefix(" ").cut(' ').0 }
-
-fn is_clock(word: Str) -> Bool {
-  word.bytes is ['0'..='9', '0'..='9', ':', '0'..='9', ..] | ['0'..='9', ':', '0'..='9', ..]
-}
-
-// AM and PM count, so that such a time is refused, and isn't read as a visit by someone called PM.
-pub fn is_offset(word: Str) -> Bool {
-  if word is "UTC" | "GMT" | "AM" | "PM" { return true }
-  word.bytes is ['+' | '-', '0'..='9', '0'..='9', '0'..='9', '0'..='9']
-    | ['+' | '-', '0'..='9', '0'..='9', ':', '0'..='9', '0'..='9']
-}
 
 // A name is one word, unless it's in angle brackets or quotes.
 fn cut_name(text: Str) -> (Str, Str) {

@@ -61,6 +61,13 @@ test "a chat export has its own form of time, and names with spaces" {
 expect Style { ..usual, is_chat: true }.parse("2026-04-13 Noi joined") fails :no_speaker
 expect Style { ..usual, time_pattern: "%s" }.parse("5 db").time == 5000
 
+test "a pattern has the last word on where a time ends" {
+  (pattern, line) =
+    each(("%F %R CEST", "2026-04-13 09:00 CEST EST"), ("%F %R", "2026-04-13 09:00 EST"))
+  expect Style { ..usual, time_pattern: pattern }.parse(line)
+    == Event { time: songkran, name: "EST", words: "" }
+}
+
 test "no part of a time is taken for a name" {
   expect parse("2026-04-13 09:00:00 UTC Noi") == Event { time: songkran, name: "Noi", words: "" }
   expect parse(each("2026-04-13 9:00 Noi", "2026-04-13 09:00 PM Noi")) fails :no_time

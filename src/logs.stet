@@ -1,6 +1,7 @@
 // Reads a log a line at a time, whether it's plain text or a table with commas or tabs.
 import csv
 import ./events { Event, Problem, Style }
+import ./times
 
 type Separator = comma | tab
 
@@ -90,20 +91,26 @@ fn bare_row(style: Style, line: Str, time_at: Int) -> Event? {
     (mark, joiner) = if separator is :tab { ("\t", " ") } else { (",", ",") }
     if not line.contains(mark) { continue }
     cells = separator.cells(line)
-    if cells.size < 2 or (separator is :comma and starts_with_fraction(cells[1])) { continue }
+    if cells.size < 2 or (separator is :comma and splits_seconds(cells[0], cells[1])) { continue }
     time = style.whole_time(events.tidy(cells[time_at])) else continue
-    return events.event(time, cells[1 - time_at], cells[2..].join(joiner))
+    name = events.tidy(cells[1 - time_at])
+    if times.is_when(name) { continue }
+    return events.event(time, name, cells[2..].join(joiner))
   }
 
   none
 }
 
 const digits = ascii_set("0123456789")
+const blanks = ascii_set(" \t")
 
-// Python and Java log a time as 09:00:00,123, and GNU date as 09:00:00,123456789+07:00.
-fn starts_with_fraction(cell: Str) -> Bool {
-  (word, some(_)) = cell.cut(' ') else return false
+// Whether the comma between two cells is the one before a fraction of a second. Python and Java log
+// a time as 09:00:00,123, .NET as 09:00:00,1234567 and GNU date as 09:00:00,123456789+07:00.
+fn splits_seconds(before: Str, after: Str) -> Bool {
+  if before.bytes is not [.., ':', _, _, ':', _, _] { return false }
+  end = after.find_in(blanks) else return false
+  word = after[..end]
   places = word.bytes.skip(0, digits)
   zone = word[places..]
-  places is 3 | 6 | 9 and (zone is "" | "Z" or events.is_offset(zone))
+  places is 3 | 6 | 7 | 9 and (zone is "" | "Z" or times.is_offset(zone))
 }

@@ -46,6 +46,7 @@ test "the rest of a time isn't a commuter" {
   line = each(
     "2026-04-13 11:00:00 CEST Noi hi",
     "2026-04-13 09:00 pm Noi hi",
+    "2026-04-13 09:00 pm Noi see you, 2026-05-01",
     "2026-04-13  09:00 Noi hi",
     "2026-04-13,09:00,Noi,hi",
   )

@@ -34,7 +34,7 @@ pub fn parse_syslog(text: Str, today: Moment) -> Time? {
 
   // Leap days can be eight years apart.
   for years_ago in 0..=8 {
-    found = parse_as("%Y %b %e %T", "{time.date(limit).year - years_ago} {text}") else continue
+    found = parse_as("%Y %b %e %T%.f", "{time.date(limit).year - years_ago} {text}") else continue
     if found <= limit.ms() { return found }
   }
 
@@ -51,6 +51,44 @@ fn unix_time(number: Int, fraction: Str) -> Time? {
   if fraction.is_empty() or not fraction.bytes.all(byte => byte.is_digit()) { return none }
   if number >= 100_000_000_000 { return Time.of(number) }
   Time.of(number * 1000 + try fraction.pad_end(3, '0').first_bytes(3).parse_digits(10))
+}
+
+// A MAC address can begin like a clock, but has five colons.
+pub fn is_clock(word: Str) -> Bool {
+  word.bytes is ['0'..='9', '0'..='9', ':', '0'..='9', ..] | ['0'..='9', ':', '0'..='9', ..]
+    and word.count(":") < 5
+}
+
+pub fn is_offset(word: Str) -> Bool {
+  word is "UTC" | "GMT"
+    or word.bytes is ['+' | '-', '0' | '1', '0'..='9']
+      | ['+' | '-', '0'..='9', '0'..='9', '0'..='9', '0'..='9']
+      | ['+' | '-', '0'..='9', '0'..='9', ':', '0'..='9', '0'..='9']
+}
+
+// Whether text starts with a clock or a date, and so is no name. Bare digits may be someone's id.
+pub fn is_when(text: Str) -> Bool {
+  word = text.trim_prefix("[").cut(' ').0
+  is_clock(word) or (word.bytes is ['0'..='9', _, _, _, '-', ..] and parse(word) is not none)
+}
+
+const halves_of_day = "AM PM am pm A.M. P.M. a.m. p.m."
+
+// Zones that are also words, such as CAT and WEST, are left out.
+const zone_names = """
+  utc gmt ICT IST PKT WIB SGT HKT PHT JST KST AWST ACST ACDT AEST AEDT NZST NZDT BST CET CEST EET
+  EEST MSK SAST EST EDT CST CDT MST MDT PST PDT AST ADT NST NDT AKST AKDT HST BRT
+  """
+
+const suffixes: Set<Text> = Set.of("{halves_of_day} {zone_names}".words().map(word => Text(word)))
+
+fn is_offset_from_utc(word: Str) -> Bool {
+  word.first_bytes(3) is "UTC" | "GMT" and word.bytes is [_, _, _, '+' | '-', '0'..='9', ..]
+}
+
+// Whether a word would change what the clock before it means.
+pub fn is_suffix(word: Str) -> Bool {
+  is_offset(word) or is_offset_from_utc(word) or suffixes.has(word)
 }
 
 pub fn describe(when: Time) -> Text { zone.format("%-d %b %Y, %H:%M", Moment.from_ms(when)) }
