@@ -68,6 +68,12 @@ test "a pattern has the last word on where a time ends" {
     == Event { time: songkran, name: "EST", words: "" }
 }
 
+test "a pattern with no year keeps New Year's Day after New Year's Eve" {
+  style = Style { ..usual, time_pattern: "%d/%m %R" }
+  expect style.parse("31/12 09:00 Noi").time == times.parse("2025-12-31 09:00")
+  expect style.parse("01/01 09:00 Noi").time == times.parse("2026-01-01 09:00")
+}
+
 test "no part of a time is taken for a name" {
   expect parse("2026-04-13 09:00:00 UTC Noi") == Event { time: songkran, name: "Noi", words: "" }
   expect parse(each("2026-04-13 9:00 Noi", "2026-04-13 09:00 PM Noi")) fails :no_time
