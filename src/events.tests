@@ -1,3 +1,5 @@
+import zone
+
 const songkran = 1_776_070_800_000  // 13 April 2026, 09:00 UTC
 const usual = Style { today: Moment.from_ms(songkran) }
 
@@ -72,6 +74,30 @@ test "a pattern with no year keeps New Year's Day after New Year's Eve" {
   style = Style { ..usual, time_pattern: "%d/%m %R" }
   expect style.parse("31/12 09:00 Noi").time == times.parse("2025-12-31 09:00")
   expect style.parse("01/01 09:00 Noi").time == times.parse("2026-01-01 09:00")
+}
+
+test "a recent time reads back by any pattern that has its day" (days_on: u16, days_ago: u8) {
+  pattern = each(
+    "%d/%m %R",
+    "%b %e %T",
+    "%-j %R",
+    "%%Y %d.%m. %R",
+    "%D %R",
+    "%F %R",
+    "%c",
+    "%s",
+    "%-d/%-m/%-y %R",
+  )
+  time = songkran + Int(days_on) % 3000 * times.day
+  style = Style { today: Moment.from_ms(time + Int(days_ago) * times.day), time_pattern: pattern }
+  expect style.parse("{zone.format(pattern, Moment.from_ms(time))} Noi").time == time
+}
+
+test "a time that has a year keeps it, however old" {
+  pattern =
+    each("%d/%m/%Y %R", "%D %R", "%F %R", "%c", "%s", "%x %R", "%-d/%-m/%-y %R", "%G-%V-%u %R")
+  line = "{zone.format(pattern, Moment.from_ms(9 * times.hour))} Noi"
+  expect Style { ..usual, time_pattern: pattern }.parse(line).time == 9 * times.hour
 }
 
 test "no part of a time is taken for a name" {
