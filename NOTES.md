@@ -34,7 +34,8 @@
   four rows end in "…", and a long name loses its middle. Both are whole under the pointer.
 - Times are kept to the millisecond, and shown in UTC. One with no offset is in UTC. A Unix time has
   nine digits or more, and is in milliseconds from twelve.
-- A syslog time has no year, so it's the latest such time up to a day from the clock's now.
+- A date with no year, from syslog or `--time-format`, is the latest such time up to a day from the
+  clock's now. A `--time-format` with no date at all puts every event on 1 January 1970.
 - `--now` before the last event is refused, since some events would go uncounted.
 - An event is one line. The later lines of a message, and a chat's notices, are unreadable lines.
   So is a line that has several events with only carriage returns between them.
@@ -42,4 +43,4 @@
   are wholly invisible are no words.
 - Bytes that aren't UTF-8 are painted as U+FFFD.
 - Clothes, hair and skin are drawn by lot from the name, and say nothing about the person.
-- The same log and options give the same window, apart from `--now now` and syslog's years.
+- The same log and options give the same window, apart from `--now now` and dates with no year.

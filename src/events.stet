@@ -60,7 +60,7 @@ fn Style.leading_time(self, line: Str) -> (Time, Str)? {
     if @whole_time(inside) is some(time) { return (time, rest) }
   }
 
-  if @time_pattern is some(pattern) { return leading_match(pattern, line) }
+  if @time_pattern is some(pattern) { return @leading_match(pattern, line) }
   end = if line.bytes is ['A'..='Z', ..] { syslog_size(line) } else { iso_size(line) }
   (try @whole_time(line[..end]), line[end..])
 }
@@ -72,16 +72,16 @@ fn syslog_size(line: Str) -> Size {
 }
 
 pub fn Style.whole_time(self, text: Str) -> Time? {
-  if @time_pattern is some(pattern) { return times.parse_as(pattern, text) }
+  if @time_pattern is some(pattern) { return times.parse_as(pattern, text, @today) }
   if text.bytes is ['A'..='Z', ..] { times.parse_syslog(text, @today) } else { times.parse(text) }
 }
 
 // Finds the longest run of words that matches. No directive stands for more than 16 bytes for each
 // of its own, which spares a long line from being tried at every word.
-fn leading_match(pattern: Str, line: Str) -> (Time, Str)? {
+fn Style.leading_match(self, pattern: Str, line: Str) -> (Time, Str)? {
   for end in reverse 1..=min(line.size, 16 * pattern.size) {
     if end < line.size and not line[end].is_space() { continue }
-    if times.parse_as(pattern, line[..end]) is some(time) { return (time, line[end..]) }
+    if times.parse_as(pattern, line[..end], @today) is some(time) { return (time, line[end..]) }
   }
 
   none

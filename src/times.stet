@@ -24,22 +24,45 @@ pub fn parse(text: Str) -> Time? {
   from_parsed(try zone.parse_iso8601(text.trim_suffix(" UTC").trim_suffix(" GMT")))
 }
 
-// Reads a time by a strptime pattern, such as %d/%m/%Y %H:%M.
-pub fn parse_as(pattern: Str, text: Str) -> Time? { from_parsed(try zone.parse(pattern, text)) }
+// Reads a time by a strptime pattern, such as %d/%m/%Y %H:%M. A date that has no year is taken to
+// be the latest such time that has come. A day is allowed for the log's unknown time zone.
+pub fn parse_as(pattern: Str, text: Str, today: Moment) -> Time? {
+  if not needs_year(pattern) { return from_parsed(try zone.parse(pattern, text)) }
 
-// Reads a syslog time, such as Apr 13 09:00:00. It has no year, so it's taken to be the latest such
-// time that has come. A day is allowed for the log's unknown time zone.
-pub fn parse_syslog(text: Str, today: Moment) -> Time? {
+  // Every date is in a leap year, so this spares other text from being tried in nine.
+  with_year = "%Y {pattern}"
+  _ = try zone.parse(with_year, "2000 {text}")
   limit = today + 24h
 
   // Leap days can be eight years apart.
   for years_ago in 0..=8 {
-    found = parse_as("%Y %b %e %T%.f", "{time.date(limit).year - years_ago} {text}") else continue
-    if found <= limit.ms() { return found }
+    parsed = zone.parse(with_year, "{time.date(limit).year - years_ago} {text}") else continue
+    if from_parsed(parsed) is some(found) and found <= limit.ms() { return found }
   }
 
   none
 }
+
+const flags = ascii_set("-_0^EO")
+
+// Whether a pattern says where in the year a time is, but not which year.
+fn needs_year(pattern: Str) -> Bool {
+  var has_date = false, is_directive = false
+  for byte in pattern.bytes {
+    if not is_directive {
+      is_directive = byte == '%'
+    } else if not flags.has(byte) {
+      if byte is 'Y' | 'y' | 'G' | 'g' | 'F' | 'D' | 'c' | 'x' | 's' { return false }
+      if byte is 'm' | 'b' | 'B' | 'h' | 'j' { has_date = true }
+      is_directive = false
+    }
+  }
+
+  has_date
+}
+
+// Reads a syslog time, such as Apr 13 09:00:00.
+pub fn parse_syslog(text: Str, today: Moment) -> Time? { parse_as("%b %e %T%.f", text, today) }
 
 fn from_parsed(parsed: zone.ParsedTime) -> Time? {
   local = parsed.local_time()
