@@ -130,6 +130,23 @@ const mali_stops_coming = """
   2026-04-13 09:00 Noi happy new year
   """
 
+test "an invisible character doesn't give someone a twin who has stopped coming" with scenarios {
+  with_tool(() => {
+    svg = window_of(
+      beats("2026-04-01", 3, 24 * hour, "น้อย\u{200b} hi")
+        + beats("2026-04-04", 9, 24 * hour, "น้อย hi")
+    )
+    expect svg.contains("12 events from 1 name. The elephant looks at you.")
+  })
+}
+
+test "logs that each begin with a byte-order mark can be joined" with scenarios {
+  with_tool(() => {
+    expect window_of("\u{feff}2026-04-01 Ann\n\u{feff}2026-04-02 Ann\n")
+      .contains("2 events from 1 name.")
+  })
+}
+
 test "a guest's one conversation doesn't take the elephant's eye" with scenarios {
   with_tool(() => {
     svg = window_of("""
