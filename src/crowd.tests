@@ -67,6 +67,28 @@ test are_one_person {
   "db-1", "db1"           => false
 }
 
+test "names that look the same are one person, and names that don't are two" {
+  name = each("Auntie Noi", "ป้า น้อย", "Émile ❤")
+  letters = name.char_list().map(c => "{c}")
+  at = each(0..=letters.size)
+  (before, after) = (letters[..at].join(""), letters[at..].join(""))
+  unseen = each("\u{200b}", "\u{200d}", "\u{200e}", "\u{2060}", "\u{feff}", "\u{ad}", "\u{fe0f}")
+  expect are_one_person(name, "{before}{unseen}{after}")
+  expect not are_one_person(name, "{before}{unseen}-{after}")
+}
+
+test "any gap in a name is the same as a space, and isn't the same as none" {
+  gap = each("  ", "\t", "\u{a0}", "\u{202f}", "\u{3000}", " \u{200b} ", "\u{1}")
+  expect are_one_person("Ann Lee", "Ann{gap}Lee")
+  expect not are_one_person("AnnLee", "Ann{gap}Lee")
+}
+
+// The flags of England and Scotland differ only in characters that are invisible by themselves.
+expect not are_one_person(
+  "🏴\u{e0067}\u{e0062}\u{e0065}\u{e006e}\u{e0067}\u{e007f}",
+  "🏴\u{e0067}\u{e0062}\u{e0073}\u{e0063}\u{e0074}\u{e007f}",
+)
+
 test "the last words are the latest in time, skipping events that have none" {
   log = [(2, "first"), (2, "last"), (1, "earlier"), (3, "")].map(((time, words)) => Event {
     time,
