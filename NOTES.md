@@ -22,8 +22,9 @@
 
 ## Other rules
 - Someone who came only once came "lately" if that was in the last tenth of the ribbons' time.
-- Names that differ only in case are one person, spelled as on their first line. People stand in
-  order of name, and the first wins a tie for most overdue.
+- Names that differ only in case, in invisible characters or in the kind of gap between their words are
+  one person, spelled as on their first line. People stand in order of name, and the first wins a tie
+  for most overdue.
 - A name is one word, unless it's in `<>` or quotes, in a table's cell, or read with `--chat`.
 - A line is unreadable if a clock or a date stands where its name should, or if a plain line's time runs
   on into AM, PM or a common zone such as CEST. `--time-format` can read those, as in `'%F %T CEST'`.

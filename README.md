@@ -100,7 +100,7 @@ drawing is given. They cover every run that doesn't panic or run out of memory.
   are read back in eight forms.
 - **The command around it:** that every line is looked at, that the options and each stage's results
   are passed on, and what the messages say.
-- **Which spellings are one name.** The proofs take that from the same library call as the code.
+- **Which spellings are one name.** The proofs take that from the same function as the code.
 - **All of the drawing.** The tests read the finished SVG back, on sample crowds. They check where the
   eyes, the thread, the sunlight and the scroll point, each figure's colors, face and waterline, and
   each pane's place, color and count. They don't render it, or check the ornament.

@@ -1,6 +1,6 @@
 // Gathers a log's events by name, and says how each name stands.
-import unicode { name_key }
 import ./events { Event }
+import ./names { name_key }
 import ./rhythm { Dryness, Rhythm }
 import ./times { Span, Time }
 

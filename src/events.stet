@@ -49,9 +49,10 @@ fn is_invisible(text: Str) -> Bool {
   text.chars.all(c => c.is_space() or c.is_unsafe_to_print() or unicode.is_default_ignorable(c))
 }
 
-// Chat exports put invisible direction marks around their fields.
+// Chat exports put invisible direction marks around their fields, and where two logs were joined, a
+// line may begin with a byte-order mark.
 pub fn tidy(text: Str) -> Str {
-  unicode.trim_where(text, c => c.is_space() or c.is_unsafe_to_print())
+  unicode.trim_where(text, c => c.is_space() or c.is_unsafe_to_print() or c == '\u{feff}')
 }
 
 // Returns the time that starts the line, and what follows it.
