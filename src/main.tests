@@ -1,5 +1,5 @@
 // These tests run the real main on a simulated machine.
-import server/scenarios { CommandResult, check_all_or_nothing, read_file, run_command }
+import server/scenarios { CommandResult, check_all_or_nothing, read_file, run_command, write_file }
 import ./times { hour, minute }
 import ./viewer { look_of }
 
@@ -144,6 +144,26 @@ test "logs that each begin with a byte-order mark can be joined" with scenarios 
   with_tool(() => {
     expect window_of("\u{feff}2026-04-01 Ann\n\u{feff}2026-04-02 Ann\n")
       .contains("2 events from 1 name.")
+  })
+}
+
+// The window's description, for a log that needn't be UTF-8.
+fn description_of(lines: [List<u8>]) -> Text {
+  write_file("raw", lines.join([]))
+  rest = run_command("raw").stdout.cut_text("<desc>").1 else panic("no window was drawn")
+  rest.cut('<').0
+}
+
+fn raw_line(day: Int, name_and_words: [u8]) -> List<u8> {
+  concat(["2026-04-{day.zero_pad(2)} ", name_and_words, "\n"])
+}
+
+test "two Thai names in TIS-620 are two people" with scenarios {
+  with_tool(() => {
+    noi: List<u8> = [0xb9, 0xe9, 0xcd, 0xc2]
+    mali: List<u8> = [0xc1, 0xd0, 0xc5, 0xd4]
+    lines = [raw_line(1, mali), raw_line(2, mali), raw_line(12, noi), raw_line(13, noi)]
+    expect description_of(lines).ends_with(`2 names. The elephant looks at \xc1\xd0\xc5\xd4.`)
   })
 }
 
