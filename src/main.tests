@@ -167,6 +167,18 @@ test "two Thai names in TIS-620 are two people" with scenarios {
   })
 }
 
+test "any byte tells two names apart, and no byte in the words does" with scenarios {
+  with_tool(() => {
+    high = List<u8>.filled_by(128, at => u8(128 + at))
+    (before, after) = each(("", ""), ("Jos", ""), ("น้อย", "-1"))
+    names = high.map(byte => raw_line(13, concat([before, [byte], after])))
+    expect description_of(names).contains("128 events from 128 names.")
+
+    words = high.map(byte => raw_line(13, concat(["น้อย ", before, [byte], after])))
+    expect description_of(words + [raw_line(13, "น้อย")]).contains("129 events from 1 name.")
+  })
+}
+
 test "a guest's one conversation doesn't take the elephant's eye" with scenarios {
   with_tool(() => {
     svg = window_of("""
