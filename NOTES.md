@@ -42,6 +42,6 @@
   So is a line that has several events with only carriage returns between them.
 - A name that has only invisible characters is no name, so its line is unreadable. Words that
   are wholly invisible are no words.
-- Bytes that aren't UTF-8 are painted as U+FFFD.
+- A byte that isn't UTF-8 is painted as its code, such as `\xe9`, so that such names stay apart.
 - Clothes, hair and skin are drawn by lot from the name, and say nothing about the person.
 - The same log and options give the same window, apart from `--now now` and dates with no year.

@@ -76,7 +76,7 @@ fn read_log(options: Options) -> Roll {
   var line_number = 0, skipped = 0, first_skipped = ""
   open_log(options).each_line(bytes => {
     line_number += 1
-    found = reader.read(bytes.utf8_lossy()) catch problem {
+    found = reader.read(logs.decode(bytes)) catch problem {
       complaint = "line {line_number}: {problem.message}"
       if not options.skip_unreadable {
         fail Failure.bad_log("{complaint} (--skip-unreadable leaves such lines out)")
