@@ -63,6 +63,20 @@ test "a time ends where the name begins" {
   expect read_all(line) == [Event { time: songkran + fraction, name, words: "up" }]
 }
 
+test "a quote or a comma in the words doesn't change the name, or cut the words short" {
+  (log, name, words) = each(
+    ("2026-04-13 09:00,\"Lee, Ann\",a 5\" nail", "Lee, Ann", "a 5\" nail"),
+    ("2026-04-13 09:00, \"Lee, Ann\", \"hi\"", "Lee, Ann", "hi"),
+    ("time,name,text\n2026-04-13 09:00,Noi,I'm fine, not really", "Noi", "I'm fine, not really"),
+    ("2026-04-13 09:00 <Noi>: hi", "Noi", "hi"),
+  )
+  expect read_all(log) == [Event { time: songkran, name, words }]
+}
+
+test "a row whose cells have slipped isn't a visit by one of its words" {
+  expect read_all("time,text,name\n2026-04-13,yes, soon,Noi") fails _
+}
+
 test "an event isn't mistaken for a heading" {
   expect read_all("2026-04-13,user,time")[0].name == "user"
   expect read_all("2026-04-13 Noi send the,name,time")[0].name == "Noi"
