@@ -201,3 +201,41 @@ test "a name that's just like part of a time can be marked as a name" {
   marked = each(" {name}: hi", " <{name}> hi", " \"{name}\" hi", ",{name},hi")
   expect read_all("2026-04-13 09:00{marked}") == [Event { time: songkran, name, words: "hi" }]
 }
+
+fn quoted(cell: Str) -> Text { "\"{cell.replace("\"", "\"\"")}\"" }
+
+table Mark | text: Str {
+  letter   | "x"
+  comma    | ","
+  quote    | "\""
+  spaced   | " x"
+}
+
+test "a row has its own name and whole words, or is refused if it may have slipped" (
+  marks: List<Mark>,
+) {
+  words = "so{marks.map(mark => mark.text).join("")}x"
+  name = each("Noi", "Lee, Ann", "Ann \"Noi\" Lee")
+  is_quoted = each(true, false)
+  cells = Map.of_pairs([
+    ("time", "2026-04-13 09:00"),
+    ("name", quoted(name)),
+    ("text", if is_quoted { quoted(words) } else { words }),
+    ("id", "7"),
+  ])
+
+  (order, has_heading) = each(
+    ("time,name,text", false),
+    ("name,time,text", false),
+    ("id,time,name,text", true),
+    ("time,text,name", true),
+    ("time,name,text,id", true),
+  )
+  line = order.split(',').map(title => cells[title]).join(each(",", ", "))
+  found = read_all(if has_heading { "{order}\n{line}" } else { line }) catch _ {
+    expect not is_quoted and words.contains(",") and not order.ends_with("text")
+    return
+  }
+
+  expect found == [Event { time: songkran, name, words }]
+}
