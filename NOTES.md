@@ -29,8 +29,9 @@
 - A line is unreadable if a clock or a date stands where its name should, or if a plain line's time runs
   on into AM, PM or a common zone such as CEST. `--time-format` can read those, as in `'%F %T CEST'`.
   Someone who's really called PM or EST needs a colon, `<>`, quotes or `--time-format`.
-- A table's heading may be repeated or changed on a later line. Cells beyond it are ignored, so under
-  a heading, words that have commas need quotes.
+- A table's heading may be repeated or changed on a later line. Words in the last column run to the
+  end of the line. Any other row with more cells than its heading is unreadable, unless the table starts
+  with the time and the name and has no words.
 - The last words are from the latest event that had any, and the later line wins a tie. Words beyond
   four rows end in "…", and a long name loses its middle. Both are whole under the pointer.
 - Times are kept to the millisecond, and shown in UTC. One with no offset is in UTC. A Unix time has

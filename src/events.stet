@@ -8,6 +8,7 @@ pub table Problem | message: LogLine {
   no_time         | "no time could be read"
   no_name         | "there's a time but no name"
   no_speaker      | "there's no colon after a name"
+  extra_cells     | "it has more cells than the heading, so its words may need quotes"
   run_together    | "it has several events, with only carriage returns between them"
 }
 
@@ -102,7 +103,10 @@ fn word_after(line: Str, at: Size) -> Str { line[at..].trim_prefix(" ").cut(' ')
 
 // A name is one word, unless it's in angle brackets or quotes.
 fn cut_name(text: Str) -> (Str, Str) {
-  if text.starts_with("<") and text[1..].cut('>') is (name, some(words)) { return (name, words) }
+  if text.starts_with("<") and text[1..].cut('>') is (name, some(words)) {
+    return (name, words.trim_prefix(":"))
+  }
+
   if text.starts_with("\"") and text[1..].cut('"') is (name, some(words)) {
     return (name, words.trim_prefix(":"))
   }

@@ -1,12 +1,11 @@
 // Reads a log a line at a time, whether it's plain text or a table with commas or tabs.
-import csv
 import ./events { Event, Problem, Style }
 import ./times
 
 type Separator = comma | tab
 
 // What a table's heading says. With no column of words, a row has none.
-data Columns { separator: Separator, time: Size, name: Size, words: Size? }
+data Columns { separator: Separator, count: Size, time: Size, name: Size, words: Size? }
 
 pub type Reader { style: Style, columns: Columns? = none, has_events: Bool = false }
 
@@ -74,17 +73,44 @@ fn Reader.is_event(self, line: Str) -> Bool {
   true
 }
 
-// A row whose quotes aren't valid CSV is split at every comma.
-fn Separator.cells(self, line: Str) -> List<Text> {
-  if self is :tab { return line.split('\t').map(cell => Text(cell)) }
-  rows = csv.rows(line, ',') catch _ { [] }
-  if rows is [cells] { cells } else { line.split(',').map(cell => Text(cell)) }
+fn Separator.mark(self) -> u8 {
+  if self is :tab { '\t' } else { ',' }
+}
+
+// The cell at `words_at` runs to the end of the line, since words may have separators of their own.
+// Each cell's quotes are judged by themselves, so a stray one can't spoil the rest of the row.
+fn Separator.cells(self, line: Str, words_at: Size? = none) -> List<Text> {
+  var cells = List<Text>(), rest = line.trim_prefix("\u{feff}")
+  loop {
+    (cell, after) = @cut(rest)
+    if cells.size == words_at and after is not none { return cells + [Text(rest)] }
+    cells.push(cell)
+    rest = after else return cells
+  }
+}
+
+// Returns the first cell, and what follows its separator.
+fn Separator.cut(self, text: Str) -> (Text, Str?) {
+  if self is :comma and cut_quoted(text) is some(found) { return found }
+  (cell, after) = text.cut(@mark())
+  (cell, after)
+}
+
+// Returns none unless the first cell is wholly in quotes, inside which "" is a quote.
+fn cut_quoted(text: Str) -> (Text, Str?)? {
+  inside = try text.trim_start().strip_prefix("\"")
+  var end = try inside.find('"')
+  while inside[end..].starts_with(`""`) { end += 2 + try inside[end + 2..].find('"') }
+  (stray, after) = inside[end + 1..].cut(',')
+  if not events.tidy(stray).is_empty() { return none }
+  (inside[..end].replace(`""`, `"`), after)
 }
 
 fn heading(separator: Separator, line: Str) -> Columns? {
   titles = separator.cells(line).map(cell => events.tidy(cell).lower_ascii())
   Columns {
     separator,
+    count: titles.size,
     time: try column(titles, time_headings),
     name: try column(titles, name_headings),
     words: column(titles, words_headings),
@@ -96,7 +122,15 @@ fn column(titles: [Text], headings: [Text]) -> Size? {
 }
 
 fn row(style: Style, columns: Columns, line: Str) -> Event? {
-  cells = columns.separator.cells(line)
+  ends_in_words = columns.words == columns.count - 1
+  cells = columns.separator.cells(line, if ends_in_words { columns.words } else { none })
+
+  // An extra cell may be half of an earlier one. That's harmless if only the first two are read.
+  is_overfull = cells[min(columns.count, cells.size)..].any(cell => not cell.is_blank())
+  if is_overfull and (columns.words is not none or max(columns.time, columns.name) > 1) {
+    fail Problem.extra_cells
+  }
+
   time = try style.whole_time(events.tidy(try cells.get(columns.time)))
   words = if columns.words is some(at) { cells.get(at) else "" } else { "" }
   events.event(time, cells.get(columns.name) else "", words)
@@ -105,14 +139,13 @@ fn row(style: Style, columns: Columns, line: Str) -> Event? {
 // Reads a row of a table that has no heading: a time and a name, in either order, and then words.
 fn bare_row(style: Style, line: Str, time_at: Int) -> Event? {
   for separator in [Separator.tab, Separator.comma] {
-    (mark, joiner) = if separator is :tab { ("\t", " ") } else { (",", ",") }
-    if not line.contains(mark) { continue }
-    cells = separator.cells(line)
+    if not line.has(separator.mark()) { continue }
+    cells = separator.cells(line, words_at: 2)
     if cells.size < 2 or (separator is :comma and splits_seconds(cells[0], cells[1])) { continue }
     time = style.whole_time(events.tidy(cells[time_at])) else continue
     name = events.tidy(cells[1 - time_at])
     if times.is_when(name) { continue }
-    return events.event(time, name, cells[2..].join(joiner))
+    return events.event(time, name, cells.get(2) else "")
   }
 
   none

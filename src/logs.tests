@@ -74,7 +74,7 @@ test "a quote or a comma in the words doesn't change the name, or cut the words 
 }
 
 test "a row whose cells have slipped isn't a visit by one of its words" {
-  expect read_all("time,text,name\n2026-04-13,yes, soon,Noi") fails _
+  expect read_all("time,text,name\n2026-04-13,yes, soon,Noi") fails :extra_cells
 }
 
 test "an event isn't mistaken for a heading" {
@@ -84,6 +84,10 @@ test "an event isn't mistaken for a heading" {
 
 expect read_all("2026-04-13T09:00:00,101,up")[0].name == "101"
 expect read_all("2026-04-13,Noi,a 5\" nail")[0].words == "a 5\" nail"
+expect read_all("time,name\n2026-04-13,Noi,extra")[0].name == "Noi"
+expect read_all("time,text,name\n2026-04-13,hi,Noi,,")[0].name == "Noi"
+expect read_all("time,note,name\n2026-04-13,yes, soon,Noi") fails :extra_cells
+expect read_all(`2026-04-13,Noi,"so", she said`)[0].words == `"so", she said`
 expect read_all("2026-04-13,,hello") fails :no_name
 expect read_all("time,name\nsoon,Noi") fails :no_time
 expect read_all("2026-04-13 Noi please send:\nname, time") fails :no_time
