@@ -77,6 +77,10 @@ test "a row whose cells have slipped isn't a visit by one of its words" {
   expect read_all("time,text,name\n2026-04-13,yes, soon,Noi") fails :extra_cells
 }
 
+test "a row isn't passed over as part of the heading before it" {
+  expect read_all("time,name,id\r2026-04-13,Noi,7\n2026-04-14,Bo,8") fails _
+}
+
 test "an event isn't mistaken for a heading" {
   expect read_all("2026-04-13,user,time")[0].name == "user"
   expect read_all("2026-04-13 Noi send the,name,time")[0].name == "Noi"
