@@ -40,6 +40,9 @@ pub fn Reader.read(edit self, line: Str) -> Event? {
       and (heading(:comma, line) is not none or heading(:tab, line) is not none)
   }
 
+  // What's passed over is never several lines, so no row is lost along with a heading.
+  claim if succeeds and result is none { not events.tidy(line).has('\r') }
+
   claim if succeeds and result is not none { @has_events }
 
   if events.tidy(line).is_empty() { return none }
