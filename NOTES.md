@@ -40,7 +40,7 @@
   clock's now. A `--time-format` with no date at all puts every event on 1 January 1970.
 - `--now` before the last event is refused, since some events would go uncounted.
 - An event is one line. The later lines of a message, and a chat's notices, are unreadable lines.
-  So is a line that has several events with only carriage returns between them.
+  So is a line that has several events, or a heading and a row, with only carriage returns between them.
 - A name that has only invisible characters is no name, so its line is unreadable. Words that
   are wholly invisible are no words.
 - A byte that isn't UTF-8 is painted as its code, such as `\xe9`, so that such names stay apart.

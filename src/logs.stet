@@ -55,6 +55,7 @@ pub fn Reader.read(edit self, line: Str) -> Event? {
   // Only a line that isn't an event can be a heading, and a log that began plain stays plain.
   event = @event(line) catch problem {
     if @has_events and @columns is none { fail problem }
+    if events.tidy(line).has('\r') { fail problem }
     @columns =
       Separator.all.filter_map(separator => heading(separator, line)).first() else fail problem
     return none

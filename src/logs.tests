@@ -78,7 +78,7 @@ test "a row whose cells have slipped isn't a visit by one of its words" {
 }
 
 test "a row isn't passed over as part of the heading before it" {
-  expect read_all("time,name,id\r2026-04-13,Noi,7\n2026-04-14,Bo,8") fails _
+  expect read_all("time,name,id\r2026-04-13,Noi,7\n2026-04-14,Bo,8") fails :no_time
 }
 
 test "an event isn't mistaken for a heading" {
