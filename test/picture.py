@@ -9,7 +9,9 @@ START = 1_776_000_000
 
 
 def draw(log):
-    return xml.fromstring(subprocess.run([os.environ["PROGRAM"]], input=log, stdout=subprocess.PIPE, check=True).stdout)
+    # Each of these logs takes about a second.
+    run = subprocess.run([os.environ["PROGRAM"]], input=log, stdout=subprocess.PIPE, check=True, timeout=30)
+    return xml.fromstring(run.stdout)
 
 
 def of_class(element, name):
@@ -43,6 +45,11 @@ def hostile_text_stays_text():
             assert "script" not in element.tag and "onload" not in element.attrib, text[:40]
 
 
+def a_name_padded_with_nothing_is_drawn_quickly():
+    name = "w" * 30 + "\u200b" * 2_000_000
+    assert list(events_by_name(draw(f"{START} {name}\n".encode())).values()) == [1]
+
+
 def a_million_heartbeats_are_all_counted():
     counts = {f"host-{n}": 1000 for n in range(1000)} | {"host-7": 990, "host-512": 400}
     log = "".join(
@@ -61,4 +68,5 @@ def a_million_heartbeats_are_all_counted():
 
 
 hostile_text_stays_text()
+a_name_padded_with_nothing_is_drawn_quickly()
 a_million_heartbeats_are_all_counted()
