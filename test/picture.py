@@ -50,6 +50,15 @@ def a_name_padded_with_nothing_is_drawn_quickly():
     assert list(events_by_name(draw(f"{START} {name}\n".encode())).values()) == [1]
 
 
+def no_long_run_of_anything_is_slow():
+    for unit in [text.encode() for text in ["\u200b", "\u0301", "น้ำ", "🇹🇭", "w ", " ", '",', "\r"]] + [b"\xff"]:
+        text = b"w" * 100 + unit * (3_000_000 // len(unit)) + b"w"
+        log = b"%d\t%s\n%d\t%s\t%s\n%d,Ann,%s\n" % (START, text, START + 86400, text, text, START + 30 * 86400, text)
+        window = draw(log)
+        assert sorted(events_by_name(window).values()) == [1, 2], unit
+        assert len(of_class(window, "line-of-sight")) == 1, unit
+
+
 def a_million_heartbeats_are_all_counted():
     counts = {f"host-{n}": 1000 for n in range(1000)} | {"host-7": 990, "host-512": 400}
     log = "".join(
@@ -68,5 +77,6 @@ def a_million_heartbeats_are_all_counted():
 
 
 hostile_text_stays_text()
+no_long_run_of_anything_is_slow()
 a_name_padded_with_nothing_is_drawn_quickly()
 a_million_heartbeats_are_all_counted()
