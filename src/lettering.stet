@@ -47,14 +47,14 @@ fn shortened(text: Str, room: F64) -> Text {
   if measure(text) <= room { return text }
   half = (room - measure("…")) / 2
   backward = unicode.graphemes(text).list().reversed()
-  var ending = "", used: F64 = 0
+  var start = text.size, used: F64 = 0
   for grapheme in backward {
     used += measure(grapheme)
     if used > half { break }
-    ending.insert(0, grapheme)
+    start -= grapheme.size
   }
 
-  "{start_that_fits(text, half)}…{ending}"
+  "{start_that_fits(text, half)}…{text[start..]}"
 }
 
 // Breaks text at its spaces, or anywhere in a run that has none, as a Thai sentence may be.

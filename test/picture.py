@@ -9,7 +9,7 @@ START = 1_776_000_000
 
 
 def draw(log):
-    # Each of these logs takes about a second.
+    # Each of these logs takes a second or two.
     run = subprocess.run([os.environ["PROGRAM"]], input=log, stdout=subprocess.PIPE, check=True, timeout=30)
     return xml.fromstring(run.stdout)
 
