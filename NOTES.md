@@ -6,12 +6,36 @@
   can be the same as a server's with one outage. Rules 3 and 8 then ask for opposite things. The outage
   rule is followed as written, so they dry early until their third visit. So does someone who works
   days of over twelve hours, on their second weekend.
+- **Should a short break that keeps coming back count as a habit?** By the four-fifths rule, it doesn't
+  if such breaks are under a fifth of the time. A server that's off for two hours every night dries
+  every night, and a shop that logs hourly dries every Sunday, against rule 3. Counting any wait that
+  has come three times would spare them, but a server that often fails would be noticed later.
+- **Should a habit need more than one return?** A guest who writes at 21:00 and at 09:30 the next
+  morning has a habit of 13 hours. Months later the elephant still watches them, and not a daily regular
+  who stopped two weeks ago. Asking for three visits would cure that, but would miss someone who came
+  twice and stopped.
+- **Should two like outages be left out too?** A server that beats hourly and was twice down for two
+  days has a habit of two days, so its death goes unnoticed for three. That's also just how a weekday
+  worker's log looks.
+- **Should every line have to be in the form of the first?** Lines can mix forms, so a message's later
+  line that only looks like an event is one. "66812345678 after six" is a visit by "after" in the year
+  4087, which dries everyone else. Under a heading, "who, when" is a new heading, and passes in silence.
+  With `--chat`, a notice that has a colon is a commuter. One form for each log would catch the first
+  two, but logs of different forms could no longer be joined.
+- **Should I be warned when a log may be in a form that isn't known?** These are drawn as README.md's
+  forms say, and only the window's names and dates show that it's wrong:
+  - A level such as INFO, a `|`, a syslog time's year or a rare zone is taken for the name.
+  - In `09:00:00,123,db,up` the name is 123. If a tab follows the time but not the name, the whole
+    message is the name.
+  - 20260413090000 is a Unix time, in the year 2612.
+- **Should there be a `--year`?** A log with no years that reaches back to this day last year is torn
+  in two. Read on 6 January 2027, a syslog of January 2026 has its first week in 2027.
 
 ## Rules that must always hold
 1. Every event is counted, even when crowded panes merge. No line is dropped without my being told.
 2. Every name is one commuter with one ribbon, however many there are.
 3. Nobody dries while they keep to their own rhythm. A weekly visitor isn't a ghost after two days,
-   however much they chatter. The one exception is in the first open question.
+   however much they chatter. The exceptions are in the first two open questions.
 4. Whoever has stopped turning up loses their face, and dries further down the longer they stay away.
 5. The elephant looks at the most overdue figure, whose last words are underfoot. It looks at me only
    if nobody is overdue.
@@ -39,8 +63,9 @@
 - A date with no year, from syslog or `--time-format`, is the latest such time up to a day from the
   clock's now. A `--time-format` with no date at all puts every event on 1 January 1970.
 - `--now` before the last event is refused, since some events would go uncounted.
-- An event is one line. The later lines of a message, and a chat's notices, are unreadable lines.
-  So is a line that has several events, or a heading and a row, with only carriage returns between them.
+- An event is one line. The later lines of a message, and a chat's notices, are unreadable lines unless
+  they look like events. So is a line that has several events, or a heading and a row, with only
+  carriage returns between them.
 - A name that has only invisible characters is no name, so its line is unreadable. Words that
   are wholly invisible are no words.
 - A byte that isn't UTF-8 is painted as its code, such as `\xe9`, so that such names stay apart.

@@ -30,6 +30,8 @@ No log can always tell a visit or an absence from a rhythm, so those two rules h
 - A guest who comes back the next day has a habit, and so can take the elephant's eye.
 - Two outages of like length may make a habit, and so does one that's longer than the rest of the
   name's history.
+- Breaks that take under a fifth of the time aren't part of a habit, however regular they are. So a
+  server that's off for two hours each night dries each night.
 - A regular break can pass for an outage until it has happened twice. So a weekly visitor who stays for
   well over two days at a time may dry early between their second visit and their third.
 
@@ -57,8 +59,8 @@ A line that isn't an event stops the run, unless `--skip-unreadable` is given, w
 left out. The exit code is 1 for a bad or empty log, 2 for a bad option or file, and 3 if the window
 couldn't be written.
 
-A million events take about a second. Every name is drawn, at some 20 KB each, so you'll need to zoom
-beyond about forty, and thousands make a file that's slow to open.
+A million events take about a second, or several with `--time-format`. Every name is drawn, at some
+20 KB each, so you'll need to zoom beyond about forty, and thousands make a file that's slow to open.
 
 ## What's proved
 The proofs start with the events that the lines were read as, and end with the numbers that the
@@ -67,7 +69,7 @@ drawing is given. They cover every run that doesn't panic or run out of memory.
 **The log**
 - Every event that's read is counted once. An unreadable line stops the run, unless
   `--skip-unreadable` is given, and then a message is printed. Only a blank line or a table's heading
-  is passed over in silence.
+  is passed over in silence, and never one with a carriage return inside it.
 - Every name is one person, in order of name, spelled as on its first line. Each has all of their own
   events, in order of time, and no others.
 - A person's last words are from their own latest event that had any, and the later line wins a tie.
@@ -97,7 +99,8 @@ drawing is given. They cover every run that doesn't panic or run out of memory.
 
 ## What's only tested
 - **Reading a line:** its time, name and words, and whether it's blank or a heading. Generated logs
-  are read back in eight forms.
+  are read back in eight forms, and hundreds of spellings of a time are each read rightly or refused.
+  A line that only looks like an event or a heading is taken for one.
 - **The command around it:** that every line is looked at, that the options and each stage's results
   are passed on, and what the messages say.
 - **Which spellings are one name.** The proofs take that from the same function as the code.
