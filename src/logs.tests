@@ -81,6 +81,24 @@ test "a row isn't passed over as part of the heading before it" {
   expect read_all("time,name,id\r2026-04-13,Noi,7\n2026-04-14,Bo,8") fails :no_time
 }
 
+test "a row that has its time is never a heading, whatever else is wrong with it" {
+  (log, problem) = each(
+    ("time,text,name\n2026-04-13,tell me, who, when,Noi", Problem.extra_cells),
+    ("time,name,a,b\n2026-04-13,,who,when", Problem.no_name),
+  )
+  _ = read_all(log) catch found {
+    expect found == problem
+    return
+  }
+
+  panic("the row was passed over")
+}
+
+test "a later heading may be wider than the first" {
+  log = "time,text,name\n2026-04-13,hi,Noi\nid,name,text,time\n7,Bo,hi,2026-04-14"
+  expect read_all(log).map(event => event.name) == ["Noi", "Bo"]
+}
+
 test "an event isn't mistaken for a heading" {
   expect read_all("2026-04-13,user,time")[0].name == "user"
   expect read_all("2026-04-13 Noi send the,name,time")[0].name == "Noi"
