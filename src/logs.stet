@@ -52,10 +52,10 @@ pub fn Reader.read(edit self, line: Str) -> Event? {
     fail Problem.run_together
   }
 
-  // Only a line that isn't an event can be a heading, and a log that began plain stays plain.
+  // Only a single line with no time can be a heading, and a log that began plain stays plain.
   event = @event(line) catch problem {
     if @has_events and @columns is none { fail problem }
-    if events.tidy(line).has('\r') { fail problem }
+    if problem is not :no_time or events.tidy(line).has('\r') { fail problem }
     @columns =
       Separator.all.filter_map(separator => heading(separator, line)).first() else fail problem
     return none
@@ -128,6 +128,7 @@ fn column(titles: [Text], headings: [Text]) -> Size? {
 fn row(style: Style, columns: Columns, line: Str) -> Event? {
   ends_in_words = columns.words == columns.count - 1
   cells = columns.separator.cells(line, if ends_in_words { columns.words } else { none })
+  time = try style.whole_time(events.tidy(try cells.get(columns.time)))
 
   // An extra cell may be half of an earlier one. That's harmless if only the first two are read.
   is_overfull = cells[min(columns.count, cells.size)..].any(cell => not cell.is_blank())
@@ -135,7 +136,6 @@ fn row(style: Style, columns: Columns, line: Str) -> Event? {
     fail Problem.extra_cells
   }
 
-  time = try style.whole_time(events.tidy(try cells.get(columns.time)))
   words = if columns.words is some(at) { cells.get(at) else "" } else { "" }
   events.event(time, cells.get(columns.name) else "", words)
 }
