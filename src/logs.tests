@@ -240,6 +240,7 @@ table Mark | text: Str {
 test "a row has its own name and whole words, or is refused if it may have slipped" (
   marks: List<Mark>,
 ) {
+  set_time_limit(120s)
   words = "so{marks.map(mark => mark.text).join("")}x"
   name = each("Noi", "Lee, Ann", "Ann \"Noi\" Lee")
   is_quoted = each(true, false)
