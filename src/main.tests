@@ -263,3 +263,73 @@ test "an outage is over five times each other wait, and no more than their total
     expect svg.contains("looks at Ann.")
   })
 }
+
+// A server that beats hourly, and is off from 01:00 to 05:00. Its log ends as its third break
+// begins.
+fn nightly_server() -> Text {
+  beats("2026-04-06T00:00", 2, hour, "db-1 ok")
+    + beats("2026-04-06T05:00", 21, hour, "db-1 ok")
+    + beats("2026-04-07T05:00", 21, hour, "db-1 ok")
+}
+
+test "a server keeps its face through its nightly break" with scenarios {
+  with_tool(() => {
+    svg = window_of(nightly_server(), "--now 2026-04-08T04:00")
+    expect figure_of(svg, "db-1").starts_with("44 events, usually back within 4 hours,")
+    expect look_of(svg, "db-1") == "drenched"
+    expect svg.contains("looks at you.")
+  })
+}
+
+test "a server that doesn't come back from its break dries" with scenarios {
+  with_tool(() => {
+    svg = window_of(nightly_server(), "--now 2026-04-08T07:01")
+    expect figure_of(svg, "db-1").starts_with("44 events, usually back within 4 hours,")
+    expect look_of(svg, "db-1") == "drying"
+    expect svg.contains("looks at db-1.")
+    expect svg.contains(">db-1 · quiet for 6 hours, usually back within 4 hours</text>")
+  })
+}
+
+test "a server with a nightly break is noticed promptly if it dies at noon" with scenarios {
+  with_tool(() => {
+    lines = nightly_server()
+      + beats("2026-04-08T05:00", 21, hour, "db-1 ok")
+      + beats("2026-04-09T05:00", 8, hour, "db-1 ok")
+    svg = window_of(lines, "--now 2026-04-09T14:00")
+    expect figure_of(svg, "db-1").starts_with("73 events, usually back within 60 minutes,")
+    expect look_of(svg, "db-1") == "drying"
+    expect svg.contains("looks at db-1.")
+  })
+}
+
+test "a shop keeps its face on Sunday" with scenarios {
+  with_tool(() => {
+    weeks = ["06", "13", "20"].map(monday => beats("2026-04-{monday}", 24, 6 * hour, "shop open"))
+    svg = window_of(weeks.join(""), "--now 2026-04-26T18:00")
+    expect figure_of(svg, "shop").starts_with("72 events, usually back within 30 hours,")
+    expect look_of(svg, "shop") == "drenched"
+    expect svg.contains("looks at you.")
+  })
+}
+
+test "a break is regular if it began within an hour of that time on both days" with scenarios {
+  with_tool(() => {
+    lines = beats("2026-04-06T00:00", 6, hour, "Ann")
+      + beats("2026-04-06T09:00", 23, hour, "Ann")
+      + beats("2026-04-07T10:00", 21, hour, "Ann")
+      + beats("2026-04-06T00:00", 5, hour, "Bo")
+      + "2026-04-06 04:59 Bo\n"
+      + beats("2026-04-06T09:00", 22, hour, "Bo")
+      + beats("2026-04-07T09:00", 22, hour, "Bo")
+      + beats("2026-04-06T00:00", 31, hour, "Cat")
+      + beats("2026-04-07T10:00", 21, hour, "Cat")
+    svg = window_of(lines, "--now 2026-04-08T09:00")
+    expect figure_of(svg, "Ann").starts_with("50 events, usually back within 3 hours,")
+    expect figure_of(svg, "Bo").starts_with("50 events, usually back within 60 minutes,")
+    expect figure_of(svg, "Cat").starts_with("52 events, usually back within 60 minutes,")
+    expect look_of(svg, "Ann") == "drenched"
+    expect look_of(svg, each("Bo", "Cat")) == "drying"
+    expect svg.contains("looks at Bo.")
+  })
+}
