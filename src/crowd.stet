@@ -84,6 +84,11 @@ pub type Crowd {
     }
   }
 
+  // Nobody dries during a break that they took at this time on the last two days, or weeks.
+  claim every person in @people {
+    if rhythm.is_usually_away(person.seen, absence(person, @now)) { person.rhythm.dryness() is none }
+  }
+
   // A regular who has been away for twice as long as they ever were is drying.
   claim every person in @people {
     if rhythm.waits_between(person.seen).all(wait => absence(person, @now) >= 2 * wait) {

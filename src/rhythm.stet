@@ -1,5 +1,5 @@
 // Judges a silence against a name's own habit.
-import ./times { Span, Time }
+import ./times { Span, Time, day, hour }
 
 // How far down a figure has dried, from the head (1) to the feet (100).
 pub type Dryness = Int where 1 <= it <= 100
@@ -77,6 +77,21 @@ pub spec fn is_habit(habit: Int, waits: [Int]) -> Bool {
 
 pub spec fn waits_between(seen: [Time]) -> [Int] {
   range_list(1, seen.size).map(at => seen[at] - seen[at - 1])
+}
+
+// Whether a wait of at least `length` began within an hour of `moment`.
+spec fn waited_near(seen: [Time], moment: Int, length: Int) -> Bool {
+  any at in 1..seen.size {
+    moment - hour <= seen[at - 1] <= moment + hour and seen[at] - seen[at - 1] >= length
+  }
+}
+
+// Whether a name was away for at least `length`, from about the time of its last event, on both of
+// the two days before or in both of the two weeks before.
+pub spec fn is_usually_away(seen: [Time], length: Int) -> Bool {
+  last = seen.last() else 0
+  (waited_near(seen, last - day, length) and waited_near(seen, last - 2 * day, length))
+    or (waited_near(seen, last - 7 * day, length) and waited_near(seen, last - 14 * day, length))
 }
 
 fn gaps_between(seen: [Time]) -> List<Span> {

@@ -77,6 +77,41 @@ test "the wait between just two stays of 56 hours is taken for an outage" {
   expect after_silence(weekly_stays(2, 56), 0).habit == hour
 }
 
+type Beat = Int where 5 <= it <= 60
+type Rest = Int where 2 <= it <= 4
+
+// A generated server. It beats every so many minutes, and ends each day or week with a break that
+// takes under a fifth of it, so the four-fifths rule alone would overlook it.
+data Timetable { start: u32, beat: Beat, rest: Rest, is_weekly: Bool }
+
+fn Timetable.period(self) -> Int {
+  if @is_weekly { 7 * day } else { day }
+}
+
+// Its events in `rounds` days or weeks, up to the start of the last break.
+fn Timetable.events(self, rounds: Int) -> List<Time> {
+  working = @period() - @period() / 24 * @rest
+  step = @beat * minute
+  repeating(@period(), rounds, List.filled_by(working / step + 1, at => Int(@start) + at * step))
+}
+
+test "nobody dries during a regular break, from its third time on" (timetable: Timetable) {
+  seen = timetable.events(each(3, 4))
+  back = Int(timetable.start) + (seen[seen.size - 1] - seen[0]).round_up(timetable.period())
+  expect measure(seen, 0, back).dryness() is none
+  expect measure(seen, 0, back + timetable.period()).dryness() is not none
+}
+
+test "one who stops at another hour is noticed within two beats" (timetable: Timetable, at: u16) {
+  whole = timetable.events(4)
+  last_round = whole[whole.size / 4 * 3..]
+  others =
+    last_round.filter(time => time < whole[whole.size - 1] - hour and time > last_round[0] + hour)
+  stop = others[Int(at) % others.size]
+  seen = whole.filter(time => time <= stop)
+  expect after_silence(seen, 2 * timetable.beat * minute).dryness() is not none
+}
+
 test "one visit isn't a habit" {
   expect measure([5], 0, day).habit is none
   expect measure([5, 5, 5], 0, day).habit is none
