@@ -6,10 +6,6 @@
   can be the same as a server's with one outage. Rules 3 and 8 then ask for opposite things. The outage
   rule is followed as written, so they dry early until their third visit. So does someone who works
   days of over twelve hours, on their second weekend.
-- **Should a short break that keeps coming back count as a habit?** By the four-fifths rule, it doesn't
-  if such breaks are under a fifth of the time. A server that's off for two hours every night dries
-  every night, and a shop that logs hourly dries every Sunday, against rule 3. Counting any wait that
-  has come three times would spare them, but a server that often fails would be noticed later.
 - **Should a habit need more than one return?** A guest who writes at 21:00 and at 09:30 the next
   morning has a habit of 13 hours. Months later the elephant still watches them, and not a daily regular
   who stopped two weeks ago. Asking for three visits would cure that, but would miss someone who came
@@ -35,8 +31,12 @@
 1. Every event is counted, even when crowded panes merge. No line is dropped without my being told.
 2. Every name is one commuter with one ribbon, however many there are.
 3. Nobody dries while they keep to their own rhythm. A weekly visitor isn't a ghost after two days,
-   however much they chatter. The exceptions are in the first two open questions.
+   however much they chatter, and nobody dries during a regular break. The exceptions are a break's
+   first two times, a break that keeps to no time of day or week, and a wait that passes for the one
+   outage.
 4. Whoever has stopped turning up loses their face, and dries further down the longer they stay away.
+   Staying away longer never makes anyone wetter. A regular break doesn't delay noticing someone who
+   stops at another hour.
 5. The elephant looks at the most overdue figure, whose last words are underfoot. It looks at me only
    if nobody is overdue.
 6. Nothing that's written in a log can break the picture, and my log is never overwritten.

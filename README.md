@@ -17,6 +17,12 @@ Open window.svg in a browser. With no file it reads standard input, and with no 
 - **One outage is left out of a habit.** That's a name's longest wait, if it's more than five times as
   long as each of its other waits, and no longer than all of them together. The four fifths are then of
   the waits that remain. The ribbon still shows that silence, and every event.
+- **A regular break takes the habit's place,** in drying, in who is most overdue and in "usually back
+  within". Go back exactly one day from a name's last event, and exactly two. At each moment, find the
+  longest wait that it began within an hour, before or after, and exactly an hour counts. If both waits
+  are over one and a half habits, the shorter is a regular break. The same goes for seven and fourteen
+  days back, and the longer of a daily and a weekly break counts. `--now` plays no part. So a server
+  that's off each night keeps its face, and is still noticed promptly if it dies at noon.
 - **After one and a half habits of silence,** a figure's head turns to clear glass with no face. After
   six, it's clear to the feet.
 - **Someone who came only once** has no habit and is never overdue. Unless they came lately, they stand
@@ -26,13 +32,14 @@ Open window.svg in a browser. With no file it reads standard input, and with no 
 - **A thread of gold** runs from the elephant's eye to whoever has missed the most habits. Their last
   words are on the scroll below. If nobody is overdue, it looks at you.
 
-No log can always tell a visit or an absence from a rhythm, so those two rules have limits:
+No log can always tell a visit or an absence from a rhythm, so those rules have limits:
 - A guest who comes back the next day has a habit, and so can take the elephant's eye.
 - Two outages of like length may make a habit, and so does one that's longer than the rest of the
   name's history.
-- Breaks that take under a fifth of the time aren't part of a habit, however regular they are. So a
-  server that's off for two hours each night dries each night.
-- A regular break can pass for an outage until it has happened twice. So a weekly visitor who stays for
+- A break may dry a figure the first two times, and again after it has been skipped or cut short. One
+  that keeps to no time of day or week may dry it every time.
+- A death at the start of a regular break, or within an hour of that, is noticed later.
+- A break can pass for an outage until it has happened twice. So a weekly visitor who stays for
   well over two days at a time may dry early between their second visit and their third.
 
 Silences are judged as of the log's last event, unless you give `--now now` or a time:
@@ -86,8 +93,11 @@ drawing is given. They cover every run that doesn't panic or run out of memory.
   exactly when it didn't come lately.
 - A habit is a wait that the name really had. It follows the four-fifths rule, on all of the name's
   own waits but an outage. Its silence runs from its own last event to now.
+- A regular break takes the habit's place exactly by the rule above, here and for the elephant.
+  Otherwise the habit stands. Nobody dries during a break that's no longer than those they began at
+  that time on both of the last two days, or in both of the last two weeks.
 - A name is drying exactly when its silence is over one and a half habits, and is wholly dry exactly
-  from six. With the same habit, a longer silence is never wetter.
+  from six. With the same events and the same limit on one visit, a later now never makes it wetter.
 - Nobody dries within the shortest wait that they've had. If one wait was over half of a name's
   history, no silence up to that long dries it.
 - A name with a habit is drying once it has been silent for twice its longest wait, or for a third as

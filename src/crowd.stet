@@ -72,9 +72,7 @@ pub type Crowd {
   }
   claim every person in @people { person.rhythm.silence == absence(person, @now) }
   claim every person in @people {
-    if person.rhythm.habit is some(habit) {
-      rhythm.is_habit(habit, rhythm.waits_between(person.seen))
-    }
+    if person.rhythm.habit is some(habit) { rhythm.is_habit_or_break(habit, person.seen) }
   }
 
   // Nobody dries before they've been away for as long as they always are.
@@ -86,7 +84,9 @@ pub type Crowd {
 
   // Nobody dries during a break that they took at this time on the last two days, or weeks.
   claim every person in @people {
-    if rhythm.is_usually_away(person.seen, absence(person, @now)) { person.rhythm.dryness() is none }
+    if rhythm.is_usually_away(person.seen, absence(person, @now)) {
+      person.rhythm.dryness() is none
+    }
   }
 
   // A regular who has been away for twice as long as they ever were is drying.

@@ -9,6 +9,17 @@ test "each name is judged by its own rhythm" {
   expect found.people[1].last_words == "Bo on day 8"
 }
 
+test "the most overdue is judged by a regular break, where there is one" {
+  hours = List.filled_by(50, at => at)
+  log = hours.map(at => Event { time: at * hour, name: "Bo", words: "" })
+    + hours
+      .filter(at => at % 24 is not 2..=4)
+      .map(at => Event { time: at * hour, name: "Ann", words: "" })
+  found = crowd_of(log, 60 * hour)
+  expect found.people.map(person => person.rhythm.habit else 0) == [4 * hour, hour]
+  expect found.people.all(person => person.rhythm.is_overdue()) and found.watched == 1
+}
+
 test "a newcomer is drenched" {
   found = crowd_of(on_days("Ann", [0, 30]) + on_days("Bo", [29]))
   expect found.standing(found.people[1]) == :drenched

@@ -6,7 +6,7 @@ pub type Dryness = Int where 1 <= it <= 100
 
 pub type Habit = Span where it > 0
 
-// `habit` is none for a name that has come only once.
+// `habit` is none for a name that has come only once. A regular break may have taken its place.
 pub data Rhythm { habit: Habit?, silence: Span }
 
 spec fn time_in_gaps_over(gaps: [Int], wait: Int) -> Int {
@@ -64,7 +64,7 @@ spec fn is_usual(wait: Int, gaps: [Int]) -> Bool {
 }
 
 // Whether `habit` is one of these waits, and is the usual one of them all, or of all but an outage.
-pub spec fn is_habit(habit: Int, waits: [Int]) -> Bool {
+spec fn is_habit(habit: Int, waits: [Int]) -> Bool {
   waits.has(habit)
     and if any at in 0..waits.size { is_outage(waits, at) } {
       every at in 0..waits.size {
@@ -94,6 +94,20 @@ pub spec fn is_usually_away(seen: [Time], length: Int) -> Bool {
     or (waited_near(seen, last - 7 * day, length) and waited_near(seen, last - 14 * day, length))
 }
 
+// Whether `wait` is the longest that a name is usually away at this time, if that's over one and a
+// half habits, and otherwise is its habit.
+pub spec fn is_habit_or_break(wait: Int, seen: [Time]) -> Bool {
+  waits = waits_between(seen)
+  waits.has(wait) and any habit in waits {
+    is_habit(habit, waits)
+      and if is_usually_away(seen, 3 * habit / 2 + 1) {
+        is_usually_away(seen, wait) and not is_usually_away(seen, wait + 1)
+      } else {
+        wait == habit
+      }
+  }
+}
+
 fn gaps_between(seen: [Time]) -> List<Span> {
   require not seen.is_empty()
   claim result.size == seen.size - 1
@@ -112,6 +126,66 @@ fn without_outage(take gaps: List<Span>) -> List<Span> {
   if others.all(gap => longest > 5 * gap) and longest <= others.sum() { others } else { gaps }
 }
 
+// Returns the habit of a name that has come more than once, whatever the time of day.
+fn habit_of(seen: [Time]) -> Habit {
+  require not seen.is_empty()
+
+  spec waits = waits_between(seen)
+  claim is_habit(result, waits)
+  claim every at, wait in waits {
+    if is_outage(waits, at) { wait > 5 * result }
+  }
+
+  claim every wait in waits {
+    if 2 * wait > waits.sum() { wait <= result }
+  }
+
+  usual_wait(without_outage(gaps_between(seen)))
+}
+
+// Returns the longest wait that began within an hour of `moment`, or 0 if none did.
+fn longest_wait_near(seen: [Time], moment: Int) -> Span {
+  claim not waited_near(seen, moment, result + 1)
+  claim result == 0 or any at in 1..seen.size {
+    moment - hour <= seen[at - 1] <= moment + hour and result == seen[at] - seen[at - 1]
+  }
+
+  var longest: Span = 0
+  for at in 1..seen.size {
+    if moment - hour <= seen[at - 1] <= moment + hour {
+      longest = max(longest, seen[at] - seen[at - 1])
+    }
+  }
+
+  longest
+}
+
+// Returns the break that a name takes, each day or each week, at the time of its last event. It
+// doesn't depend on now, or staying away could bring a longer break into play.
+fn regular_break(seen: [Time], habit: Habit) -> Habit? {
+  require not seen.is_empty()
+  claim (result is not none) == is_usually_away(seen, 3 * habit / 2 + 1)
+  claim if result is some(rest) {
+    2 * rest > 3 * habit and is_usually_away(seen, rest) and not is_usually_away(seen, rest + 1)
+  }
+
+  // It's a wait that the name really had, and another was as long, so it's never the one outage.
+  spec waits = waits_between(seen)
+  claim if result is some(rest) {
+    any one in 0..waits.size {
+      waits[one] == rest and any other in 0..waits.size { other != one and waits[other] >= rest }
+    }
+  }
+
+  latest = seen[seen.size - 1]
+  daily = min(longest_wait_near(seen, latest - day), longest_wait_near(seen, latest - 2 * day))
+  weekly =
+    min(longest_wait_near(seen, latest - 7 * day), longest_wait_near(seen, latest - 14 * day))
+  longer = max(daily, weekly)
+  prove every at in 1..seen.size { waits_between(seen)[at - 1] == seen[at] - seen[at - 1] }
+  if 2 * longer > 3 * habit { longer } else { none }
+}
+
 // `seen` is in order. A history that's no longer than `sitting` is a single visit.
 pub fn measure(seen: [Time], sitting: Span, now: Time) -> Rhythm {
   require not seen.is_empty()
@@ -124,7 +198,7 @@ pub fn measure(seen: [Time], sitting: Span, now: Time) -> Rhythm {
   }
 
   spec waits = waits_between(seen)
-  claim if result.habit is some(habit) { is_habit(habit, waits) }
+  claim if result.habit is some(habit) { is_habit_or_break(habit, seen) }
 
   // A regular who stops is noticed within a third of the time that their outage took.
   claim every at, wait in waits {
@@ -133,16 +207,28 @@ pub fn measure(seen: [Time], sitting: Span, now: Time) -> Rhythm {
     }
   }
 
+  // And within twice their longest wait.
+  claim if result.habit is not none and waits.all(wait => result.silence >= 2 * wait) {
+    result.dryness() is not none
+  }
+
   // Nobody dries during a wait that they've had before, if it was over half of their history.
   claim every wait in waits {
     if 2 * wait > waits.sum() and result.silence <= wait { result.dryness() is none }
   }
 
+  // Nor before they've been away for as long as they always are.
+  claim if waits.all(wait => wait == 0 or result.silence <= wait) { result.dryness() is none }
+
+  // Nor during a break that they took at this time on the last two days, or in the last two weeks.
+  claim if is_usually_away(seen, result.silence) { result.dryness() is none }
+
   latest = seen[seen.size - 1]
   silence = now - latest
   if latest - seen[0] <= sitting { return Rhythm { habit: none, silence } }
 
-  Rhythm { habit: usual_wait(without_outage(gaps_between(seen))), silence }
+  habit = habit_of(seen)
+  Rhythm { habit: regular_break(seen, habit) else habit, silence }
 }
 
 // Anyone may be late by half their habit.
@@ -165,6 +251,16 @@ pub fn Rhythm.dryness(self) -> Dryness? {
 pub proof fn drying_only_goes_on(earlier: Rhythm, later: Rhythm) {
   require earlier.habit == later.habit, earlier.silence <= later.silence
   claim (earlier.dryness() else 0) <= (later.dryness() else 0)
+}
+
+// Nor does a later now, since it changes neither a habit nor a regular break.
+pub proof fn later_is_never_wetter(seen: [Time], sitting: Span, earlier: Time, later: Time) {
+  require not seen.is_empty(), seen.is_sorted(), seen[seen.size - 1] <= earlier <= later
+  claim if measure(seen, sitting, earlier) returns first {
+    if measure(seen, sitting, later) returns second {
+      first.habit == second.habit and (first.dryness() else 0) <= (second.dryness() else 0)
+    }
+  }
 }
 
 // Whether `a` has been quiet for more multiples of its habit than `b`.

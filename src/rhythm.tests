@@ -112,6 +112,43 @@ test "one who stops at another hour is noticed within two beats" (timetable: Tim
   expect after_silence(seen, 2 * timetable.beat * minute).dryness() is not none
 }
 
+// The habit, in minutes, of a name that has come each ten minutes for 15 days, but for these
+// breaks. Each is the minutes before the last event at which it began, and its own minutes.
+fn habit_despite(breaks: [(Int, Int)]) -> Int? {
+  last = 15 * day
+  var seen = repeating(10 * minute, 15 * 144 + 1, [0])
+  for (ago, length) in breaks {
+    (from, to) = (last - ago * minute, last - (ago - length) * minute)
+    seen = seen.filter(time => not (from <= time <= to)) + [from, to]
+  }
+
+  after_silence(seen.sorted(), 0).habit.map(habit => habit / minute)
+}
+
+const a_day = 24 * 60
+
+test "a regular break is the shorter of two waits that are over one and a half habits" {
+  period = each(a_day, 7 * a_day)
+  (first, second, habit) =
+    each((90, 40, 40), (40, 90, 40), (16, 90, 16), (15, 90, 10), (90, 15, 10))
+  expect habit_despite([(2 * period, first), (period, second)]) == habit
+}
+
+test "a break has to begin within an hour of the same time, on both days or in both weeks" {
+  period = each(a_day, 7 * a_day)
+  (shift, habit) = each((60, 90), (-60, 90), (61, 10), (-61, 10))
+  expect habit_despite([(2 * period + shift, 90), (period, 90)]) == habit
+  expect habit_despite([(2 * period, 90), (period + shift, 90)]) == habit
+  expect habit_despite([(period, 90), (each(3 * a_day, 8 * a_day - period), 90)]) == 10
+}
+
+test "the longest wait near each moment counts, and the longer of a daily and a weekly break" {
+  (one, other) = each((30, 50), (50, 30))
+  expect habit_despite([(a_day + 60, one), (a_day, other), (2 * a_day, 90)]) == 50
+  expect habit_despite([(a_day, one), (2 * a_day, one), (7 * a_day, other), (14 * a_day, other)])
+    == 50
+}
+
 test "one visit isn't a habit" {
   expect measure([5], 0, day).habit is none
   expect measure([5, 5, 5], 0, day).habit is none
