@@ -333,3 +333,51 @@ test "a break is regular if it began within an hour of that time on both days" w
     expect svg.contains("looks at Bo.")
   })
 }
+
+test "a phone number on a message's second line isn't a visit" with scenarios {
+  with_tool(() => {
+    lines = """
+      2026-04-10 09:00 Noi: hi
+      2026-04-11 09:00 Noi: hi
+      2026-04-12 09:00 Noi: call me on
+      {each("66812345678", "91231012")} after six
+      2026-04-13 09:00 Noi: hi
+      """
+    expect run_command("-o w.svg", input: lines)
+      == refusal(1, "line 4: no time could be read (--skip-unreadable leaves such lines out)")
+    expect read_file("w.svg") is none
+  })
+}
+
+test "a Unix time has ten digits or thirteen, and is before 2100" with scenarios {
+  with_tool(() => {
+    lines = """
+      1000000000 first
+      4102444799.5 last
+      1776071400123 milli
+      999999999 nine
+      0981234567 zero
+      4102444800 late
+      202604130900 twelve
+      20260413090000 fourteen
+      """
+    drawn = run_command("--skip-unreadable", input: lines)
+    expect drawn.exit_code == 0
+    expect drawn.stderr
+      == "still-dry: skipped 5 lines, starting with line 4: no time could be read\n"
+    expect drawn.stdout.contains("3 events from 3 names.")
+    expect figure_of(drawn.stdout, each("first", "last", "milli")).starts_with("1 event,")
+
+    expect run_command("--time-format %s", input: "999999999 nine\n66812345678 eleven").stdout
+      .contains("2 events from 2 names.")
+  })
+}
+
+test "--now takes only a number that's a Unix time" with scenarios {
+  with_tool(() => {
+    expect window_of(log, "--now {each("1776124800", "1776124800000")}")
+      == window_of(log, "--now 2026-04-14")
+    expect run_command("log --now {each("20260414090000", "66812345678", "4102444800")}")
+      == refusal(2, "--now needs a time such as 2026-04-13T09:00, or \"now\"")
+  })
+}
