@@ -216,6 +216,44 @@ test "however a time is spelled, its line is read rightly or refused" {
   expect found == [Event { time: songkran, name: "Noi", words: "hi" }]
 }
 
+// The ticket's rule, worked out on the digits as text. 2100 begins at 4102444800.
+fn meaning_of(number: Str, has_half: Bool) -> Int? {
+  if number.size is not 10 | 13 or number.starts_with("0") or number[..10] >= "4102444800" {
+    return none
+  }
+
+  (if number.size == 13 {
+    Text(number)
+  } else if has_half {
+    "{number}500"
+  } else {
+    "{number}000"
+  }).to_int()
+}
+
+// The words are a table's titles, so that a refused line could be lost as a heading.
+test "a bare number is a Unix time of our age, or its line is refused" (
+  drawn: u32,
+  has_half: Bool,
+) {
+  set_time_limit(120s)
+  start = each("{drawn}", "0{drawn}", "20260413", "1000000000", "4102444799999", "4102444800000")
+  number = start.pad_end(21, '1').first_bytes(each(7..=15))
+  time = if has_half { "{number}.5" } else { Text(number) }
+  log = each(
+    "{time} Noi so,who,when",
+    "[{time}] Noi so,who,when",
+    "{time},Noi,so,who,when",
+    "Noi\t{time}\tso,who,when",
+    "name,time,text\nNoi,{time},so,who,when",
+  )
+  if meaning_of(number, has_half) is some(meant) {
+    expect read_all(log) == [Event { time: meant, name: "Noi", words: "so,who,when" }]
+  } else {
+    expect read_all(log) fails :no_time
+  }
+}
+
 test "a name that's a little like a time is still a name" {
   name = each("Am", "Cat", "WEST", "Z", "+20", "10.0.0.1", "00:11:22:33:44:55", "66812345678")
   event = Event { time: songkran, name, words: "hi" }
