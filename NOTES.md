@@ -56,10 +56,10 @@
 - A table's heading may be repeated or changed on a later line. Words in the last column run to the
   end of the line. Any other row with more cells than its heading is unreadable, unless the table starts
   with the time and the name and has no words.
+- A line with seven digits or more where its time should begin is never a heading.
 - The last words are from the latest event that had any, and the later line wins a tie. Words beyond
   four rows end in "…", and a long name loses its middle. Both are whole under the pointer.
-- Times are kept to the millisecond, and shown in UTC. One with no offset is in UTC. A Unix time has
-  nine digits or more, and is in milliseconds from twelve.
+- Times are kept to the millisecond, and shown in UTC. One with no offset is in UTC.
 - A date with no year, from syslog or `--time-format`, is the latest such time up to a day from the
   clock's now. A `--time-format` with no date at all puts every event on 1 January 1970.
 - `--now` before the last event is refused, since some events would go uncounted.

@@ -55,6 +55,11 @@ Each line has a time, a name and any words. The lines can be in any order, and i
     Apr 13 09:15:00 web-2 sshd[71]: session opened
     2026-04-13 09:20,Khun Lek,"commas, or tabs"
 
+A bare number, in a log or in `--now`, is a Unix time only if it has exactly ten digits before any
+fraction (seconds) or thirteen (milliseconds), doesn't begin with 0, and is before the year 2100. Any
+other is no time, even `20260413` or `20260413090000`, though `--time-format` can read those in a log.
+A number that fits is still taken for a time, whatever it really is.
+
 A table's columns can be in any order if it has a heading, such as `user,message,timestamp`. For a
 chat export, `--chat` takes everything up to the colon as the name, and `--time-format` takes a
 strptime pattern:

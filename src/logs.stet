@@ -56,6 +56,7 @@ pub fn Reader.read(edit self, line: Str) -> Event? {
   event = @event(line) catch problem {
     if @has_events and @columns is none { fail problem }
     if problem is not :no_time or events.tidy(line).has('\r') { fail problem }
+    if @has_number_for_time(line) { fail problem }
     @columns =
       Separator.all.filter_map(separator => heading(separator, line)).first() else fail problem
     return none
@@ -75,6 +76,23 @@ fn Reader.event(self, line: Str) -> Event {
 fn Reader.is_event(self, line: Str) -> Bool {
   _ = @event(line) catch _ { return false }
   true
+}
+
+// Whether a long number stands where the time should. Such a line is an event whose time can't be
+// read, even if its words look like titles.
+fn Reader.has_number_for_time(self, line: Str) -> Bool {
+  if @columns is some(columns) {
+    return starts_with_long_number(columns.separator.cells(line).get(columns.time) else "")
+  }
+
+  Separator.all.any(separator => {
+    separator.cells(line).first_items(2).any(cell => starts_with_long_number(cell))
+  })
+}
+
+// A year or a column's number may be a title.
+fn starts_with_long_number(cell: Str) -> Bool {
+  events.tidy(cell).trim_prefix("[").bytes.skip(0, digits) >= 7
 }
 
 fn Separator.mark(self) -> u8 {

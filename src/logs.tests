@@ -106,6 +106,7 @@ test "an event isn't mistaken for a heading" {
 
 expect read_all("2026-04-13T09:00:00,101,up")[0].name == "101"
 expect read_all("2026-04-13,Noi,a 5\" nail")[0].words == "a 5\" nail"
+expect read_all("0,time,name,20260413\n7,2026-04-13,Noi,x")[0].name == "Noi"
 expect read_all("time,name\n2026-04-13,Noi,extra")[0].name == "Noi"
 expect read_all("time,text,name\n2026-04-13,hi,Noi,,")[0].name == "Noi"
 expect read_all("time,note,name\n2026-04-13,yes, soon,Noi") fails :extra_cells

@@ -12,15 +12,11 @@ pub const minute = 60_000
 pub const hour = 60 * minute
 pub const day = 24 * hour
 
-// Reads an ISO 8601 time or a Unix time. One that has no offset is in UTC. A Unix time needs nine
-// digits, so that a line such as "5 people are coming" isn't an event in 1970.
+// Reads an ISO 8601 time or a Unix time. One that has no offset is in UTC. A bare number is never
+// an ISO date such as 20260413, since a phone number can look just the same.
 pub fn parse(text: Str) -> Time? {
   (whole, fraction) = text.cut('.')
-
-  if whole.size >= 9 and whole.parse_digits(10) is some(number) {
-    return unix_time(number, fraction else "0")
-  }
-
+  if whole.bytes.all(byte => byte.is_digit()) { return unix_time(whole, fraction else "0") }
   from_parsed(try zone.parse_iso8601(text.trim_suffix(" UTC").trim_suffix(" GMT")))
 }
 
@@ -69,11 +65,17 @@ fn from_parsed(parsed: zone.ParsedTime) -> Time? {
   Time.of(local.date.at(local.time).ms() - (parsed.offset else 0) * 1000)
 }
 
-// As seconds, a number of twelve digits would be after the year 5000, so it's milliseconds.
-fn unix_time(number: Int, fraction: Str) -> Time? {
+const year_2100 = 4_102_444_800_000
+
+// Ten digits are seconds, and thirteen are milliseconds. Any other number is more likely a phone
+// number or an id, and one event far in the future would dry everyone else.
+fn unix_time(whole: Str, fraction: Str) -> Time? {
+  if whole.size is not 10 | 13 or whole.starts_with("0") { return none }
   if fraction.is_empty() or not fraction.bytes.all(byte => byte.is_digit()) { return none }
-  if number >= 100_000_000_000 { return Time.of(number) }
-  Time.of(number * 1000 + try fraction.pad_end(3, '0').first_bytes(3).parse_digits(10))
+  number = try whole.parse_digits(10)
+  thousandths = try fraction.pad_end(3, '0').first_bytes(3).parse_digits(10)
+  ms = if whole.size == 13 { number } else { number * 1000 + thousandths }
+  if ms < year_2100 { ms } else { none }
 }
 
 // A MAC address can begin like a clock, but has five colons.

@@ -15,7 +15,7 @@ test "one instant can be written in many ways" {
 
 expect parse("1776070800.25") == songkran + 250
 expect parse("2026-04-13") == songkran - 9 * hour
-expect parse("20260413") == songkran - 9 * hour
+expect parse("20260413T090000") == songkran
 
 test "what isn't a time is refused" {
   text = each(
@@ -24,6 +24,7 @@ test "what isn't a time is refused" {
     "2026-02-30",
     "13/04/2026",
     "5",
+    "20260413",
     "1776070800.",
     "1776070800.x",
     "12.",
