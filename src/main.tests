@@ -381,3 +381,24 @@ test "--now takes only a number that's a Unix time" with scenarios {
       == refusal(2, "--now needs a time such as 2026-04-13T09:00, or \"now\"")
   })
 }
+
+test "neither a level nor a bar is a commuter" with scenarios {
+  with_tool(() => {
+    svg = window_of("""
+      2026-04-10 09:00 | Khun Lek | start
+      2026-04-11 09:00 | Khun Lek | fix a | b
+      2026-04-13 09:00:00 INFO db-1 up
+      2026-04-13 09:00:00,123 - WARNING - db-2 slow
+      2026-04-13 10:00:00 [ERROR] db-1: disk full
+      2026-04-13 10:00:00 | DEBUG | db-2 | ok
+      2026-04-13 11:00:00 INFO: db-1 up
+      2026-04-13 11:00:00 <INFO> my real name
+      """)
+    expect svg.contains("8 events from 4 names. The elephant looks at Khun Lek.")
+    expect figure_of(svg, "db-1").starts_with("3 events,")
+    expect figure_of(svg, "db-2").starts_with("2 events,")
+    expect figure_of(svg, "INFO").starts_with("1 event,")
+    expect figure_of(svg, "Khun Lek").starts_with("2 events,")
+    expect svg.contains(">“fix a | b”</text>")
+  })
+}
