@@ -178,6 +178,51 @@ test "a log in any form reads back as the events that were written" (lines: List
   expect read_all(title + log.map(event => written(event, form)).join("\n")) == log
 }
 
+type Level = trace | debug | info | notice | warn | warning | error | critical | fatal
+type Divider = dash | bar
+
+// What a logger may put between the time and the name.
+data Preamble {
+  before: Divider?,
+  level: Level?,
+  has_brackets: Bool,
+  has_colon: Bool,
+  after: Divider?,
+  is_padded: Bool,
+}
+
+fn Preamble.text(self) -> Text {
+  level = @level.map(level => {
+    word = level.name.upper_ascii()
+    (if @has_brackets { "[{word}]" } else { word }) + if @has_colon { ":" } else { "" }
+  })
+
+  (before, after) = (@before.map(one => one.text()), @after.map(one => one.text()))
+  [before, level, after].filter_map(part => part).join(if @is_padded { "    " } else { " " })
+}
+
+fn Divider.text(self) -> Text {
+  if self is :bar { "|" } else { "-" }
+}
+
+test "whatever level and dividers come first, a line keeps its name and its words" (
+  line: Line,
+  preamble: Preamble,
+) {
+  set_time_limit(120s)
+  event = line.event()
+  at = Moment.from_ms(event.time)
+  time =
+    each("{zone.format("%F %T", at)},000", "[{at}]", "{event.time}", zone.format("%b %e %T", at))
+  start = "{time} {preamble.text()}"
+  name = each("{event.name}", "{event.name}:", "<{event.name}>")
+  expect read_all("{start} {name} {event.words}") == [event]
+  expect read_all("{start} | {name} | {event.words}") == [event]
+  expect read_all("{start} | Khun {event.name} | {event.words} | x")
+    == [Event { ..event, name: "Khun {event.name}", words: "{event.words} | x".trim() }]
+  expect read_all(start) fails :no_name
+}
+
 // Ways that programs write 09:00 UTC on Songkran, whether or not the reader knows them.
 fn any_spelling() -> Text {
   (clock, zone_name) = each(
