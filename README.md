@@ -53,7 +53,16 @@ Each line has a time, a name and any words. The lines can be in any order, and i
     [2026-04-13T16:05:00+07:00] <Auntie Som> who wants coffee?
     1776071400 db-1 heartbeat
     Apr 13 09:15:00 web-2 sshd[71]: session opened
+    2026-04-13 09:16:00,123 - WARNING - db-2 slow
+    2026-04-13 09:18 | Khun Lek | between bars
     2026-04-13 09:20,Khun Lek,"commas, or tabs"
+
+On a plain line, one level before the name is passed over, and so is any lone `-` or `|` beside it or in
+its place. A level is TRACE, DEBUG, INFO, NOTICE, WARN, WARNING, ERROR, CRITICAL or FATAL, in capitals,
+bare or in square brackets, with or without a colon after it. Whatever follows a level is taken for the
+name, even the first word of a message, and a line with nothing left is unreadable. A name between two
+lone bars may have spaces. Someone who's really called INFO needs `<>` or quotes. None of this applies
+to tables or `--chat`.
 
 A bare number, in a log or in `--now`, is a Unix time only if it has exactly ten digits before any
 fraction (seconds) or thirteen (milliseconds), doesn't begin with 0, and is before the year 2100. Any

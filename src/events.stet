@@ -28,7 +28,9 @@ pub fn Style.parse(self, line: Str) -> Event {
   if @time_pattern is none and continues_time(rest) { fail Problem.no_time }
 
   if not @is_chat {
-    (name, words) = cut_name(rest)
+    (from_name, follows_bar) = skip_to_name(rest)
+    if @time_pattern is none and times.is_when(first_field(from_name)) { fail Problem.no_name }
+    (name, words) = cut_name(from_name, follows_bar)
     return event(time, name, words)
   }
 
@@ -37,8 +39,12 @@ pub fn Style.parse(self, line: Str) -> Event {
 }
 
 fn continues_time(rest: Str) -> Bool {
-  (word, _) = unicode.split_prefix_where(rest, c => c != ',' and not c.is_space())
+  word = first_field(rest)
   rest.starts_with(",") or times.is_when(word) or times.is_suffix(word)
+}
+
+fn first_field(text: Str) -> Str {
+  unicode.split_prefix_where(text, c => c != ',' and not c.is_space()).0
 }
 
 pub fn event(time: Time, name: Str, words: Str) -> Event {
@@ -101,16 +107,62 @@ fn iso_size(line: Str) -> Size {
 
 fn word_after(line: Str, at: Size) -> Str { line[at..].trim_prefix(" ").cut(' ').0 }
 
-// A name is one word, unless it's in angle brackets or quotes.
-fn cut_name(text: Str) -> (Str, Str) {
-  if text.starts_with("<") and text[1..].cut('>') is (name, some(words)) {
-    return (name, words.trim_prefix(":"))
+// Returns the first word, and the text from the next one on.
+fn cut_word(text: Str) -> (Str, Str) {
+  (word, rest) = unicode.split_prefix_where(text, c => not c.is_space())
+  (word, tidy(rest))
+}
+
+fn is_level(word: Str) -> Bool {
+  marked = word.trim_suffix(":")
+  level = marked.strip_prefix("[")?.strip_suffix("]") else marked
+  level is "TRACE" | "DEBUG" | "INFO" | "NOTICE" | "WARN" | "WARNING" | "ERROR" | "CRITICAL"
+    | "FATAL"
+}
+
+// Passes over one level, and any lone dashes and bars. Returns what's left, and whether a bar came
+// just before it.
+fn skip_to_name(text: Str) -> (Str, Bool) {
+  var rest = text, has_level = false, follows_bar = false
+  loop {
+    (word, after) = cut_word(rest)
+    if word is not "-" | "|" {
+      if has_level or not is_level(word) { return (rest, follows_bar) }
+      has_level = true
+    }
+
+    follows_bar = word == "|"
+    rest = after
+  }
+}
+
+// A name is one word, unless it's in angle brackets or quotes, or between two lone bars.
+fn cut_name(text: Str, follows_bar: Bool) -> (Str, Str) {
+  if cut_enclosed(text) is some((name, after)) {
+    words = tidy(after.trim_prefix(":"))
+    if follows_bar and cut_word(words) is ("|", after_bar) { return (name, after_bar) }
+    return (name, words)
   }
 
-  if text.starts_with("\"") and text[1..].cut('"') is (name, some(words)) {
-    return (name, words.trim_prefix(":"))
-  }
-
-  (name, words) = unicode.split_prefix_where(text, c => not c.is_space())
+  (name, words) = if follows_bar { cut_at_bar(text) else cut_word(text) } else { cut_word(text) }
   (name.trim_suffix(":"), words)
+}
+
+// Returns what's in the angle brackets or quotes that start the text, and what follows them.
+fn cut_enclosed(text: Str) -> (Str, Str)? {
+  if text.starts_with("<") and text[1..].cut('>') is (name, some(after)) { return (name, after) }
+  if text.starts_with("\"") and text[1..].cut('"') is (name, some(after)) { return (name, after) }
+  none
+}
+
+// Returns what's on each side of the first lone bar. `text` is tidy.
+fn cut_at_bar(text: Str) -> (Str, Str)? {
+  var rest = text
+  while not rest.is_empty() {
+    (word, after) = cut_word(rest)
+    if word == "|" { return (tidy(text[..text.size - rest.size]), after) }
+    rest = after
+  }
+
+  none
 }

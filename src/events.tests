@@ -104,3 +104,43 @@ test "no part of a time is taken for a name" {
   expect parse("2026-04-13 09:00:00 UTC Noi") == Event { time: songkran, name: "Noi", words: "" }
   expect parse(each("2026-04-13 9:00 Noi", "2026-04-13 09:00 PM Noi")) fails :no_time
 }
+
+test "only one level is passed over, and only one that's written as a level" {
+  (rest, name, words) = each(
+    ("INFO ERROR disk full", "ERROR", "disk full"),
+    ("INFO PM hi", "PM", "hi"),
+    ("Info hi", "Info", "hi"),
+    ("INFOS hi", "INFOS", "hi"),
+    ("[INFO hi", "[INFO", "hi"),
+    ("INFO:db-1 up", "INFO:db-1", "up"),
+    (`"INFO" hi`, "INFO", "hi"),
+    ("| <INFO> | hi", "INFO", "hi"),
+    ("db-1 - ERROR - down", "db-1", "- ERROR - down"),
+  )
+  expect parse("2026-04-13 09:00 {rest}") == Event { time: songkran, name, words }
+}
+
+test "a name has spaces only between two lone bars" {
+  (rest, name, words) = each(
+    ("| Khun Lek fix", "Khun", "Lek fix"),
+    ("| Khun Lek |", "Khun Lek", ""),
+    ("| a|b c |d | | e", "a|b c |d", "| e"),
+    ("|\u{a0}ป้า น้อย\u{3000}| สวัสดี", "ป้า น้อย", "สวัสดี"),
+    ("| - | Khun Lek | fix", "Khun Lek", "fix"),
+    ("- Khun Lek | fix", "Khun", "Lek | fix"),
+    ("| INFO db-1 a | b", "db-1", "a | b"),
+    ("| <Noi> a | b", "Noi", "a | b"),
+    ("<Noi> | b", "Noi", "| b"),
+    ("-x |y", "-x", "|y"),
+  )
+  expect parse("2026-04-13 09:00 {rest}") == Event { time: songkran, name, words }
+}
+
+test "a clock or a date after a level or a bar is no name" {
+  expect parse(
+    "2026-04-13 {each("| 09:00 | Noi", "INFO 09:00 Noi", "INFO 2026-05-01, Noi")}"
+  ) fails :no_name
+}
+
+expect Style { ..usual, time_pattern: "%s" }.parse("5 | INFO | db | up").name == "db"
+expect Style { ..usual, is_chat: true }.parse("2026-04-13 INFO | Noi: hi").name == "INFO | Noi"

@@ -104,6 +104,12 @@ test "an event isn't mistaken for a heading" {
   expect read_all("2026-04-13 Noi send the,name,time")[0].name == "Noi"
 }
 
+test "a table's cell is a name, even if it's a level or a divider" {
+  name = each("INFO", "-", "|")
+  expect read_all(each("2026-04-13 09:00,{name},db up", "2026-04-13 09:00\t{name}\tdb up"))
+    == [Event { time: songkran, name, words: "db up" }]
+}
+
 expect read_all("2026-04-13T09:00:00,101,up")[0].name == "101"
 expect read_all("2026-04-13,Noi,a 5\" nail")[0].words == "a 5\" nail"
 expect read_all("0,time,name,20260413\n7,2026-04-13,Noi,x")[0].name == "Noi"

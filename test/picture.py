@@ -59,6 +59,11 @@ def no_long_run_of_anything_is_slow():
         assert len(of_class(window, "line-of-sight")) == 1, unit
 
 
+def a_long_run_of_dividers_or_words_before_a_bar_is_quick():
+    log = f"{START} {'- | ' * 1_000_000}INFO Ann\n{START} | Bo {'w ' * 1_000_000}\n"
+    assert events_by_name(draw(log.encode())) == {"Ann": 1, "Bo": 1}
+
+
 def a_million_heartbeats_are_all_counted():
     counts = {f"host-{n}": 1000 for n in range(1000)} | {"host-7": 990, "host-512": 400}
     log = "".join(
@@ -79,4 +84,5 @@ def a_million_heartbeats_are_all_counted():
 hostile_text_stays_text()
 no_long_run_of_anything_is_slow()
 a_name_padded_with_nothing_is_drawn_quickly()
+a_long_run_of_dividers_or_words_before_a_bar_is_quick()
 a_million_heartbeats_are_all_counted()
