@@ -1,31 +1,11 @@
 # Notes
 
 ## Open questions
-- **May a weekly visitor who stays for days dry after their second visit?** If they've come just twice,
-  and the two stays together are as long as the wait between them (56 hours each is enough), their log
-  can be the same as a server's with one outage. Rules 3 and 8 then ask for opposite things. The outage
-  rule is followed as written, so they dry early until their third visit. So does someone who works
-  days of over twelve hours, on their second weekend.
-- **Should a habit need more than one return?** A guest who writes at 21:00 and at 09:30 the next
-  morning has a habit of 13 hours. Months later the elephant still watches them, and not a daily regular
-  who stopped two weeks ago. Asking for three visits would cure that, but would miss someone who came
-  twice and stopped.
-- **Should two like outages be left out too?** A server that beats hourly and was twice down for two
-  days has a habit of two days, so its death goes unnoticed for three. That's also just how a weekday
-  worker's log looks.
-- **Should every line have to be in the form of the first?** Lines can mix forms, so a message's later
-  line that only looks like an event is one. "66812345678 after six" is a visit by "after" in the year
-  4087, which dries everyone else. Under a heading, "who, when" is a new heading, and passes in silence.
-  With `--chat`, a notice that has a colon is a commuter. One form for each log would catch the first
-  two, but logs of different forms could no longer be joined.
-- **Should I be warned when a log may be in a form that isn't known?** These are drawn as README.md's
-  forms say, and only the window's names and dates show that it's wrong:
-  - A level such as INFO, a `|`, a syslog time's year or a rare zone is taken for the name.
-  - In `09:00:00,123,db,up` the name is 123. If a tab follows the time but not the name, the whole
-    message is the name.
-  - 20260413090000 is a Unix time, in the year 2612.
-- **Should there be a `--year`?** A log with no years that reaches back to this day last year is torn
-  in two. Read on 6 January 2027, a syslog of January 2026 has its first week in 2027.
+- **May a guest get their face back as other people's events lengthen the log?** In a log that begins
+  at midnight, a guest writes at 15:20 and 15:30. They're drying if it ends at 16:00. If it ends at
+  17:00, their ten minutes fit in a hundredth of it, so they came only once and are drenched. Rules 4
+  and 7 ask for opposite things here, and the rule for one visit is followed as written. `--now` alone
+  never does this.
 
 ## Rules that must always hold
 1. Every event is counted, even when crowded panes merge. No line is dropped without my being told.
@@ -35,8 +15,8 @@
    first two times, a break that keeps to no time of day or week, and a wait that passes for the one
    outage.
 4. Whoever has stopped turning up loses their face, and dries further down the longer they stay away.
-   Staying away longer never makes anyone wetter. A regular break doesn't delay noticing someone who
-   stops at another hour.
+   Staying away longer never makes anyone wetter, apart from the open question. A regular break doesn't
+   delay noticing someone who stops at another hour.
 5. The elephant looks at the most overdue figure, whose last words are underfoot. It looks at me only
    if nobody is overdue.
 6. Nothing that's written in a log can break the picture, and my log is never overwritten.

@@ -33,14 +33,16 @@ Open window.svg in a browser. With no file it reads standard input, and with no 
   words are on the scroll below. If nobody is overdue, it looks at you.
 
 No log can always tell a visit or an absence from a rhythm, so those rules have limits:
-- A guest who comes back the next day has a habit, and so can take the elephant's eye.
+- A guest who comes back the next day has a habit, and so can take the elephant's eye. One who is
+  drying after a brief visit gets their face back if the log grows long enough to make that one visit.
 - Two outages of like length may make a habit, and so does one that's longer than the rest of the
   name's history.
 - A break may dry a figure the first two times, and again after it has been skipped or cut short. One
   that keeps to no time of day or week may dry it every time.
 - A death at the start of a regular break, or within an hour of that, is noticed later.
 - A break can pass for an outage until it has happened twice. So a weekly visitor who stays for
-  well over two days at a time may dry early between their second visit and their third.
+  well over two days at a time may dry early between their second visit and their third. So may
+  someone who works days of over twelve hours, on their second weekend.
 
 Silences are judged as of the log's last event, unless you give `--now now` or a time:
 
@@ -80,6 +82,14 @@ A line that isn't an event stops the run, unless `--skip-unreadable` is given, w
 left out. The exit code is 1 for a bad or empty log, 2 for a bad option or file, and 3 if the window
 couldn't be written.
 
+A log may mix forms, and there's no warning of one that isn't known, so check the window's names and
+dates:
+- A message's later line that looks like an event is taken for one, and so is a chat's notice with a
+  colon. In a table, a line such as `who, when` is taken for a new heading.
+- A syslog time's year or a rare zone is taken for the name. In `09:00:00,123,db,up` the name is 123. If
+  a tab follows the time but not the name, the whole message is the name.
+- There's no `--year`, so a log with no years that reaches back to this day last year is torn in two.
+
 A million events take about a second, or several with `--time-format`. Every name is drawn, at some
 20 KB each, so you'll need to zoom beyond about forty, and thousands make a file that's slow to open.
 
@@ -111,7 +121,7 @@ drawing is given. They cover every run that doesn't panic or run out of memory.
   Otherwise the habit stands. Nobody dries during a break that's no longer than those they began at
   that time on both of the last two days, or in both of the last two weeks.
 - A name is drying exactly when its silence is over one and a half habits, and is wholly dry exactly
-  from six. With the same events and the same limit on one visit, a later now never makes it wetter.
+  from six. With the same log, a later now never makes it wetter.
 - Nobody dries within the shortest wait that they've had. If one wait was over half of a name's
   history, no silence up to that long dries it.
 - A name with a habit is drying once it has been silent for twice its longest wait, or for a third as
@@ -124,6 +134,7 @@ drawing is given. They cover every run that doesn't panic or run out of memory.
 ## What's only tested
 - **Reading a line:** its time, name and words, and whether it's blank or a heading. Generated logs
   are read back in eight forms, and hundreds of spellings of a time are each read rightly or refused.
+  Levels, dashes, bars and bare numbers are generated too.
   A line that only looks like an event or a heading is taken for one.
 - **The command around it:** that every line is looked at, that the options and each stage's results
   are passed on, and what the messages say.
