@@ -261,6 +261,10 @@ pub proof fn later_is_never_wetter(seen: [Time], sitting: Span, earlier: Time, l
       first.habit == second.habit and (first.dryness() else 0) <= (second.dryness() else 0)
     }
   }
+
+  if measure(seen, sitting, earlier) returns first {
+    if measure(seen, sitting, later) returns second { drying_only_goes_on(first, second) }
+  }
 }
 
 // Whether `a` has been quiet for more multiples of its habit than `b`.
