@@ -1,28 +1,31 @@
 # Notes
 
 ## Open questions
-- **May a guest get their face back as other people's events lengthen the log?** In a log that begins
-  at midnight, a guest writes at 15:20 and 15:30. They're drying if it ends at 16:00. If it ends at
-  17:00, their ten minutes fit in a hundredth of it, so they came only once and are drenched. Rules 4
-  and 7 ask for opposite things here, and the rule for one visit is followed as written. `--now` alone
-  never does this.
+None.
 
 ## Rules that must always hold
 1. Every event is counted, even when crowded panes merge. No line is dropped without my being told.
-2. Every name is one commuter with one ribbon, however many there are.
-3. Nobody dries while they keep to their own rhythm. A weekly visitor isn't a ghost after two days,
-   however much they chatter, and nobody dries during a regular break. The exceptions are a break's
-   first two times, a break that keeps to no time of day or week, and a wait that passes for the one
-   outage.
-4. Whoever has stopped turning up loses their face, and dries further down the longer they stay away.
-   Staying away longer never makes anyone wetter, apart from the open question. A regular break doesn't
-   delay noticing someone who stops at another hour.
+2. Every name is one commuter with one ribbon, however many there are. Names on one `same` line of the
+   roster are one name.
+3. Nobody dries while they keep to their own rhythm, or to the one that the roster expects in its place.
+   A weekly visitor isn't a ghost after two days, however much they chatter, and nobody dries during a
+   regular break. The exceptions are a break's first two times, a break that keeps to no time of day or
+   week, and a wait that passes for the one outage.
+4. Whoever has stopped turning up loses their face, and dries further down the longer they stay away,
+   unless the roster says that they've left or excuses that time. Staying away longer never makes anyone
+   wetter. The exception is a guest, who may get their face back as the log grows long enough to make
+   their history one visit. A regular break doesn't delay noticing someone who stops at another hour.
 5. The elephant looks at the most overdue figure, whose last words are underfoot. It looks at me only
-   if nobody is overdue.
-6. Nothing that's written in a log can break the picture, and my log is never overwritten.
-7. Someone who came only once is never overdue, and never takes the elephant's eye.
+   if nobody is overdue. Someone who has left is never overdue.
+6. Nothing that's written in a log or a roster can break the picture, and neither is ever overwritten.
+7. Someone who came only once is never overdue, and never takes the elephant's eye, unless the roster
+   expects them.
 8. A name's habit is a wait that it really had, and a regular who stops is noticed despite one outage,
-   as README.md defines it.
+   as README.md defines it. What the roster expects takes the habit's place.
+9. A roster loses no event, and never changes how wet anyone is whom it doesn't name.
+10. An old excuse hides nobody: whoever stays away after their leave ends, or comes back after leaving
+    and stops again, dries.
+11. With the same log and roster, a later now never makes anyone wetter.
 
 ## Other rules
 - Someone who came only once came "lately" if that was in the last tenth of the ribbons' time.
@@ -52,4 +55,14 @@
   are wholly invisible are no words.
 - A byte that isn't UTF-8 is painted as its code, such as `\xe9`, so that such names stay apart.
 - Clothes, hair and skin are drawn by lot from the name, and say nothing about the person.
-- The same log and options give the same window, apart from `--now now` and dates with no year.
+- In a roster, a name that opens a quote or `<` has to close it, just before a gap or the line's end. So
+  someone called `<3` is written `"<3"`. The four keywords and a span's unit are in lower case.
+- A roster's line may be indented, even a comment. A `#` later in a line is no comment, since a name may
+  begin with one. A line with a carriage return inside it fits no form, even if it begins with `#`.
+- A name may be repeated on its own `same` line, so `same NOI noi` only changes a spelling.
+- An expected name with no events is spelled as on its `expect` line, unless it's on a `same` line. The
+  window's description counts it among the names.
+- Someone who came only once and is expected stands drenched until they dry, like anyone with a habit.
+- A roster is read before the log, and just one of its mistakes is reported.
+- The same log, roster and options give the same window, apart from `--now now` and dates with no
+  year.
