@@ -52,7 +52,7 @@ pub fn event(time: Time, name: Str, words: Str) -> Event {
   Event { time, name: tidy(name), words: if is_invisible(words) { "" } else { tidy(words) } }
 }
 
-fn is_invisible(text: Str) -> Bool {
+pub fn is_invisible(text: Str) -> Bool {
   text.chars.all(c => c.is_space() or c.is_unsafe_to_print() or unicode.is_default_ignorable(c))
 }
 
@@ -108,7 +108,7 @@ fn iso_size(line: Str) -> Size {
 fn word_after(line: Str, at: Size) -> Str { line[at..].trim_prefix(" ").cut(' ').0 }
 
 // Returns the first word, and the text from the next one on.
-fn cut_word(text: Str) -> (Str, Str) {
+pub fn cut_word(text: Str) -> (Str, Str) {
   (word, rest) = unicode.split_prefix_where(text, c => not c.is_space())
   (word, tidy(rest))
 }
@@ -149,7 +149,7 @@ fn cut_name(text: Str, follows_bar: Bool) -> (Str, Str) {
 }
 
 // Returns what's in the angle brackets or quotes that start the text, and what follows them.
-fn cut_enclosed(text: Str) -> (Str, Str)? {
+pub fn cut_enclosed(text: Str) -> (Str, Str)? {
   if text.starts_with("<") and text[1..].cut('>') is (name, some(after)) { return (name, after) }
   if text.starts_with("\"") and text[1..].cut('"') is (name, some(after)) { return (name, after) }
   none

@@ -1,0 +1,57 @@
+// Reads a roster's text.
+import ./events { cut_word, tidy }
+import ./roster { Entry, Line, Mistake, Problem, Roster }
+
+pub fn read(lines: [Text]) -> Roster {
+  var found = List<Line>()
+  for at, line in lines {
+    entry = parse(line) catch problem { fail Mistake { line_number: at + 1, problem } }
+    if entry is some(said) { found.push(Line { number: at + 1, entry: said }) }
+  }
+
+  Roster.new(found)
+}
+
+// Returns none for a blank line or a comment.
+fn parse(line: Str) -> Entry? {
+  text = tidy(line)
+
+  // Otherwise a roster whose lines end in CR alone could pass for one comment, or one `same` line.
+  if text.has('\r') { fail Problem.run_together }
+  if text.is_empty() or text.starts_with("#") { return none }
+
+  (keyword, rest) = cut_word(text)
+  match keyword {
+    "same" => same(rest)
+    else => fail Problem.no_form
+  }
+}
+
+fn same(text: Str) -> Entry {
+  var names = List<Text>(), rest = text
+  while not rest.is_empty() {
+    (name, after) = cut_name(rest)
+    names.push(name)
+    rest = after
+  }
+
+  if names.size < 2 { fail Problem.bad_same }
+  :same(names)
+}
+
+// Returns the name that starts the text, and the text from the next word on. A quote that's left
+// open is refused, since each word after it would become a name.
+fn cut_name(text: Str) -> (Str, Str) {
+  is_enclosed = text.bytes is ['"' | '<', ..]
+  (name, rest) = if is_enclosed {
+    (inside, after) = events.cut_enclosed(text) else fail Problem.bad_name
+    (stray, next) = cut_word(after)
+    if not tidy(stray).is_empty() { fail Problem.bad_name }
+    (inside, next)
+  } else {
+    cut_word(text)
+  }
+
+  if events.is_invisible(name) { fail Problem.bad_name }
+  (tidy(name), rest)
+}
