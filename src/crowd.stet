@@ -2,31 +2,45 @@
 import ./events { Event }
 import ./names { name_key }
 import ./rhythm { Dryness, Rhythm }
+import ./roster { Roster }
 import ./times { Span, Time }
 
 type Attendance { name: Text, seen: List<Time> = [], last_spoke: Event? = none }
 
 // The events read so far, in any order of time. Only proofs keep `log`, which has them as read.
 pub type Roll {
+  pub readonly roster: Roster,
   by_name: Map<Text, Attendance> = Map(),
   pub readonly log: ProofOnly<List<Event>> = proof_only([]),
 }
-  claim every event in @log { @by_name.has(name_key(event.name)) }
+  claim every event in @log { @by_name.has(owner(event, @roster)) }
   claim every key, one in @by_name { key == name_key(one.name) }
-  claim every key, one in @by_name { events_of(@log, key).first()?.name == one.name }
-  claim every key, one in @by_name { one.seen == events_of(@log, key).map(event => event.time) }
+  claim every key, one in @by_name {
+    is_spelling(one.name, events_of(@log, @roster, key), @roster)
+  }
+  claim every key, one in @by_name {
+    one.seen == events_of(@log, @roster, key).map(event => event.time)
+  }
   claim @by_name.values().sum(one => one.seen.size) == @log.size
-  claim every key, one in @by_name { spoke_last(one.last_spoke, events_of(@log, key)) }
+  claim every key, one in @by_name { spoke_last(one.last_spoke, events_of(@log, @roster, key)) }
 
-spec fn events_of(log: [Event], key: Str) -> [Event] {
-  log.filter(event => name_key(event.name) == key)
+// The key of the commuter whose event this is.
+spec fn owner(event: Event, known: Roster) -> Text { name_key(known.commuter(event.name)) }
+
+spec fn events_of(log: [Event], known: Roster, key: Str) -> [Event] {
+  log.filter(event => owner(event, known) == key)
 }
 
-// Whether `seen` has the time of each of this name's events, and it's spelled as on the first.
-spec fn is_history(name: Str, seen: [Time], log: [Event]) -> Bool {
+// Whether `name` is spelled as on the first of these events, or as on its `same` line.
+spec fn is_spelling(name: Str, own: [Event], known: Roster) -> Bool {
+  own.first() is some(first) and known.commuter(first.name) == name
+}
+
+// Whether `seen` has the time of each of this name's events, and it's spelled rightly.
+spec fn is_history(name: Str, seen: [Time], log: [Event], known: Roster) -> Bool {
   opaque
-  own = events_of(log, name_key(name))
-  own.first()?.name == name and is_permutation(seen, own.map(event => event.time))
+  own = events_of(log, known, name_key(name))
+  is_spelling(name, own, known) and is_permutation(seen, own.map(event => event.time))
 }
 
 // Whether no other of these events has words and is later, or is as late and on a later line.
@@ -127,26 +141,27 @@ spec fn came_once(person: Person, people: [Person]) -> Bool {
 
 pub type Refusal = no_events | event_after_now(Time)
 
-pub fn Roll.new() -> Roll {
-  claim result.log.is_empty()
+pub fn Roll.new(take known: Roster) -> Roll {
+  claim result.log.is_empty() and identical(result.roster, known)
 
-  Roll {}
+  Roll { roster: known }
 }
 
 pub fn Roll.add(edit self, event: Event) {
-  claim @log == old @log + [event]
+  claim @log == old @log + [event] and identical(@roster, old @roster)
 
-  spec earlier = events_of(@log, name_key(event.name))
-  prove events_of(@log + [event], name_key(event.name)) == earlier + [event]
+  spec earlier = events_of(@log, @roster, owner(event, @roster))
+  prove events_of(@log + [event], @roster, owner(event, @roster)) == earlier + [event]
   prove every key, _ in @by_name {
-    key == name_key(event.name) or events_of(@log + [event], key) == events_of(@log, key)
+    key == owner(event, @roster)
+      or events_of(@log + [event], @roster, key) == events_of(@log, @roster, key)
   }
 
-  prove @by_name.has(name_key(event.name)) or earlier.is_empty()
+  prove @by_name.has(owner(event, @roster)) or earlier.is_empty()
 
   @log = proof_only(@log + [event])
-  edit attendance =
-    @by_name.get_or_insert_by(name_key(event.name), () => Attendance { name: event.name })
+  name = @roster.commuter(event.name)
+  edit attendance = @by_name.get_or_insert_by(name_key(name), () => Attendance { name })
   proof one_more_event(attendance.last_spoke, earlier, event)
   attendance.seen.push(event.time)
   is_superseded = attendance.last_spoke is some(other) and other.time > event.time
@@ -170,7 +185,7 @@ fn sitting(event_count: Size, log_span: Span) -> Span {
 
 // Everyone in order of name, each with their events in order of time.
 fn Roll.in_order(self) -> List<Attendance> {
-  claim every one in result { is_history(one.name, one.seen, @log) }
+  claim every one in result { is_history(one.name, one.seen, @log, @roster) }
   claim every one in result { not one.seen.is_empty() and one.seen.is_sorted() }
   claim every one in result {
     every time in one.seen { @log.any(event => event.time == time) }
@@ -180,7 +195,7 @@ fn Roll.in_order(self) -> List<Attendance> {
   claim every at in 1..result.size { name_key(result[at - 1].name) < name_key(result[at].name) }
   claim result.sum(one => one.seen.size) == @log.size
   claim every one in result {
-    spoke_last(one.last_spoke, events_of(@log, name_key(one.name)))
+    spoke_last(one.last_spoke, events_of(@log, @roster, name_key(one.name)))
   }
 
   entries = @by_name.entry_list().sorted_by(entry => entry.key[..])
@@ -192,7 +207,7 @@ fn Roll.in_order(self) -> List<Attendance> {
     permutation_distinct(entries, @by_name.entry_list(), entry => entry.key)
   }
 
-  prove every event in @log { entries.any(entry => entry.key == name_key(event.name)) }
+  prove every event in @log { entries.any(entry => entry.key == owner(event, @roster)) }
   prove entries.sum(entry => entry.value.seen.size) == @log.size by {
     permutation_sum(entries, @by_name.entry_list(), entry => entry.value.seen.size)
   }
@@ -204,16 +219,16 @@ fn Roll.in_order(self) -> List<Attendance> {
     one.name == entries[at].value.name and is_permutation(one.seen, entries[at].value.seen)
   }
 
-  prove every one in everyone { is_history(one.name, one.seen, @log) }
+  prove every one in everyone { is_history(one.name, one.seen, @log, @roster) }
   prove every one in everyone {
     every time in one.seen { @log.any(event => event.time == time) }
   } by {
-    history_has_own_times(one.name, one.seen, @log)
+    history_has_own_times(one.name, one.seen, @log, @roster)
   }
 
   prove every event in @log { entries.any(entry => entry.value.seen.has(event.time)) } by {
-    prove events_of(@log, name_key(event.name)).has(event)
-    prove @by_name[name_key(event.name)].seen.has(event.time)
+    prove events_of(@log, @roster, owner(event, @roster)).has(event)
+    prove @by_name[owner(event, @roster)].seen.has(event.time)
   }
 
   prove every at, entry in entries {
@@ -223,11 +238,11 @@ fn Roll.in_order(self) -> List<Attendance> {
   everyone
 }
 
-proof fn history_has_own_times(name: Str, seen: [Time], log: [Event]) {
-  require is_history(name, seen, log)
+proof fn history_has_own_times(name: Str, seen: [Time], log: [Event], known: Roster) {
+  require is_history(name, seen, log, known)
   claim every time in seen { log.any(event => event.time == time) }
 
-  own = events_of(log, name_key(name))
+  own = events_of(log, known, name_key(name))
   prove every time in seen { own.any(event => event.time == time) }
 }
 
@@ -270,7 +285,7 @@ pub fn Roll.judge(self, chosen_now: Time?) -> Crowd {
 
   // Each has all of their own events and no others. Those add up to the log, so no name is lost.
   claim if succeeds {
-    every person in result.people { is_history(person.name, person.seen, @log) }
+    every person in result.people { is_history(person.name, person.seen, @log, @roster) }
   }
 
   claim if succeeds { result.people.sum(person => person.seen.size) == @log.size }
@@ -278,7 +293,7 @@ pub fn Roll.judge(self, chosen_now: Time?) -> Crowd {
   // Their last words are their own, and the latest that they had.
   claim if succeeds {
     every person in result.people {
-      are_last_words(person.last_words, events_of(@log, name_key(person.name)))
+      are_last_words(person.last_words, events_of(@log, @roster, name_key(person.name)))
     }
   }
 
@@ -299,7 +314,7 @@ pub fn Roll.judge(self, chosen_now: Time?) -> Crowd {
 
   prove every at, one in everyone { people[at].seen == one.seen }
   prove every one in everyone {
-    are_last_words(one.last_spoke?.words else "", events_of(@log, name_key(one.name)))
+    are_last_words(one.last_spoke?.words else "", events_of(@log, @roster, name_key(one.name)))
   }
 
   prove any from in people { from.seen.first() == start }

@@ -133,3 +133,12 @@ test "every event goes to its own name, in whatever order the log is" (visits: L
   expect backward.people.map(person => person.rhythm) == found.people.map(person => person.rhythm)
   expect backward.watched == found.watched
 }
+
+test "the same names' events are judged together, and the later line's words win a tie" {
+  log = on_days("noi_w", [2, 3]) + on_days("Mali", [4]) + on_days("Auntie", [0, 1, 3])
+  found = crowd_of(log, roster: ["same Noi auntie NOI_W", "same Pim pim_w"])
+  expect found.people.map(person => person.name) == ["Mali", "Noi"]
+  noi = found.people[1]
+  expect noi.seen == [0, 1, 2, 3, 3].map(number => number * day)
+  expect (noi.rhythm.habit, noi.last_words) == (day, "Auntie on day 3")
+}

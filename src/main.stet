@@ -3,8 +3,10 @@ import cli
 import io
 import system
 import ./crowd { Roll }
+import ./entries
 import ./events
 import ./logs
+import ./roster { Roster }
 import ./times { Time }
 import ./window
 
@@ -13,6 +15,7 @@ import ./window
 data Options {
   log: cli.FileOrDash?,   // the log, or else standard input
   out: cli.FileOrDash?,   // save the window here, and don't print it
+  roster: cli.File?,      // what the log can't know, in lines such as: same Noi noi_w
   now: Text?,             // judge the silences at this time, or "now" (default: the last event)
   chat: Bool,             // a name runs up to a colon, and may have spaces
   time_format: Text?,     // a strptime pattern for the log's times, such as '%d/%m/%Y, %H:%M'
@@ -20,7 +23,11 @@ data Options {
 }
 
 Options is cli.Cli {
-  log as "LOG", out as "-o --out FILE", now as "--now TIME", time_format as "--time-format PATTERN"
+  log as "LOG",
+  out as "-o --out FILE",
+  roster as "--roster FILE",
+  now as "--now TIME",
+  time_format as "--time-format PATTERN"
 }
 
 // Each holds the message for the user.
@@ -42,11 +49,16 @@ fn spare_log(log: io.File?, out: Path) {
     if source.kind is :file { return }
   }
 
-  if existing.kind is not :file or existing.size == 0 { return }
-  start = io.open(out).read_exact(0, window.opening.size) else []
-  if start != window.opening.bytes {
+  if may_be_input(out, existing) {
     fail Failure.bad_request("--out isn't a window, and may be the log that's piped in")
   }
+}
+
+// Whether a file has something in it other than a window.
+fn may_be_input(out: Path, existing: io.Stat) -> Bool {
+  if existing.kind is not :file or existing.size == 0 { return false }
+  start = io.open(out).read_exact(0, window.opening.size) else []
+  start != window.opening.bytes
 }
 
 fn open_log(options: Options) -> io.Reader {
@@ -56,7 +68,36 @@ fn open_log(options: Options) -> io.Reader {
   file.into_reader()
 }
 
-fn read_log(options: Options) -> Roll {
+// Refuses an `out` that may be the roster, in the same way.
+fn spare_roster(file: io.File, out: Path) {
+  existing = io.stat(out) else return
+  source = file.stat()
+  if existing.is_same_file(source) { fail Failure.bad_request("--out is the roster itself") }
+  if source.kind is :pipe and may_be_input(out, existing) {
+    fail Failure.bad_request("--out isn't a window, and may be the roster that's piped in")
+  }
+}
+
+fn open_roster(path: Path, out: Path?) -> io.Reader {
+  file = io.open(path)
+  if out is some(target) { spare_roster(file, target) }
+  file.into_reader()
+}
+
+fn read_roster(options: Options) -> Roster {
+  named = options.roster else return Roster.empty()
+  var lines = List<Text>()
+  open_roster(named.path(), options.out?.path())
+      .each_line(bytes => { lines.push(logs.decode(bytes)) }) catch io.Error(e) {
+    fail Failure.bad_request("the roster can't be read: {e}")
+  }
+
+  entries.read(lines) catch mistake {
+    fail Failure.bad_request("roster line {mistake.line_number}: {mistake.problem.message}")
+  }
+}
+
+fn read_log(options: Options, known: Roster) -> Roll {
   // Each event that's read goes on the roll, just once, and nothing else does.
   claim if succeeds {
     result.log == logs.Reader.read.calls.filter_map(call => call.result else none)
@@ -72,7 +113,7 @@ fn read_log(options: Options) -> Roll {
     is_chat: options.chat,
   }
 
-  var reader = logs.Reader.new(style), roll = Roll.new()
+  var reader = logs.Reader.new(style), roll = Roll.new(known)
   var line_number = 0, skipped = 0, first_skipped = ""
   open_log(options).each_line(bytes => {
     line_number += 1
@@ -104,10 +145,13 @@ fn read_log(options: Options) -> Roll {
 fn run(options: Options) {
   // The window is all that's written, and only once the log has been opened safely and read.
   claim before io.save_or_print(_, _) { open_log returned _ and read_log returned _ }
+
+  // Nor is anything written if the roster was refused.
+  claim before io.save_or_print(_, _) { read_roster returned _ }
   claim never uses files except [files.read, io.save_or_print]
 
   now = chosen_now(options)
-  everyone = read_log(options).judge(now) catch crowd.Refusal(refusal) {
+  everyone = read_log(options, read_roster(options)).judge(now) catch crowd.Refusal(refusal) {
     fail match refusal {
       :no_events => Failure.bad_log("the log has no events")
       :event_after_now(last) =>

@@ -1,6 +1,6 @@
 // These tests run the real main on a simulated machine.
 import server/scenarios { CommandResult, check_all_or_nothing, read_file, run_command, write_file }
-import ./times { hour, minute }
+import ./times { day, hour, minute }
 import ./viewer { look_of }
 
 const log = """
@@ -154,8 +154,8 @@ fn description_of(lines: [List<u8>]) -> Text {
   rest.cut('<').0
 }
 
-fn raw_line(day: Int, name_and_words: [u8]) -> List<u8> {
-  concat(["2026-04-{day.zero_pad(2)} ", name_and_words, "\n"])
+fn raw_line(date: Int, name_and_words: [u8]) -> List<u8> {
+  concat(["2026-04-{date.zero_pad(2)} ", name_and_words, "\n"])
 }
 
 test "two Thai names in TIS-620 are two people" with scenarios {
@@ -400,5 +400,65 @@ test "neither a level nor a bar is a commuter" with scenarios {
     expect figure_of(svg, "INFO").starts_with("1 event,")
     expect figure_of(svg, "Khun Lek").starts_with("2 events,")
     expect svg.contains(">“fix a | b”</text>")
+  })
+}
+
+fn window_with(roster: Str, lines: Str, options: Str = "") -> Text {
+  write_file("roster", roster)
+  window_of(lines, "--roster roster {options}")
+}
+
+fn commuters_in(svg: Str) -> List<Text> {
+  viewer.groups(svg, "class='commuter'").map(figure => Text(viewer.title(figure).cut(':').0))
+}
+
+test "an empty roster changes nothing" with scenarios {
+  with_tool(() => {
+    expect window_with(each("", "\n# nobody yet\r\n\n"), log) == window_of(log)
+  })
+}
+
+test "a friend who changed her name leaves no ghost" with scenarios {
+  with_tool(() => {
+    lines = beats("2026-04-01", 3, day, "Noi hello")
+      + "2026-04-04 00:00 <Auntie Noi> hello\n2026-04-05 00:00 noi_w new phone\n"
+      + beats("2026-04-01", 8, day, "Lek hello")
+    svg = window_with(`same "Khun Noi" noi <Auntie Noi> NOI_W`, lines)
+    expect commuters_in(svg) == ["Khun Noi", "Lek"]
+    expect figure_of(svg, "Khun Noi").starts_with("5 events, usually back within 24 hours,")
+    expect figure_of(svg, "Lek").starts_with("8 events,")
+    expect look_of(svg, "Khun Noi") == "drying"
+    expect svg.contains("looks at Khun Noi.") and svg.contains(">“new phone”</text>")
+  })
+}
+
+test "a roster's name matches one in the log that isn't UTF-8" with scenarios {
+  with_tool(() => {
+    jose = concat(["Jos", [u8(0xe9)]])
+    write_file("raw", raw_line(1, jose))
+    write_file("roster", concat(["same Pepe ", jose]))
+    expect commuters_in(run_command("raw --roster roster").stdout) == ["Pepe"]
+  })
+}
+
+test "a roster that's missing or has a mistake stops the run" with scenarios {
+  with_tool(() => {
+    write_file("roster", "same Ann Anna\n\nsame Annie ANN\n")
+    options = "log -o w.svg {each("", "--skip-unreadable")}"
+    expect run_command("{options} --roster roster")
+      == refusal(2, "roster line 3: a name is already on another same line")
+    expect run_command("{options} --roster x")
+      == refusal(2, "the roster can't be read: \"x\": no such file or folder")
+    expect read_file("w.svg") is none
+  })
+}
+
+test "the roster is never overwritten" with scenarios {
+  with_tool(() => {
+    roster = each("same Ann Anna\n", "")
+    write_file("roster", roster)
+    expect run_command("log --roster roster -o ./roster")
+      == refusal(2, "--out is the roster itself")
+    expect read_file("roster") == roster
   })
 }

@@ -19,9 +19,11 @@ pub data Mistake { line_number: Int, problem: Problem }
 // `first_names` has the first name on a `same` line, for the key of each name on that line.
 pub type Roster { first_names: Map<Text, Text> = Map() }
 
+pub fn Roster.empty() -> Roster { Roster {} }
+
 // The lines may say things in any order.
-pub fn Roster.new(lines: [Line] = []) -> Roster {
-  var roster = Roster {}
+pub fn Roster.new(lines: [Line]) -> Roster {
+  var roster = Roster.empty()
   for line in lines {
     :same(names) = line.entry
     if names.any(name => roster.first_names.has(name_key(name))) {

@@ -1,5 +1,6 @@
 // Small logs for the tests of several modules.
 import ./crowd { Crowd, Roll }
+import ./entries
 import ./events { Event }
 import ./times { Time, day }
 
@@ -22,8 +23,8 @@ pub fn on_days(name: Str, days: [Int]) -> List<Event> {
   days.map(number => Event { time: number * day, name, words: "{name} on day {number}" })
 }
 
-pub fn crowd_of(log: [Event], now: Time? = none) -> Crowd {
-  var roll = Roll.new()
+pub fn crowd_of(log: [Event], now: Time? = none, roster: [Text] = []) -> Crowd {
+  var roll = Roll.new(entries.read(roster))
   for event in log { roll.add(event) }
   roll.judge(now)
 }

@@ -73,3 +73,32 @@ for out in new.svg empty.svg earlier.svg; do
   cmp "$out" window.svg
 done
 cat before | "$PROGRAM" -o /dev/stdout | cmp - window.svg
+
+# The roster is spared too, whatever either option calls it, and even if it comes through a pipe.
+echo 'same Khun-Bo Bo' > roster
+cp roster kept
+ln -s roster roster-symbolic
+ln roster roster-hard
+for out in roster ./roster roster-symbolic roster-hard; do
+  for command in \
+    '"$PROGRAM" before --roster roster' \
+    '"$PROGRAM" before --roster roster-symbolic' \
+    '"$PROGRAM" before --roster /dev/stdin < roster' \
+    'cat roster | "$PROGRAM" before --roster /dev/stdin'
+  do
+    expect_exit 2 sh -c "$command -o $out"
+    expect_text err 'the roster'
+    cmp roster kept
+  done
+done
+
+cat roster | "$PROGRAM" before --roster /dev/stdin -o earlier.svg
+expect_text earlier.svg 'The elephant looks at Khun-Bo.'
+
+echo 'not a window' > other
+"$PROGRAM" before --roster /dev/null -o other
+cmp other window.svg
+
+mkdir folder
+expect_exit 2 "$PROGRAM" before --roster folder -o unwritten.svg
+test ! -e unwritten.svg
