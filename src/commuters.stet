@@ -23,11 +23,7 @@ pub fn draw(everyone: Crowd, layout: Places) -> Html {
 
 // What a viewer shows when the pointer rests on a figure.
 fn summary(person: Person) -> Text {
-  habit = if person.rhythm.habit is some(wait) {
-    "usually back within {times.describe_span(wait)}"
-  } else {
-    "one visit"
-  }
+  habit = if person.rhythm.habit is some(wait) { person.terms.describe(wait) } else { "one visit" }
 
   last_seen = times.describe(person.seen[person.seen.size - 1])
   "{lettering.plain(person.name)}: {event_count(person)}, {habit}, last seen {last_seen} UTC"

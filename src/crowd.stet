@@ -3,6 +3,7 @@ import ./events { Event }
 import ./names { name_key }
 import ./rhythm { Dryness, Rhythm }
 import ./roster { Roster }
+import ./terms { Terms }
 import ./times { Span, Time }
 
 type Attendance { name: Text, seen: List<Time> = [], last_spoke: Event? = none }
@@ -70,7 +71,7 @@ pub type Standing =
   | passerby  // came once, and not lately
   | drying(Dryness)
 
-pub data Person { name: Text, seen: List<Time>, last_words: Text, rhythm: Rhythm }
+pub data Person { name: Text, seen: List<Time>, last_words: Text, terms: Terms, rhythm: Rhythm }
 
 // `watched` is the position of the person whom the elephant looks at.
 pub type Crowd {
@@ -86,27 +87,31 @@ pub type Crowd {
   }
   claim every person in @people { person.rhythm.silence == absence(person, @now) }
   claim every person in @people {
-    if person.rhythm.habit is some(habit) { rhythm.is_habit_or_break(habit, person.seen) }
-  }
-
-  // Nobody dries before they've been away for as long as they always are.
-  claim every person in @people {
-    if rhythm.waits_between(person.seen).all(wait => wait == 0 or absence(person, @now) <= wait) {
-      person.rhythm.dryness() is none
+    if person.terms.expected is some(span) {
+      person.rhythm.habit == span
+    } else if person.rhythm.habit is some(habit) {
+      rhythm.is_habit_or_break(habit, person.seen)
     }
   }
 
-  // Nobody dries during a break that they took at this time on the last two days, or weeks.
+  // Unless they're expected, nobody dries before they've been away for as long as they always are.
+  claim every person in @people {
+    if rhythm.waits_between(person.seen).all(wait => wait == 0 or absence(person, @now) <= wait) {
+      person.terms.expected is not none or person.rhythm.dryness() is none
+    }
+  }
+
+  // Nor during a break that they took at this time on the last two days, or weeks.
   claim every person in @people {
     if rhythm.is_usually_away(person.seen, absence(person, @now)) {
-      person.rhythm.dryness() is none
+      person.terms.expected is not none or person.rhythm.dryness() is none
     }
   }
 
   // A regular who has been away for twice as long as they ever were is drying.
   claim every person in @people {
     if rhythm.waits_between(person.seen).all(wait => absence(person, @now) >= 2 * wait) {
-      came_once(person, @people) or person.rhythm.dryness() is not none
+      not is_regular(person, @people) or person.rhythm.dryness() is not none
     }
   }
 
@@ -120,9 +125,9 @@ pub type Crowd {
     rhythm.is_most_overdue(@people.map(person => person.rhythm), at)
   }
 
-  // Everyone has a habit except those who came only once, and they never take the elephant's eye.
-  claim every person in @people { (person.rhythm.habit is none) == came_once(person, @people) }
-  claim if @watched is some(at) { at < @people.size and not came_once(@people[at], @people) }
+  // Everyone has a habit except guests, and they never take the elephant's eye.
+  claim every person in @people { (person.rhythm.habit is none) == is_guest(person, @people) }
+  claim if @watched is some(at) { at < @people.size and not is_guest(@people[at], @people) }
 
 spec fn absence(person: Person, now: Int) -> Int { now - (person.seen.last() else 0) }
 
@@ -137,6 +142,14 @@ spec fn came_once(person: Person, people: [Person]) -> Bool {
   is_brief and any from in people {
     any to in people { 100 * history <= time_spanned(from, to) }
   }
+}
+
+spec fn is_guest(person: Person, people: [Person]) -> Bool {
+  person.terms.expected is none and came_once(person, people)
+}
+
+spec fn is_regular(person: Person, people: [Person]) -> Bool {
+  person.terms.expected is none and not came_once(person, people)
 }
 
 pub type Refusal = no_events | event_after_now(Time)
@@ -297,6 +310,11 @@ pub fn Roll.judge(self, chosen_now: Time?) -> Crowd {
     }
   }
 
+  // Each is judged on the roster's terms for their own name.
+  claim if succeeds {
+    every person in result.people { person.terms == @roster.terms(person.name) }
+  }
+
   everyone = @in_order()
   (start, end) = extent(everyone) else fail Refusal.no_events
   prove @log.any(event => event.time == start) and @log.any(event => event.time == end)
@@ -309,7 +327,8 @@ pub fn Roll.judge(self, chosen_now: Time?) -> Crowd {
     name: one.name,
     seen: one.seen,
     last_words: one.last_spoke?.words else "",
-    rhythm: rhythm.measure(one.seen, sitting(one.seen.size, end - start), now),
+    terms: @roster.terms(one.name),
+    rhythm: @roster.terms(one.name).measure(one.seen, sitting(one.seen.size, end - start), now),
   })
 
   prove every at, one in everyone { people[at].seen == one.seen }

@@ -142,3 +142,15 @@ test "the same names' events are judged together, and the later line's words win
   expect noi.seen == [0, 1, 2, 3, 3].map(number => number * day)
   expect (noi.rhythm.habit, noi.last_words) == (day, "Auntie on day 3")
 }
+
+test "what's expected takes the place of a habit, a regular break or a single visit" {
+  nightly = List.filled_by(50, at => at).filter(at => at % 24 is not 2..=4)
+  log = nightly.map(at => Event { time: at * hour, name: "db", words: "" }) + on_days("cron", [0])
+  (now, looks) = each(
+    (52 * hour, [Standing.drenched, Standing.drenched]),
+    (52 * hour + 1, [Standing.drenched, Standing.drying(1)]),
+    (72 * hour + 1, [Standing.drying(1), Standing.drying(100)]),
+  )
+  found = crowd_of(log, now, ["expect db 2h", "expect cron 2d"])
+  expect found.people.map(person => found.standing(person)) == looks
+}

@@ -1,6 +1,10 @@
 // Reads a roster's text.
 import ./events { cut_word, tidy }
+import ./rhythm { Habit }
 import ./roster { Entry, Line, Mistake, Problem, Roster }
+import ./times { day, hour, minute }
+
+const longest_span = 3650 * day
 
 pub fn read(lines: [Text]) -> Roster {
   var found = List<Line>()
@@ -23,6 +27,7 @@ fn parse(line: Str) -> Entry? {
   (keyword, rest) = cut_word(text)
   match keyword {
     "same" => same(rest)
+    "expect" => expected(rest)
     else => fail Problem.no_form
   }
 }
@@ -37,6 +42,25 @@ fn same(text: Str) -> Entry {
 
   if names.size < 2 { fail Problem.bad_same }
   :same(names)
+}
+
+fn expected(text: Str) -> Entry {
+  (name, rest) = cut_name(text)
+  (word, "") = cut_word(rest) else fail Problem.bad_expect
+  :expected(name, span(word) else fail Problem.bad_span)
+}
+
+fn span(word: Str) -> Habit? {
+  unit = match try word.bytes.last() {
+    's' => 1000
+    'm' => minute
+    'h' => hour
+    'd' => day
+    else => return none
+  }
+
+  count = try word[..word.size - 1].parse_digits(10)
+  if 1 <= count <= longest_span / unit { count * unit } else { none }
 }
 
 // Returns the name that starts the text, and the text from the next word on. A quote that's left

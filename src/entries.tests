@@ -15,6 +15,9 @@ test "a name that's empty, left open or run into the next is refused" {
 test "a line that fits no form is refused" {
   expect parse(each("Noi", "Same a b", "same: a b", "samea b")) fails :no_form
   expect parse(each("same", "same Noi", `same "Auntie Noi"`)) fails :bad_same
+  expect parse(
+    each("expect a 1h 2h", "expect Auntie Noi 1h", "expect a 1h # hourly")
+  ) fails :bad_expect
   expect parse(each("same a b\rsame c d", "# mine\rsame a b")) fails :run_together
 }
 
@@ -37,6 +40,31 @@ test "each name on a same line stands for the first" {
   expect found.commuter("Auntie") == "Auntie"
 }
 
-test "no text makes the reader panic" (keyword: Bool, text: Text) {
-  _ = read([if keyword { "same {text}" } else { text }]) catch _ { return }
+test "a span is from a second to 3650 days" {
+  expect span("1s") == 1000
+  expect span("090m") == 90 * minute
+  expect span("24h") == day
+  expect span(each("3650d", "87600h", "5256000m", "315360000s")) == 3650 * day
+}
+
+test "a span that's malformed or out of range is refused" {
+  malformed = ["", "h", "24", "1.5h", "+1h", "-1h", "1H", "1w", "1ms", "1h30m", "1ช", `"1h"`]
+  out_of_range = [
+    "0s", "3651d", "87601h", "315360001s", "9223372036854775807d", "99999999999999999999s",
+  ]
+  expect parse("expect a {each(malformed[..] + out_of_range)}") fails :bad_span
+}
+
+test "a commuter is expected by any of their names, but only once" {
+  expect read(["expect DB1 1h", "same db-1 db1"]).terms("DB-1").expected == hour
+  lines: List<Text> = each(
+    ["same db-1 db1", "expect db-1 1h", "expect DB1 2h"],
+    ["expect db-1 1h", "", "expect DB1 1h", "same x db-1 db1"],
+    ["expect db1 1h", "", "expect DB1 1h"],
+  )
+  expect read(lines) fails Mistake { line_number: 3, problem: :second_expect }
+}
+
+test "no text makes the reader panic" (text: Text) {
+  _ = read(["{each("", "same ", "expect ", "expect a ")}{text}"]) catch _ { return }
 }

@@ -30,7 +30,7 @@ fn scroll_for(person: Person) -> Scroll {
     } else {
       "“{person.last_words}”"
     },
-    footnote: "{person.name} · quiet for {quiet}, usually back within {times.describe_span(habit)}",
+    footnote: "{person.name} · quiet for {quiet}, {person.terms.describe(habit)}",
   }
 }
 

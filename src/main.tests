@@ -462,3 +462,24 @@ test "the roster is never overwritten" with scenarios {
     expect read_file("roster") == roster
   })
 }
+
+test "what's expected takes a habit's place, be it longer or shorter" with scenarios {
+  with_tool(() => {
+    lines = beats("2026-04-13", 7, hour, "Ann ok") + beats("2026-04-11T08:14", 3, day, "Bo hi")
+    svg = window_with("expect Ann 7200s\nexpect Bo 30m\n", lines, "--now 2026-04-13T09:00")
+    expect figure_of(svg, "Ann").starts_with("7 events, expected every 2 hours, last seen 13 Apr")
+    expect (look_of(svg, "Ann"), look_of(svg, "Bo")) == ("drenched", "drying")
+    expect svg.contains("looks at Bo.")
+    expect svg.contains(">Bo · quiet for 46 minutes, expected every 30 minutes</text>")
+  })
+}
+
+test "a second expect is refused, even with --skip-unreadable" with scenarios {
+  with_tool(() => {
+    write_file("roster", "# the rack\nsame db-1 db1\nexpect db-1 1h\nexpect DB1 2h\n")
+    lines = beats("2026-04-13", 3, hour, "db-1 ok")
+    expect run_command("--roster roster --skip-unreadable -o w.svg", input: lines)
+      == refusal(2, "roster line 4: this commuter already has an expect line")
+    expect read_file("w.svg") is none
+  })
+}

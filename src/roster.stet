@@ -1,39 +1,54 @@
 // Holds what the log can't know.
 import ./names { name_key }
+import ./rhythm { Habit }
+import ./terms { Terms }
 
 // What one line of a roster says.
-pub type Entry = same(List<Text>)
+pub type Entry = same(List<Text>) | expected(Text, Habit)
 
 pub data Line { number: Int, entry: Entry }
 
 pub table Problem | message: LogLine {
-  no_form         | "it should begin with same"
+  no_form         | "it should begin with same or expect"
   bad_name        | "a name is one word, or is in double quotes or <>"
-  bad_same        | "expected same NAME NAME…"
+  bad_same        | "the form is: same NAME NAME…"
+  bad_expect      | "the form is: expect NAME SPAN"
+  bad_span        | "a span is a whole number and s, m, h or d, from 1s to 3650d"
   run_together    | "it has several lines, with only carriage returns between them"
   second_same     | "a name is already on another same line"
+  second_expect   | "this commuter already has an expect line"
 }
 
 pub data Mistake { line_number: Int, problem: Problem }
 
-// `first_names` has the first name on a `same` line, for the key of each name on that line.
-pub type Roster { first_names: Map<Text, Text> = Map() }
+// `first_names` has the first name on a `same` line, for the key of each name on that line. The
+// rest is kept by the key of that first name, if there is one.
+pub type Roster { first_names: Map<Text, Text> = Map(), expected: Map<Text, Habit> = Map() }
 
 pub fn Roster.empty() -> Roster { Roster {} }
 
-// The lines may say things in any order.
+// The `same` lines go first, since any other line may use their names.
 pub fn Roster.new(lines: [Line]) -> Roster {
   var roster = Roster.empty()
-  for line in lines {
-    :same(names) = line.entry
-    if names.any(name => roster.first_names.has(name_key(name))) {
-      fail Mistake { line_number: line.number, problem: :second_same }
-    }
-
-    for name in names { roster.first_names[name_key(name)] = names[0] }
+  for line in lines.sorted_by(line => line.entry is not :same(_)) {
+    roster.add(line.entry) catch problem { fail Mistake { line_number: line.number, problem } }
   }
 
   roster
+}
+
+fn Roster.add(edit self, entry: Entry) {
+  match entry {
+    :same(names) => {
+      if names.any(name => @first_names.has(name_key(name))) { fail Problem.second_same }
+      for name in names { @first_names[name_key(name)] = names[0] }
+    }
+    :expected(name, span) => {
+      key = name_key(@commuter(name))
+      if @expected.has(key) { fail Problem.second_expect }
+      @expected[key] = span
+    }
+  }
 }
 
 // The name of the commuter who goes by `name`.
@@ -42,3 +57,6 @@ pub fn Roster.commuter(self, name: Str) -> Str {
   if @first_names.is_empty() { return name }
   @first_names.get(name_key(name)) else name
 }
+
+// `name` is a commuter's own, and not another on their `same` line.
+pub fn Roster.terms(self, name: Str) -> Terms { Terms { expected: @expected.get(name_key(name)) } }
