@@ -25,8 +25,13 @@ pub fn draw(everyone: Crowd, layout: Places) -> Html {
 fn summary(person: Person) -> Text {
   habit = if person.rhythm.habit is some(wait) { person.terms.describe(wait) } else { "one visit" }
 
-  last_seen = times.describe(person.seen[person.seen.size - 1])
-  "{lettering.plain(person.name)}: {event_count(person)}, {habit}, last seen {last_seen} UTC"
+  last_seen = if person.seen.last() is some(time) {
+    "last seen {times.describe(time)} UTC"
+  } else {
+    "never seen"
+  }
+
+  "{lettering.plain(person.name)}: {event_count(person)}, {habit}, {last_seen}"
 }
 
 fn event_count(person: Person) -> Text { person.seen.size.with_noun("event", "events") }
@@ -42,7 +47,7 @@ fn name_plate(person: Person, width: F64) -> Html {
 fn figure(cuts: [Cut], standing: Standing, lane: Size) -> List<Html> {
   match standing {
     :drenched => [puddle(), glazed(cuts, shade => shade), face(), splash()]
-    :passerby => [glazed(cuts, faded), face()]
+    :pale => [glazed(cuts, faded), face()]
     :drying(dryness) => [dried(cuts), still_wet(cuts, waterline(dryness), lane)]
   }
 }

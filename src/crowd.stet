@@ -15,6 +15,7 @@ pub type Roll {
   pub readonly log: ProofOnly<List<Event>> = proof_only([]),
 }
   claim every event in @log { @by_name.has(owner(event, @roster)) }
+  claim every key, _ in @roster.expected { @by_name.has(key) }
   claim every key, one in @by_name { key == name_key(one.name) }
   claim every key, one in @by_name {
     is_spelling(one.name, events_of(@log, @roster, key), @roster)
@@ -32,9 +33,11 @@ spec fn events_of(log: [Event], known: Roster, key: Str) -> [Event] {
   log.filter(event => owner(event, known) == key)
 }
 
-// Whether `name` is spelled as on the first of these events, or as on its `same` line.
+// Whether `name` is spelled as on the first of these events, or as on its `same` line. With no
+// events, it has to be a name that the roster expects.
 spec fn is_spelling(name: Str, own: [Event], known: Roster) -> Bool {
-  own.first() is some(first) and known.commuter(first.name) == name
+  first = own.first() else return known.expected.get(name_key(name))?.name == name
+  known.commuter(first.name) == name
 }
 
 // Whether `seen` has the time of each of this name's events, and it's spelled rightly.
@@ -68,7 +71,7 @@ spec fn are_last_words(words: Str, events: [Event]) -> Bool {
 
 pub type Standing =
   | drenched
-  | passerby  // came once, and not lately
+  | pale  // came once and not lately, or was never seen
   | drying(Dryness)
 
 pub data Person { name: Text, seen: List<Time>, last_words: Text, terms: Terms, rhythm: Rhythm }
@@ -81,11 +84,14 @@ pub type Crowd {
   pub readonly watched: Size?,
 }
   // Each person's events are in order, and their rhythm is measured from those, as of `now`.
-  claim every person in @people { not person.seen.is_empty() and person.seen.is_sorted() }
+  claim every person in @people { person.seen.is_sorted() }
+  claim every person in @people {
+    not person.seen.is_empty() or person.terms.expected is not none
+  }
   claim every person in @people {
     every time in person.seen { @start <= time <= @now }
   }
-  claim every person in @people { person.rhythm.silence == absence(person, @now) }
+  claim every person in @people { person.rhythm.silence == absence(person, @start, @now) }
   claim every person in @people {
     if person.terms.expected is some(span) {
       person.rhythm.habit == span
@@ -96,21 +102,22 @@ pub type Crowd {
 
   // Unless they're expected, nobody dries before they've been away for as long as they always are.
   claim every person in @people {
-    if rhythm.waits_between(person.seen).all(wait => wait == 0 or absence(person, @now) <= wait) {
+    if rhythm.waits_between(person.seen)
+        .all(wait => wait == 0 or absence(person, @start, @now) <= wait) {
       person.terms.expected is not none or person.rhythm.dryness() is none
     }
   }
 
   // Nor during a break that they took at this time on the last two days, or weeks.
   claim every person in @people {
-    if rhythm.is_usually_away(person.seen, absence(person, @now)) {
+    if rhythm.is_usually_away(person.seen, absence(person, @start, @now)) {
       person.terms.expected is not none or person.rhythm.dryness() is none
     }
   }
 
   // A regular who has been away for twice as long as they ever were is drying.
   claim every person in @people {
-    if rhythm.waits_between(person.seen).all(wait => absence(person, @now) >= 2 * wait) {
+    if rhythm.waits_between(person.seen).all(wait => absence(person, @start, @now) >= 2 * wait) {
       not is_regular(person, @people) or person.rhythm.dryness() is not none
     }
   }
@@ -129,7 +136,9 @@ pub type Crowd {
   claim every person in @people { (person.rhythm.habit is none) == is_guest(person, @people) }
   claim if @watched is some(at) { at < @people.size and not is_guest(@people[at], @people) }
 
-spec fn absence(person: Person, now: Int) -> Int { now - (person.seen.last() else 0) }
+spec fn absence(person: Person, start: Int, now: Int) -> Int {
+  now - (person.seen.last() else start)
+}
 
 // The time from the first event of `from` to the last event of `to`.
 spec fn time_spanned(from: Person, to: Person) -> Int {
@@ -140,7 +149,11 @@ spec fn came_once(person: Person, people: [Person]) -> Bool {
   history = time_spanned(person, person)
   is_brief = history <= 30 * times.minute or (person.seen.size < 100 and history <= 12 * times.hour)
   is_brief and any from in people {
-    any to in people { 100 * history <= time_spanned(from, to) }
+    any to in people {
+      not from.seen.is_empty()
+        and not to.seen.is_empty()
+        and 100 * history <= time_spanned(from, to)
+    }
   }
 }
 
@@ -157,7 +170,9 @@ pub type Refusal = no_events | event_after_now(Time)
 pub fn Roll.new(take known: Roster) -> Roll {
   claim result.log.is_empty() and identical(result.roster, known)
 
-  Roll { roster: known }
+  var by_name = Map<Text, Attendance>()
+  for key, one in known.expected { by_name[key] = Attendance { name: one.name } }
+  Roll { roster: known, by_name }
 }
 
 pub fn Roll.add(edit self, event: Event) {
@@ -176,6 +191,9 @@ pub fn Roll.add(edit self, event: Event) {
   name = @roster.commuter(event.name)
   edit attendance = @by_name.get_or_insert_by(name_key(name), () => Attendance { name })
   proof one_more_event(attendance.last_spoke, earlier, event)
+
+  // The log's spelling replaces that of an `expect` line.
+  if attendance.seen.is_empty() { attendance.name = name }
   attendance.seen.push(event.time)
   is_superseded = attendance.last_spoke is some(other) and other.time > event.time
   if not event.words.is_empty() and not is_superseded { attendance.last_spoke = event }
@@ -199,7 +217,12 @@ fn sitting(event_count: Size, log_span: Span) -> Span {
 // Everyone in order of name, each with their events in order of time.
 fn Roll.in_order(self) -> List<Attendance> {
   claim every one in result { is_history(one.name, one.seen, @log, @roster) }
-  claim every one in result { not one.seen.is_empty() and one.seen.is_sorted() }
+  claim every one in result { one.seen.is_sorted() }
+  claim every one in result {
+    not one.seen.is_empty() or @roster.expected.has(name_key(one.name))
+  }
+
+  claim every key, _ in @roster.expected { result.any(one => name_key(one.name) == key) }
   claim every one in result {
     every time in one.seen { @log.any(event => event.time == time) }
   }
@@ -261,8 +284,8 @@ proof fn history_has_own_times(name: Str, seen: [Time], log: [Event], known: Ros
 
 // The times of the first event and the last.
 fn extent(everyone: [Attendance]) -> (Time, Time)? {
-  proved require every one in everyone { not one.seen.is_empty() and one.seen.is_sorted() }
-  claim (result is none) == everyone.is_empty()
+  proved require every one in everyone { one.seen.is_sorted() }
+  claim (result is none) == everyone.all(one => one.seen.is_empty())
   claim if result is some((start, end)) {
     everyone.any(one => one.seen.first() == start) and everyone.any(one => one.seen.last() == end)
   }
@@ -275,7 +298,10 @@ fn extent(everyone: [Attendance]) -> (Time, Time)? {
 
   start = try everyone.filter_map(one => one.seen.first()).min()
   end = try everyone.filter_map(one => one.seen.last()).max()
-  prove every one in everyone { start <= one.seen[0] and one.seen[one.seen.size - 1] <= end }
+  prove every one in everyone {
+    one.seen.is_empty() or (start <= one.seen[0] and one.seen[one.seen.size - 1] <= end)
+  }
+
   (start, end)
 }
 
@@ -310,6 +336,11 @@ pub fn Roll.judge(self, chosen_now: Time?) -> Crowd {
     }
   }
 
+  // Everyone who's expected is there, even with no events.
+  claim if succeeds {
+    every key, _ in @roster.expected { result.people.any(person => name_key(person.name) == key) }
+  }
+
   // Each is judged on the roster's terms for their own name.
   claim if succeeds {
     every person in result.people { person.terms == @roster.terms(person.name) }
@@ -328,7 +359,8 @@ pub fn Roll.judge(self, chosen_now: Time?) -> Crowd {
     seen: one.seen,
     last_words: one.last_spoke?.words else "",
     terms: @roster.terms(one.name),
-    rhythm: @roster.terms(one.name).measure(one.seen, sitting(one.seen.size, end - start), now),
+    rhythm: @roster.terms(one.name)
+      .measure(one.seen, sitting(one.seen.size, end - start), start, now),
   })
 
   prove every at, one in everyone { people[at].seen == one.seen }
@@ -339,7 +371,7 @@ pub fn Roll.judge(self, chosen_now: Time?) -> Crowd {
   prove any from in people { from.seen.first() == start }
   prove any to in people { to.seen.last() == end }
   prove every one in people {
-    start <= (one.seen.first() else 0) and (one.seen.last() else 0) <= end
+    start <= (one.seen.first() else start) and (one.seen.last() else end) <= end
   }
 
   Crowd { start, now, people, watched: rhythm.most_overdue(people.map(person => person.rhythm)) }
@@ -349,13 +381,18 @@ pub fn Crowd.standing(self, person: Person) -> Standing {
   claim (result is :drying(_)) == (person.rhythm.dryness() is not none)
   claim if result is :drying(dryness) { dryness == person.rhythm.dryness() }
 
-  // Only someone who came once, and before the last tenth of the ribbons' time, is a passerby.
-  claim (result is :passerby)
-    == (person.rhythm.habit is none and 10 * person.rhythm.silence > @now - @start)
+  // The pale are those who were never seen, and guests who came before the last tenth of the
+  // ribbons' time.
+  claim if result is not :drying(_) {
+    (result is :pale)
+      == (person.seen.is_empty()
+        or (person.rhythm.habit is none and 10 * person.rhythm.silence > @now - @start))
+  }
 
   if person.rhythm.dryness() is some(dryness) { return :drying(dryness) }
+  if person.seen.is_empty() { return :pale }
   came_lately = 10 * person.rhythm.silence <= @now - @start
-  if person.rhythm.habit is none and not came_lately { :passerby } else { :drenched }
+  if person.rhythm.habit is none and not came_lately { :pale } else { :drenched }
 }
 
 pub fn Crowd.event_count(self) -> Int { @people.sum(person => person.seen.size) }

@@ -4,7 +4,7 @@ import ./times { day, hour, minute }
 test "each name is judged by its own rhythm" {
   found = crowd_of(neighbors())
   expect found.people.map(person => found.standing(person))
-    == [:drenched, :drying(100), :drenched, :passerby]
+    == [:drenched, :drying(100), :drenched, :pale]
   expect found.watched == 1
   expect found.people[1].last_words == "Bo on day 8"
 }
@@ -26,7 +26,7 @@ test "a newcomer is drenched" {
 }
 
 test "one visit is lately if it was in the last tenth of the ribbons' time" {
-  (visit, standing) = each((90 * day, Standing.drenched), (90 * day - 1, Standing.passerby))
+  (visit, standing) = each((90 * day, Standing.drenched), (90 * day - 1, Standing.pale))
   log = on_days("Ann", [0, 50]) + [Event { time: visit, name: "Bo", words: "" }]
   found = crowd_of(log, 100 * day)
   expect found.standing(found.people[1]) == standing
@@ -153,4 +153,17 @@ test "what's expected takes the place of a habit, a regular break or a single vi
   )
   found = crowd_of(log, now, ["expect db 2h", "expect cron 2d"])
   expect found.people.map(person => found.standing(person)) == looks
+}
+
+test "someone who was never seen is pale from the log's first event until they dry" {
+  (now, standing) =
+    each((10 * day, Standing.pale), (13 * day, Standing.pale), (13 * day + 1, Standing.drying(1)))
+  found = crowd_of(on_days("Ann", [10]), now, ["expect Zed 2d"])
+  expect found.standing(found.people[1]) == standing
+}
+
+test "an expected name is spelled as on its same line, or else in the log, or else as expected" {
+  roster: List<Text> = ["expect ANN 1d", "expect bo_w 1d", "same Bo bo_w", "expect CHAI 1d"]
+  found = crowd_of(on_days("Ann", [0]) + on_days("ann", [1]), none, roster)
+  expect found.people.map(person => person.name) == ["Ann", "Bo", "CHAI"]
 }

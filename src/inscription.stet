@@ -25,7 +25,9 @@ fn scroll_for(person: Person) -> Scroll {
   habit = person.rhythm.habit else panic("whoever is overdue has a habit")
   quiet = times.describe_span(person.rhythm.silence)
   Scroll {
-    words: if person.last_words.is_empty() {
+    words: if person.seen.is_empty() {
+      "(never seen)"
+    } else if person.last_words.is_empty() {
       "(no words were logged)"
     } else {
       "“{person.last_words}”"

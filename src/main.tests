@@ -483,3 +483,24 @@ test "a second expect is refused, even with --skip-unreadable" with scenarios {
     expect read_file("w.svg") is none
   })
 }
+
+test "a backup that never ran is drawn, and can take the elephant's eye" with scenarios {
+  with_tool(() => {
+    lines = beats("2026-04-10", 5, day, "web ok") + "2026-04-10 12:00 cron ran\n"
+    svg = window_with("expect backup 24h\nexpect cron 2d\nexpect audit 7d\n", lines)
+    expect commuters_in(svg) == ["audit", "backup", "cron", "web"]
+    expect commuters_in(svg).map(name => Text(look_of(svg, name)))
+      == ["pale", "drying", "drying", "drenched"]
+    expect svg.contains("<title>audit: 0 events, expected every 7 days, never seen</title>")
+    expect svg.contains("looks at backup.") and svg.contains(">(never seen)</text>")
+    expect svg.contains(">backup · quiet for 4 days, expected every 24 hours</text>")
+  })
+}
+
+test "an empty log is refused, whoever is expected" with scenarios {
+  with_tool(() => {
+    write_file("roster", "expect backup 24h\n")
+    expect run_command("--roster roster {each("", "--now now")}", input: "\n")
+      == refusal(1, "the log has no events")
+  })
+}

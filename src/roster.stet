@@ -21,9 +21,15 @@ pub table Problem | message: LogLine {
 
 pub data Mistake { line_number: Int, problem: Problem }
 
+pub data Expectation { name: Text, span: Habit }
+
 // `first_names` has the first name on a `same` line, for the key of each name on that line. The
 // rest is kept by the key of that first name, if there is one.
-pub type Roster { first_names: Map<Text, Text> = Map(), expected: Map<Text, Habit> = Map() }
+pub type Roster {
+  first_names: Map<Text, Text> = Map(),
+  pub readonly expected: Map<Text, Expectation> = Map(),
+}
+  claim every key, one in @expected { key == name_key(one.name) }
 
 pub fn Roster.empty() -> Roster { Roster {} }
 
@@ -44,9 +50,10 @@ fn Roster.add(edit self, entry: Entry) {
       for name in names { @first_names[name_key(name)] = names[0] }
     }
     :expected(name, span) => {
-      key = name_key(@commuter(name))
+      expectation = Expectation { name: @commuter(name), span }
+      key = name_key(expectation.name)
       if @expected.has(key) { fail Problem.second_expect }
-      @expected[key] = span
+      @expected[key] = expectation
     }
   }
 }
@@ -59,4 +66,6 @@ pub fn Roster.commuter(self, name: Str) -> Str {
 }
 
 // `name` is a commuter's own, and not another on their `same` line.
-pub fn Roster.terms(self, name: Str) -> Terms { Terms { expected: @expected.get(name_key(name)) } }
+pub fn Roster.terms(self, name: Str) -> Terms {
+  Terms { expected: @expected.get(name_key(name))?.span }
+}

@@ -115,16 +115,16 @@ fn Ribbon.drops(self, wet_slots: Size, edit rng: Rng) -> Html {
 }
 
 // The water runs all the way to someone who's drenched. For anyone else, it stops at their last
-// pane.
+// pane, and someone who was never seen has none.
 fn Ribbon.draw(self, cut: [Pane], is_drenched: Bool, edit rng: Rng) -> Html {
-  latest = cut.last_where(pane => pane.events > 0) else panic("everyone has an event")
+  latest = cut.last_where(pane => pane.events > 0)
   busiest = cut.max_by(pane => pane.events) else panic("a ribbon has panes")
-  wet_slots = if is_drenched { panes.slots } else { latest.end }
+  wet_slots = if is_drenched { panes.slots } else { latest?.end else 0 }
 
   var pieces: List<Html> = [if is_drenched { @stream() } else { @stub() }]
-  pieces.push(piece(@outline(0, wet_slots, hem), water))
+  if wet_slots > 0 { pieces.push(piece(@outline(0, wet_slots, hem), water)) }
   for pane in cut { pieces.push(@pane(pane, busiest.events, edit rng)) }
-  pieces.push(@drops(wet_slots, edit rng))
+  if wet_slots > 0 { pieces.push(@drops(wet_slots, edit rng)) }
   leaded(min(@layout.lane_width() * 0.045, 2.4), pieces)
 }
 

@@ -102,3 +102,11 @@ test "the water reaches the heads of the drenched, and stops at anyone else's la
     expect corners(ending).all(corner => corner.y < places.top)
   }
 }
+
+test "someone who was never seen has a wholly smoky ribbon, be they pale or drying" {
+  svg = window.draw(crowd_of(neighbors(), roster: ["expect Zed {each("1d", "99d")}"]))
+  ribbon = ribbon_of(svg, "Zed")
+  expect bright_panes(ribbon) == []
+  expect shades(ribbon).size > 10
+  expect shades(ribbon).all(glass => glass.lightness < 0.55 and glass.chroma < 0.04)
+}

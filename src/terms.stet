@@ -5,12 +5,13 @@ import ./times { Span, Time }
 // What the roster says of one commuter.
 pub data Terms { expected: Habit? = none }
 
-// `seen` is in order. A history that's no longer than `sitting` is a single visit.
-pub fn Terms.measure(self, seen: [Time], sitting: Span, now: Time) -> Rhythm {
-  require not seen.is_empty()
+// `seen` is in order. A history that's no longer than `sitting` is a single visit. The silence of
+// someone who was never seen runs from `start`, the log's first event.
+pub fn Terms.measure(self, seen: [Time], sitting: Span, start: Time, now: Time) -> Rhythm {
+  require @expected is not none or not seen.is_empty()
 
-  own = rhythm.measure(seen, sitting, now)
-  Rhythm { ..own, habit: @expected else own.habit }
+  since = seen.last() else start
+  Rhythm { habit: @expected else rhythm.measure(seen, sitting, now).habit, silence: now - since }
 }
 
 // The words for the wait that someone is allowed.
