@@ -1,5 +1,6 @@
 // Gathers a log's events by name, and says how each name stands.
 import ./events { Event }
+import ./leaves { time_away }
 import ./names { name_key }
 import ./rhythm { Dryness, Rhythm }
 import ./roster { Roster }
@@ -93,6 +94,9 @@ pub type Crowd {
   }
   claim every person in @people { person.rhythm.silence == absence(person, @start, @now) }
   claim every person in @people {
+    person.rhythm.excused == time_away(person.terms.leaves, person.seen.last() else @start, @now)
+  }
+  claim every person in @people {
     if person.terms.expected is some(span) {
       person.rhythm.habit == span
     } else if person.rhythm.habit is some(habit) {
@@ -115,9 +119,10 @@ pub type Crowd {
     }
   }
 
-  // A regular who has been away for twice as long as they ever were is drying.
+  // A regular who has been away unexcused for twice as long as they ever were is drying.
   claim every person in @people {
-    if rhythm.waits_between(person.seen).all(wait => absence(person, @start, @now) >= 2 * wait) {
+    if rhythm.waits_between(person.seen)
+        .all(wait => absence(person, @start, @now) - person.rhythm.excused >= 2 * wait) {
       not is_regular(person, @people) or person.rhythm.dryness() is not none
     }
   }

@@ -167,3 +167,26 @@ test "an expected name is spelled as on its same line, or else in the log, or el
   found = crowd_of(on_days("Ann", [0]) + on_days("ann", [1]), none, roster)
   expect found.people.map(person => person.name) == ["Ann", "Bo", "CHAI"]
 }
+
+test "someone who was already drying stays as dry through a leave, and then goes on" {
+  log = on_days("Ann", [0, 1])
+  roster: List<Text> = ["away Ann 1970-01-04 1970-01-13"]
+  dryness = crowd_of(log, 3 * day).people[0].rhythm.dryness()
+  expect dryness is not none
+  expect crowd_of(log, each(3, 8, 13) * day, roster).people[0].rhythm.dryness() == dryness
+  expect crowd_of(log, 14 * day, roster).people[0].rhythm.dryness()
+    == crowd_of(log, 4 * day).people[0].rhythm.dryness()
+}
+
+test "a leave changes neither a habit nor who came lately" {
+  log = on_days("Ann", [0, 1, 30]) + on_days("Bo", [3])
+  found = crowd_of(log, none, ["away Ann 1970-01-02 1970-01-30", "away Bo 1970-01-01 1971-01-01"])
+  expect found.people[0].rhythm.habit == 29 * day
+  expect found.standing(found.people[1]) == :pale
+}
+
+test "someone who was never seen is excused only from the log's first event on" {
+  found =
+    crowd_of(on_days("Ann", [5, 9]), none, ["away Zed 1970-01-01 1970-01-08", "expect Zed 1d"])
+  expect found.people[1].rhythm == Rhythm { habit: day, silence: 4 * day, excused: 3 * day }
+}

@@ -1,5 +1,6 @@
 // Reads a roster's text.
 import ./events { cut_word, tidy }
+import ./leaves { Leave }
 import ./rhythm { Habit }
 import ./roster { Entry, Line, Mistake, Problem, Roster }
 import ./times { day, hour, minute }
@@ -28,6 +29,7 @@ fn parse(line: Str) -> Entry? {
   match keyword {
     "same" => same(rest)
     "expect" => expected(rest)
+    "away" => away(rest)
     else => fail Problem.no_form
   }
 }
@@ -61,6 +63,16 @@ fn span(word: Str) -> Habit? {
 
   count = try word[..word.size - 1].parse_digits(10)
   if 1 <= count <= longest_span / unit { count * unit } else { none }
+}
+
+fn away(text: Str) -> Entry {
+  (name, rest) = cut_name(text)
+  (first, after) = cut_word(rest)
+  (second, "") = cut_word(after) else fail Problem.bad_away
+  from = times.parse(first) else fail Problem.bad_time
+  to = times.parse_end(second) else fail Problem.bad_time
+  if from >= to { fail Problem.backward_leave }
+  :away(name, Leave { from, to })
 }
 
 // Returns the name that starts the text, and the text from the next word on. A quote that's left

@@ -65,6 +65,26 @@ test "a commuter is expected by any of their names, but only once" {
   expect read(lines) fails Mistake { line_number: 3, problem: :second_expect }
 }
 
+test "a leave runs from the start of one date to the end of another" {
+  expect parse("away Mali 1970-01-02 1970-01-02") == :away("Mali", Leave { from: day, to: 2 * day })
+  expect parse("away Mali 1970-01-01T08:00+07:00 1970-01-02T00:00")
+    == :away("Mali", Leave { from: hour, to: day })
+}
+
+test "a leave needs two times of one word each, and has to begin before it ends" {
+  expect parse(
+    "away a {each("2026-04-11 2026-04-10", "2026-04-10T09:00 2026-04-10T09:00", "2026-04-20 2026-04-10")}"
+  ) fails :backward_leave
+  expect parse(
+    "away a {each("", "2026-04-10", "2026-04-10 now", "now 9999-01-01", "20260410 20260420", "2026-04-10 09:00")}"
+  ) fails :bad_time
+  expect parse("away a 2026-04-10 09:00 2026-04-20") fails :bad_away
+}
+
 test "no text makes the reader panic" (text: Text) {
-  _ = read(["{each("", "same ", "expect ", "expect a ")}{text}"]) catch _ { return }
+  _ = read([
+    "{each("", "same ", "expect ", "expect a ", "away a ", "away a 2026-04-13 ")}{text}",
+  ]) catch _ {
+    return
+  }
 }

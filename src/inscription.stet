@@ -23,7 +23,11 @@ data Scroll { words: Text, footnote: Text }
 
 fn scroll_for(person: Person) -> Scroll {
   habit = person.rhythm.habit else panic("whoever is overdue has a habit")
-  quiet = times.describe_span(person.rhythm.silence)
+  var quiet = times.describe_span(person.rhythm.silence)
+  if person.rhythm.excused > 0 {
+    quiet.add(" ({times.describe_span(person.rhythm.excused)} excused)")
+  }
+
   Scroll {
     words: if person.seen.is_empty() {
       "(never seen)"

@@ -504,3 +504,33 @@ test "an empty log is refused, whoever is expected" with scenarios {
       == refusal(1, "the log has no events")
   })
 }
+
+const malis_leaves = "away Mali 2026-04-03 2026-04-09\naway mali 2026-04-08T00:00 2026-04-11\n"
+
+// Each comes daily from 1 April, for so many days.
+fn daily(stays: [(Str, Int)]) -> Text {
+  stays.map(((name, days)) => beats("2026-04-01", days, day, "{name} hello")).join("")
+}
+
+test "excused time counts neither toward drying nor toward who is most overdue" with scenarios {
+  with_tool(() => {
+    svg = window_with(
+      "{malis_leaves}away Pim 2026-04-06 2026-04-20\n",
+      daily([("Mali", 5), ("Pim", 3), ("Dao", 9), ("Lek", 13)]),
+      "--now 2026-04-13T12:00",
+    )
+    expect look_of(svg, "Mali") == "drenched"
+    expect look_of(svg, each("Pim", "Dao")) == "drying"
+    expect svg.contains("looks at Dao.")
+    expect svg.contains(">Dao · quiet for 5 days, usually back within 24 hours</text>")
+  })
+}
+
+test "whoever stays away after their leave dries, and the scroll says what was excused"
+    with scenarios {
+  with_tool(() => {
+    svg = window_with(malis_leaves, daily([("Mali", 5), ("Lek", 13)]), "--now 2026-04-14")
+    expect look_of(svg, "Mali") == "drying" and svg.contains("looks at Mali.")
+    expect svg.contains(">Mali · quiet for 9 days (7 days excused), usually back within 24 hours<")
+  })
+}

@@ -7,7 +7,15 @@ pub type Dryness = Int where 1 <= it <= 100
 pub type Habit = Span where it > 0
 
 // `habit` is none for a name that has come only once. A regular break may have taken its place.
-pub data Rhythm { habit: Habit?, silence: Span }
+// `excused` is the part of the silence that the roster excuses.
+pub data Rhythm { habit: Habit?, silence: Span, excused: Span = 0 } where excused <= silence
+
+// The part of the silence that counts toward drying.
+pub fn Rhythm.unexcused(self) -> Span {
+  claim result == @silence - @excused
+
+  @silence - @excused
+}
 
 spec fn time_in_gaps_over(gaps: [Int], wait: Int) -> Int {
   gaps.sum(gap => if gap > wait { gap } else { 0 })
@@ -189,7 +197,7 @@ fn regular_break(seen: [Time], habit: Habit) -> Habit? {
 // `seen` is in order. A history that's no longer than `sitting` is a single visit.
 pub fn measure(seen: [Time], sitting: Span, now: Time) -> Rhythm {
   require not seen.is_empty()
-  claim result.silence == now - seen[seen.size - 1]
+  claim result.silence == now - seen[seen.size - 1] and result.excused == 0
   claim (result.habit is none) == (seen[seen.size - 1] - seen[0] <= sitting)
 
   // A habit is a wait that this name really had, so one who comes like clockwork has their period.
@@ -232,24 +240,24 @@ pub fn measure(seen: [Time], sitting: Span, now: Time) -> Rhythm {
 }
 
 // Anyone may be late by half their habit.
-pub fn Rhythm.is_overdue(self) -> Bool { @habit is some(habit) and 2 * @silence > 3 * habit }
+pub fn Rhythm.is_overdue(self) -> Bool { @habit is some(habit) and 2 * @unexcused() > 3 * habit }
 
 // Returns none for someone who isn't drying.
 pub fn Rhythm.dryness(self) -> Dryness? {
   // Nobody dries within one and a half of their own habits, and everybody does after that.
-  claim (result is not none) == (@habit is some(habit) and 2 * @silence > 3 * habit)
+  claim (result is not none) == (@habit is some(habit) and 2 * @unexcused() > 3 * habit)
 
   // They're dry to the feet after six.
-  claim (result == 100) == (@habit is some(habit) and @silence >= 6 * habit)
+  claim (result == 100) == (@habit is some(habit) and @unexcused() >= 6 * habit)
 
   if not @is_overdue() { return none }
   habit = try @habit
-  min(1 + 11 * (2 * @silence - 3 * habit) / habit, 100)
+  min(1 + 11 * (2 * @unexcused() - 3 * habit) / habit, 100)
 }
 
 // Staying away never makes anyone wetter.
 pub proof fn drying_only_goes_on(earlier: Rhythm, later: Rhythm) {
-  require earlier.habit == later.habit, earlier.silence <= later.silence
+  require earlier.habit == later.habit, earlier.unexcused() <= later.unexcused()
   claim (earlier.dryness() else 0) <= (later.dryness() else 0)
 }
 
@@ -270,12 +278,12 @@ pub proof fn later_is_never_wetter(seen: [Time], sitting: Span, earlier: Time, l
 // Whether `a` has been quiet for more multiples of its habit than `b`.
 fn is_later(a: Rhythm, b: Rhythm) -> Bool {
   claim if a.habit is some(a_habit) and b.habit is some(b_habit) {
-    result == (a.silence * b_habit > b.silence * a_habit)
+    result == (a.unexcused() * b_habit > b.unexcused() * a_habit)
   }
 
   a.habit is some(a_habit)
     and b.habit is some(b_habit)
-    and i128(a.silence) * b_habit > i128(b.silence) * a_habit
+    and i128(a.unexcused()) * b_habit > i128(b.unexcused()) * a_habit
 }
 
 // Whether nobody has missed more habits than the one at `at`, and nobody before them as many.
@@ -283,9 +291,9 @@ pub spec fn is_most_overdue(rhythms: [Rhythm], at: Int) -> Bool {
   0 <= at < rhythms.size and rhythms[at].habit is some(habit) and every position, other in rhythms {
     if other.habit is some(other_habit) {
       if position < at {
-        other.silence * habit < rhythms[at].silence * other_habit
+        other.unexcused() * habit < rhythms[at].unexcused() * other_habit
       } else {
-        other.silence * habit <= rhythms[at].silence * other_habit
+        other.unexcused() * habit <= rhythms[at].unexcused() * other_habit
       }
     }
   }
@@ -301,11 +309,11 @@ pub fn most_overdue(rhythms: [Rhythm]) -> Size? {
 
   claim if result is some(at) { is_most_overdue(rhythms, at) }
 
-  // The elephant never passes over someone who has a longer silence and no longer a habit.
+  // The elephant never passes over someone who has more unexcused silence and no longer a habit.
   claim if result is some(at) and rhythms[at].habit is some(watched_habit) {
     every other in rhythms {
       if other.habit is some(habit) and habit <= watched_habit {
-        other.silence <= rhythms[at].silence
+        other.unexcused() <= rhythms[at].unexcused()
       }
     }
   }

@@ -1,18 +1,22 @@
 // Holds what the log can't know.
+import ./leaves { Leave }
 import ./names { name_key }
 import ./rhythm { Habit }
 import ./terms { Terms }
 
 // What one line of a roster says.
-pub type Entry = same(List<Text>) | expected(Text, Habit)
+pub type Entry = same(List<Text>) | expected(Text, Habit) | away(Text, Leave)
 
 pub data Line { number: Int, entry: Entry }
 
 pub table Problem | message: LogLine {
-  no_form         | "it should begin with same or expect"
+  no_form         | "it should begin with same, expect or away"
   bad_name        | "a name is one word, or is in double quotes or <>"
   bad_same        | "the form is: same NAME NAME…"
   bad_expect      | "the form is: expect NAME SPAN"
+  bad_away        | "the form is: away NAME FROM TO"
+  bad_time        | "a time is one word, such as 2026-04-13 or 2026-04-13T09:00"
+  backward_leave  | "FROM has to be before TO"
   bad_span        | "a span is a whole number and s, m, h or d, from 1s to 3650d"
   run_together    | "it has several lines, with only carriage returns between them"
   second_same     | "a name is already on another same line"
@@ -28,6 +32,7 @@ pub data Expectation { name: Text, span: Habit }
 pub type Roster {
   first_names: Map<Text, Text> = Map(),
   pub readonly expected: Map<Text, Expectation> = Map(),
+  leaves: Map<Text, List<Leave>> = Map(),
 }
   claim every key, one in @expected { key == name_key(one.name) }
 
@@ -55,6 +60,7 @@ fn Roster.add(edit self, entry: Entry) {
       if @expected.has(key) { fail Problem.second_expect }
       @expected[key] = expectation
     }
+    :away(name, leave) => @leaves.get_or_insert(name_key(@commuter(name)), []).push(leave)
   }
 }
 
@@ -67,5 +73,6 @@ pub fn Roster.commuter(self, name: Str) -> Str {
 
 // `name` is a commuter's own, and not another on their `same` line.
 pub fn Roster.terms(self, name: Str) -> Terms {
-  Terms { expected: @expected.get(name_key(name))?.span }
+  key = name_key(name)
+  Terms { expected: @expected.get(key)?.span, leaves: @leaves.get(key) else [] }
 }

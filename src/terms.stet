@@ -1,9 +1,10 @@
 // Judges a silence on the terms that the roster sets.
+import ./leaves { Leave, excused }
 import ./rhythm { Habit, Rhythm }
 import ./times { Span, Time }
 
 // What the roster says of one commuter.
-pub data Terms { expected: Habit? = none }
+pub data Terms { expected: Habit? = none, leaves: List<Leave> = [] }
 
 // `seen` is in order. A history that's no longer than `sitting` is a single visit. The silence of
 // someone who was never seen runs from `start`, the log's first event.
@@ -11,7 +12,11 @@ pub fn Terms.measure(self, seen: [Time], sitting: Span, start: Time, now: Time) 
   require @expected is not none or not seen.is_empty()
 
   since = seen.last() else start
-  Rhythm { habit: @expected else rhythm.measure(seen, sitting, now).habit, silence: now - since }
+  Rhythm {
+    habit: @expected else rhythm.measure(seen, sitting, now).habit,
+    silence: now - since,
+    excused: excused(@leaves, since, now),
+  }
 }
 
 // The words for the wait that someone is allowed.

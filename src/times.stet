@@ -20,6 +20,12 @@ pub fn parse(text: Str) -> Time? {
   from_parsed(try zone.parse_iso8601(text.trim_suffix(" UTC").trim_suffix(" GMT")))
 }
 
+// The same, but a date alone means the midnight that ends it. Only such a date can take a clock.
+pub fn parse_end(text: Str) -> Time? {
+  start = try parse(text)
+  parse("{text}T24") else start
+}
+
 // Reads a time by a strptime pattern, such as %d/%m/%Y %H:%M. A date that has no year is taken to
 // be the latest such time that has come. A day is allowed for the log's unknown time zone.
 pub fn parse_as(pattern: Str, text: Str, today: Moment) -> Time? {

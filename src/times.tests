@@ -53,3 +53,11 @@ test "a syslog time is the latest one that has come" {
   expect parse_syslog("Feb 29 00:00:00", today) == parse("2024-02-29")
   expect parse_syslog("Feb 30 00:00:00", today) is none
 }
+
+test "only a date alone is moved to its end" {
+  expect parse_end(each("2026-04-13", "2026-W16-1", "2026W161", "2026-103")) == songkran + 15 * hour
+  expect parse_end(each("2026-04-13T00:00", "2026-04-13t07+07", "1776038400", "1776038400000.5"))
+    == songkran - 9 * hour
+  expect parse_end("9999-12-31") == parse("9999-12-31T23:59:59.999")
+  expect parse_end(each("20260413", "now", "")) is none
+}
