@@ -31,7 +31,8 @@ fn summary(person: Person) -> Text {
     "never seen"
   }
 
-  "{lettering.plain(person.name)}: {event_count(person)}, {habit}, {last_seen}"
+  leaving = if person.rhythm.has_left { ", has left" } else { "" }
+  "{lettering.plain(person.name)}: {event_count(person)}, {habit}, {last_seen}{leaving}"
 }
 
 fn event_count(person: Person) -> Text { person.seen.size.with_noun("event", "events") }

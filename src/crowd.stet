@@ -72,7 +72,7 @@ spec fn are_last_words(words: Str, events: [Event]) -> Bool {
 
 pub type Standing =
   | drenched
-  | pale  // came once and not lately, or was never seen
+  | pale  // came once and not lately, was never seen, or has left and would be drying
   | drying(Dryness)
 
 pub data Person { name: Text, seen: List<Time>, last_words: Text, terms: Terms, rhythm: Rhythm }
@@ -95,6 +95,10 @@ pub type Crowd {
   claim every person in @people { person.rhythm.silence == absence(person, @start, @now) }
   claim every person in @people {
     person.rhythm.excused == time_away(person.terms.leaves, person.seen.last() else @start, @now)
+  }
+  claim every person in @people {
+    person.rhythm.has_left
+      == (person.terms.left is some(left) and person.seen.all(time => time <= left))
   }
   claim every person in @people {
     if person.terms.expected is some(span) {
@@ -137,6 +141,9 @@ pub type Crowd {
     rhythm.is_most_overdue(@people.map(person => person.rhythm), at)
   }
 
+  // Whoever has left never takes its eye.
+  claim if @watched is some(at) { at < @people.size and not @people[at].rhythm.has_left }
+
   // Everyone has a habit except guests, and they never take the elephant's eye.
   claim every person in @people { (person.rhythm.habit is none) == is_guest(person, @people) }
   claim if @watched is some(at) { at < @people.size and not is_guest(@people[at], @people) }
@@ -167,7 +174,7 @@ spec fn is_guest(person: Person, people: [Person]) -> Bool {
 }
 
 spec fn is_regular(person: Person, people: [Person]) -> Bool {
-  person.terms.expected is none and not came_once(person, people)
+  person.terms.expected is none and not person.rhythm.has_left and not came_once(person, people)
 }
 
 pub type Refusal = no_events | event_after_now(Time)
@@ -386,16 +393,17 @@ pub fn Crowd.standing(self, person: Person) -> Standing {
   claim (result is :drying(_)) == (person.rhythm.dryness() is not none)
   claim if result is :drying(dryness) { dryness == person.rhythm.dryness() }
 
-  // The pale are those who were never seen, and guests who came before the last tenth of the
-  // ribbons' time.
+  // The pale are those who were never seen, guests who came before the last tenth of the ribbons'
+  // time, and those who would be drying if they hadn't left.
   claim if result is not :drying(_) {
     (result is :pale)
       == (person.seen.is_empty()
-        or (person.rhythm.habit is none and 10 * person.rhythm.silence > @now - @start))
+        or (person.rhythm.habit is none and 10 * person.rhythm.silence > @now - @start)
+        or Rhythm { ..person.rhythm, has_left: false }.dryness() is not none)
   }
 
   if person.rhythm.dryness() is some(dryness) { return :drying(dryness) }
-  if person.seen.is_empty() { return :pale }
+  if person.seen.is_empty() or person.rhythm.is_late() { return :pale }
   came_lately = 10 * person.rhythm.silence <= @now - @start
   if person.rhythm.habit is none and not came_lately { :pale } else { :drenched }
 }

@@ -190,3 +190,26 @@ test "someone who was never seen is excused only from the log's first event on" 
     crowd_of(on_days("Ann", [5, 9]), none, ["away Zed 1970-01-01 1970-01-08", "expect Zed 1d"])
   expect found.people[1].rhythm == Rhythm { habit: day, silence: 4 * day, excused: 3 * day }
 }
+
+test "only an event that's later than the time of leaving cancels it, whatever now is" {
+  (time, standing) = each(
+    ("1970-01-02T23:59:59.999", Standing.drying(100)),
+    ("1970-01-02", Standing.pale),
+    ("9999-12-31", Standing.pale),
+  )
+  found = crowd_of(on_days("Ann", [0, 1, 2]), 30 * day, ["left Ann {time}"])
+  expect found.standing(found.people[0]) == standing
+  expect (found.watched is none) == (standing is :pale)
+}
+
+test "someone who has left turns pale just when they would have begun to dry" {
+  (now, standing) = each((7 * day, Standing.drenched), (7 * day + 1, Standing.pale))
+  roster: List<Text> = ["left Ann 1970-01-03", "away Ann 1970-01-04 1970-01-05"]
+  found = crowd_of(on_days("Ann", [0, 2]), now, roster)
+  expect found.standing(found.people[0]) == standing
+}
+
+test "someone who was never seen can have left, even before the log began" {
+  found = crowd_of(on_days("Ann", [5, 30]), none, ["expect Zed 1h", "left Zed 1970-01-01"])
+  expect found.standing(found.people[1]) == :pale and found.watched is none
+}

@@ -30,6 +30,7 @@ fn parse(line: Str) -> Entry? {
     "same" => same(rest)
     "expect" => expected(rest)
     "away" => away(rest)
+    "left" => left(rest)
     else => fail Problem.no_form
   }
 }
@@ -73,6 +74,12 @@ fn away(text: Str) -> Entry {
   to = times.parse_end(second) else fail Problem.bad_time
   if from >= to { fail Problem.backward_leave }
   :away(name, Leave { from, to })
+}
+
+fn left(text: Str) -> Entry {
+  (name, rest) = cut_name(text)
+  (word, "") = cut_word(rest) else fail Problem.bad_left
+  :left(name, times.parse_end(word) else fail Problem.bad_time)
 }
 
 // Returns the name that starts the text, and the text from the next word on. A quote that's left

@@ -81,9 +81,20 @@ test "a leave needs two times of one word each, and has to begin before it ends"
   expect parse("away a 2026-04-10 09:00 2026-04-20") fails :bad_away
 }
 
+test "a commuter leaves at one time, or at the end of a date, and only once" {
+  expect read(["left DB1 1970-01-01", "same db-1 db1"]).terms("db-1").left == day
+  expect parse("left a 1970-01-01T01:00") == :left("a", hour)
+  expect parse("left a {each("", "now", `"2026-04-13"`)}") fails :bad_time
+  expect parse("left a 2026-04-13 09:00") fails :bad_left
+  expect read(["left db1 2026-04-13", "left db-1 2026-04-13", "same db-1 db1"]) fails Mistake {
+    line_number: 2,
+    problem: :second_left,
+  }
+}
+
 test "no text makes the reader panic" (text: Text) {
   _ = read([
-    "{each("", "same ", "expect ", "expect a ", "away a ", "away a 2026-04-13 ")}{text}",
+    "{each("", "same ", "expect ", "expect a ", "left a ", "away a ", "away a 2026-04-13 ")}{text}",
   ]) catch _ {
     return
   }

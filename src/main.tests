@@ -534,3 +534,29 @@ test "whoever stays away after their leave dries, and the scroll says what was e
     expect svg.contains(">Mali · quiet for 9 days (7 days excused), usually back within 24 hours<")
   })
 }
+
+test "a retired server doesn't hold the elephant's eye, unless it came back" with scenarios {
+  with_tool(() => {
+    lines = [("old-1", 3), ("old-2", 4), ("web-3", 7), ("db-1", 10)].map(
+      ((name, count)) => beats("2026-04-13", count, hour, "{name} ok")
+    )
+    roster = """
+      # retired
+      left old-1 2026-04-13
+      left OLD-2 2026-04-13T03:00
+      expect old-2 10m
+
+      left web-3 2026-04-13T05:59
+      left db-1 2026-04-30
+      left old-9 2026-01-01
+      """
+    svg = window_with(roster, lines.join(""))
+    expect commuters_in(svg) == ["db-1", "old-1", "old-2", "web-3"]
+    expect commuters_in(svg).map(name => Text(look_of(svg, name)))
+      == ["drenched", "pale", "pale", "drying"]
+    expect commuters_in(svg)
+        .map(name => viewer.title(viewer.commuter(svg, name)).ends_with(" UTC, has left"))
+      == [true, true, true, false]
+    expect svg.contains("looks at web-3.")
+  })
+}

@@ -8,7 +8,8 @@ pub type Habit = Span where it > 0
 
 // `habit` is none for a name that has come only once. A regular break may have taken its place.
 // `excused` is the part of the silence that the roster excuses.
-pub data Rhythm { habit: Habit?, silence: Span, excused: Span = 0 } where excused <= silence
+pub data Rhythm { habit: Habit?, silence: Span, excused: Span = 0, has_left: Bool = false }
+  where excused <= silence
 
 // The part of the silence that counts toward drying.
 pub fn Rhythm.unexcused(self) -> Span {
@@ -197,7 +198,8 @@ fn regular_break(seen: [Time], habit: Habit) -> Habit? {
 // `seen` is in order. A history that's no longer than `sitting` is a single visit.
 pub fn measure(seen: [Time], sitting: Span, now: Time) -> Rhythm {
   require not seen.is_empty()
-  claim result.silence == now - seen[seen.size - 1] and result.excused == 0
+  claim result.silence == now - seen[seen.size - 1]
+  claim result.excused == 0 and not result.has_left
   claim (result.habit is none) == (seen[seen.size - 1] - seen[0] <= sitting)
 
   // A habit is a wait that this name really had, so one who comes like clockwork has their period.
@@ -240,15 +242,19 @@ pub fn measure(seen: [Time], sitting: Span, now: Time) -> Rhythm {
 }
 
 // Anyone may be late by half their habit.
-pub fn Rhythm.is_overdue(self) -> Bool { @habit is some(habit) and 2 * @unexcused() > 3 * habit }
+pub fn Rhythm.is_late(self) -> Bool { @habit is some(habit) and 2 * @unexcused() > 3 * habit }
+
+pub fn Rhythm.is_overdue(self) -> Bool { @is_late() and not @has_left }
 
 // Returns none for someone who isn't drying.
 pub fn Rhythm.dryness(self) -> Dryness? {
-  // Nobody dries within one and a half of their own habits, and everybody does after that.
-  claim (result is not none) == (@habit is some(habit) and 2 * @unexcused() > 3 * habit)
+  // Nobody dries within one and a half of their own habits, and everybody does after that, unless
+  // they've left.
+  claim (result is not none)
+    == (not @has_left and @habit is some(habit) and 2 * @unexcused() > 3 * habit)
 
   // They're dry to the feet after six.
-  claim (result == 100) == (@habit is some(habit) and @unexcused() >= 6 * habit)
+  claim (result == 100) == (not @has_left and @habit is some(habit) and @unexcused() >= 6 * habit)
 
   if not @is_overdue() { return none }
   habit = try @habit
@@ -257,7 +263,8 @@ pub fn Rhythm.dryness(self) -> Dryness? {
 
 // Staying away never makes anyone wetter.
 pub proof fn drying_only_goes_on(earlier: Rhythm, later: Rhythm) {
-  require earlier.habit == later.habit, earlier.unexcused() <= later.unexcused()
+  require earlier.habit == later.habit, earlier.has_left == later.has_left
+  require earlier.unexcused() <= later.unexcused()
   claim (earlier.dryness() else 0) <= (later.dryness() else 0)
 }
 
@@ -287,9 +294,10 @@ fn is_later(a: Rhythm, b: Rhythm) -> Bool {
 }
 
 // Whether nobody has missed more habits than the one at `at`, and nobody before them as many.
+// Those who have left don't count.
 pub spec fn is_most_overdue(rhythms: [Rhythm], at: Int) -> Bool {
   0 <= at < rhythms.size and rhythms[at].habit is some(habit) and every position, other in rhythms {
-    if other.habit is some(other_habit) {
+    if not other.has_left and other.habit is some(other_habit) {
       if position < at {
         other.unexcused() * habit < rhythms[at].unexcused() * other_habit
       } else {
@@ -304,7 +312,7 @@ pub fn most_overdue(rhythms: [Rhythm]) -> Size? {
   claim (result is none) == rhythms.all(rhythm => rhythm.dryness() is none)
   claim if result is some(at) { at < rhythms.size and rhythms[at].dryness() is not none }
   claim if result is some(at) {
-    every other in rhythms { not is_later(other, rhythms[at]) }
+    every other in rhythms { other.has_left or not is_later(other, rhythms[at]) }
   }
 
   claim if result is some(at) { is_most_overdue(rhythms, at) }
@@ -312,7 +320,7 @@ pub fn most_overdue(rhythms: [Rhythm]) -> Size? {
   // The elephant never passes over someone who has more unexcused silence and no longer a habit.
   claim if result is some(at) and rhythms[at].habit is some(watched_habit) {
     every other in rhythms {
-      if other.habit is some(habit) and habit <= watched_habit {
+      if not other.has_left and other.habit is some(habit) and habit <= watched_habit {
         other.unexcused() <= rhythms[at].unexcused()
       }
     }

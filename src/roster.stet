@@ -3,24 +3,27 @@ import ./leaves { Leave }
 import ./names { name_key }
 import ./rhythm { Habit }
 import ./terms { Terms }
+import ./times { Time }
 
 // What one line of a roster says.
-pub type Entry = same(List<Text>) | expected(Text, Habit) | away(Text, Leave)
+pub type Entry = same(List<Text>) | expected(Text, Habit) | away(Text, Leave) | left(Text, Time)
 
 pub data Line { number: Int, entry: Entry }
 
 pub table Problem | message: LogLine {
-  no_form         | "it should begin with same, expect or away"
+  no_form         | "it should begin with same, expect, away or left"
   bad_name        | "a name is one word, or is in double quotes or <>"
   bad_same        | "the form is: same NAME NAME…"
   bad_expect      | "the form is: expect NAME SPAN"
   bad_away        | "the form is: away NAME FROM TO"
+  bad_left        | "the form is: left NAME TIME"
   bad_time        | "a time is one word, such as 2026-04-13 or 2026-04-13T09:00"
   backward_leave  | "FROM has to be before TO"
   bad_span        | "a span is a whole number and s, m, h or d, from 1s to 3650d"
   run_together    | "it has several lines, with only carriage returns between them"
   second_same     | "a name is already on another same line"
   second_expect   | "this commuter already has an expect line"
+  second_left     | "this commuter already has a left line"
 }
 
 pub data Mistake { line_number: Int, problem: Problem }
@@ -33,6 +36,7 @@ pub type Roster {
   first_names: Map<Text, Text> = Map(),
   pub readonly expected: Map<Text, Expectation> = Map(),
   leaves: Map<Text, List<Leave>> = Map(),
+  left: Map<Text, Time> = Map(),
 }
   claim every key, one in @expected { key == name_key(one.name) }
 
@@ -61,6 +65,11 @@ fn Roster.add(edit self, entry: Entry) {
       @expected[key] = expectation
     }
     :away(name, leave) => @leaves.get_or_insert(name_key(@commuter(name)), []).push(leave)
+    :left(name, time) => {
+      key = name_key(@commuter(name))
+      if @left.has(key) { fail Problem.second_left }
+      @left[key] = time
+    }
   }
 }
 
@@ -74,5 +83,9 @@ pub fn Roster.commuter(self, name: Str) -> Str {
 // `name` is a commuter's own, and not another on their `same` line.
 pub fn Roster.terms(self, name: Str) -> Terms {
   key = name_key(name)
-  Terms { expected: @expected.get(key)?.span, leaves: @leaves.get(key) else [] }
+  Terms {
+    expected: @expected.get(key)?.span,
+    leaves: @leaves.get(key) else [],
+    left: @left.get(key),
+  }
 }

@@ -4,7 +4,7 @@ import ./rhythm { Habit, Rhythm }
 import ./times { Span, Time }
 
 // What the roster says of one commuter.
-pub data Terms { expected: Habit? = none, leaves: List<Leave> = [] }
+pub data Terms { expected: Habit? = none, leaves: List<Leave> = [], left: Time? = none }
 
 // `seen` is in order. A history that's no longer than `sitting` is a single visit. The silence of
 // someone who was never seen runs from `start`, the log's first event.
@@ -16,6 +16,7 @@ pub fn Terms.measure(self, seen: [Time], sitting: Span, start: Time, now: Time) 
     habit: @expected else rhythm.measure(seen, sitting, now).habit,
     silence: now - since,
     excused: excused(@leaves, since, now),
+    has_left: @left is some(time) and (seen.is_empty() or since <= time),
   }
 }
 
