@@ -8,9 +8,15 @@ SVG = "{http://www.w3.org/2000/svg}"
 START = 1_776_000_000
 
 
-def draw(log):
+def draw(log, roster=None):
+    command = [os.environ["PROGRAM"]]
+    if roster is not None:
+        with open("roster", "wb") as file:
+            file.write(roster)
+        command += ["--roster", "roster"]
+
     # Each of these logs takes a second or two.
-    run = subprocess.run([os.environ["PROGRAM"]], input=log, stdout=subprocess.PIPE, check=True, timeout=30)
+    run = subprocess.run(command, input=log, stdout=subprocess.PIPE, check=True, timeout=30)
     return xml.fromstring(run.stdout)
 
 
@@ -43,6 +49,33 @@ def hostile_text_stays_text():
         assert len(of_class(window, "line-of-sight")) == 1, text[:40]
         for element in window.iter():
             assert "script" not in element.tag and "onload" not in element.attrib, text[:40]
+
+
+def hostile_names_in_a_roster_stay_text():
+    for name in [
+        b"</text></svg><script>alert(1)</script> ' onload='x & ]]> <!--",
+        b"a\x00\x01\x1b[31m\xff\xfe\xef\xbf\xbf\xe2\x80\xaeb",
+        b"w" * 100_000,
+    ]:
+        log = b"%d Ann\n%d Bo\n" % (START, START + 86400)
+        window = draw(log, b'expect "%s" 1h\nsame "%s 2" Ann\n' % (name, name))
+        assert sorted(events_by_name(window).values()) == [0, 1, 1], name[:40]
+        assert title(of_class(window, "scroll")[0]) == "(never seen)", name[:40]
+        for element in window.iter():
+            assert "script" not in element.tag and "onload" not in element.attrib, name[:40]
+
+
+def a_huge_roster_is_quick():
+    # Each name has one event, a second after the last. Every other second after those is excused.
+    count = 200_000
+    log = "".join(f"{START + n} db-{n}\n" for n in range(count))
+    roster = f"same db {' '.join(f'db-{n}' for n in range(count))}\n" + "".join(
+        f"away db-{n} {START + count + 2 * n} {START + count + 2 * n + 1}\nleft old-{n} {START}\n"
+        for n in reversed(range(count))
+    )
+    window = draw(f"{log}{START + 3 * count} Ann\n".encode(), roster.encode())
+    assert events_by_name(window) == {"Ann": 1, "db": count}
+    assert "db · quiet for 5 days (2 days excused)" in "".join(of_class(window, "scroll")[0].itertext())
 
 
 def a_name_padded_with_nothing_is_drawn_quickly():
@@ -82,6 +115,8 @@ def a_million_heartbeats_are_all_counted():
 
 
 hostile_text_stays_text()
+hostile_names_in_a_roster_stay_text()
+a_huge_roster_is_quick()
 no_long_run_of_anything_is_slow()
 a_name_padded_with_nothing_is_drawn_quickly()
 a_long_run_of_dividers_or_words_before_a_bar_is_quick()
