@@ -37,6 +37,7 @@ spec fn events_of(log: [Event], known: Roster, key: Str) -> [Event] {
 // Whether `name` is spelled as on the first of these events, or as on its `same` line. With no
 // events, it has to be a name that the roster expects.
 spec fn is_spelling(name: Str, own: [Event], known: Roster) -> Bool {
+  opaque
   first = own.first() else return known.expected.get(name_key(name))?.name == name
   known.commuter(first.name) == name
 }
@@ -123,11 +124,16 @@ pub type Crowd {
     }
   }
 
-  // A regular who has been away unexcused for twice as long as they ever were is drying.
+  // A regular who hasn't left is drying once they've been away, unexcused, for twice as long as
+  // they ever were.
   claim every person in @people {
-    if rhythm.waits_between(person.seen)
-        .all(wait => absence(person, @start, @now) - person.rhythm.excused >= 2 * wait) {
-      not is_regular(person, @people) or person.rhythm.dryness() is not none
+    if person.terms.expected is none
+        and person.rhythm.habit is not none
+        and not person.rhythm.has_left {
+      if rhythm.waits_between(person.seen)
+          .all(wait => person.rhythm.silence - person.rhythm.excused >= 2 * wait) {
+        person.rhythm.dryness() is not none
+      }
     }
   }
 
@@ -173,10 +179,6 @@ spec fn is_guest(person: Person, people: [Person]) -> Bool {
   person.terms.expected is none and came_once(person, people)
 }
 
-spec fn is_regular(person: Person, people: [Person]) -> Bool {
-  person.terms.expected is none and not person.rhythm.has_left and not came_once(person, people)
-}
-
 pub type Refusal = no_events | event_after_now(Time)
 
 pub fn Roll.new(take known: Roster) -> Roll {
@@ -203,12 +205,23 @@ pub fn Roll.add(edit self, event: Event) {
   name = @roster.commuter(event.name)
   edit attendance = @by_name.get_or_insert_by(name_key(name), () => Attendance { name })
   proof one_more_event(attendance.last_spoke, earlier, event)
+  prove attendance.seen.is_empty() == earlier.is_empty()
+  proof spelling_stays(attendance.name, earlier, event, @roster)
 
   // The log's spelling replaces that of an `expect` line.
   if attendance.seen.is_empty() { attendance.name = name }
   attendance.seen.push(event.time)
   is_superseded = attendance.last_spoke is some(other) and other.time > event.time
   if not event.words.is_empty() and not is_superseded { attendance.last_spoke = event }
+}
+
+proof fn spelling_stays(name: Str, events: [Event], event: Event, known: Roster) {
+  require events.is_empty() or is_spelling(name, events, known)
+  claim is_spelling(
+    if events.is_empty() { known.commuter(event.name) } else { name },
+    events + [event],
+    known,
+  )
 }
 
 proof fn one_more_event(found: Event?, events: [Event], event: Event) {
@@ -224,6 +237,18 @@ proof fn one_more_event(found: Event?, events: [Event], event: Event) {
 // in a brief log, where a few hours could be a long and steady record.
 fn sitting(event_count: Size, log_span: Span) -> Span {
   min(log_span / 100, if event_count < 100 { 12 * times.hour } else { 30 * times.minute })
+}
+
+proof fn one_visit(person: Person, people: [Person], start: Time, end: Time) {
+  require start <= end
+  require any from in people { from.seen.first() == start }
+  require any to in people { to.seen.last() == end }
+  require every one in people {
+    start <= (one.seen.first() else start) and (one.seen.last() else end) <= end
+  }
+
+  claim came_once(person, people)
+    == (time_spanned(person, person) <= sitting(person.seen.size, end - start))
 }
 
 // Everyone in order of name, each with their events in order of time.
@@ -384,6 +409,16 @@ pub fn Roll.judge(self, chosen_now: Time?) -> Crowd {
   prove any to in people { to.seen.last() == end }
   prove every one in people {
     start <= (one.seen.first() else start) and (one.seen.last() else end) <= end
+  }
+
+  prove every one in people {
+    (one.rhythm.habit is none)
+      == (one.terms.expected is none
+        and time_spanned(one, one) <= sitting(one.seen.size, end - start))
+  }
+
+  prove every one in people { (one.rhythm.habit is none) == is_guest(one, people) } by {
+    one_visit(one, people, start, end)
   }
 
   Crowd { start, now, people, watched: rhythm.most_overdue(people.map(person => person.rhythm)) }

@@ -133,6 +133,7 @@ fn read_log(options: Options, known: Roster) -> Roll {
     fail Failure.bad_request("{e}")
   }
 
+  prove skipped > 0 or logs.Reader.read never failed
   if skipped > 0 {
     io.print_error(
       "still-dry: skipped {skipped.with_noun("line", "lines")}, starting with {first_skipped}"

@@ -12,11 +12,7 @@ pub data Rhythm { habit: Habit?, silence: Span, excused: Span = 0, has_left: Boo
   where excused <= silence
 
 // The part of the silence that counts toward drying.
-pub fn Rhythm.unexcused(self) -> Span {
-  claim result == @silence - @excused
-
-  @silence - @excused
-}
+pub fn Rhythm.unexcused(self) -> Span { @silence - @excused }
 
 spec fn time_in_gaps_over(gaps: [Int], wait: Int) -> Int {
   gaps.sum(gap => if gap > wait { gap } else { 0 })
