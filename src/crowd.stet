@@ -272,6 +272,8 @@ fn Roll.in_order(self) -> List<Attendance> {
   }
 
   entries = @by_name.entry_list().sorted_by(entry => entry.key[..])
+
+  // The proof can do without some of these steps, but `judge` then needs the longer search.
   prove every entry in entries {
     @by_name.get(entry.key) is some(one) and identical(one, entry.value)
   }

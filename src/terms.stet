@@ -1,5 +1,5 @@
 // Judges a silence on the terms that the roster sets.
-import ./leaves { Leave, adds_up, all_away, excused, none_away }
+import ./leaves { Leave, adds_up, excused }
 import ./rhythm { Habit, Rhythm }
 import ./times { Span, Time }
 
@@ -58,16 +58,7 @@ pub proof fn later_is_never_wetter(
   }
 
   adds_up(terms.leaves, seen.last() else start, earlier, later)
-  if terms.leaves.first_where(leave => leave.from <= earlier and later <= leave.to) is some(leave) {
-    all_away(terms.leaves, leave, earlier, later)
-  }
-
   if not seen.is_empty() { rhythm.later_is_never_wetter(seen, sitting, earlier, later) }
-  if terms.measure(seen, sitting, start, earlier) returns first {
-    if terms.measure(seen, sitting, start, later) returns second {
-      rhythm.drying_only_goes_on(first, second)
-    }
-  }
 }
 
 // Once someone's leaves are over, as they are by `back`, they dry as soon as anyone would. So does
@@ -89,7 +80,6 @@ pub proof fn old_excuses_hide_nobody(
   }
 
   adds_up(terms.leaves, seen.last() else start, back, now)
-  none_away(terms.leaves, back, now)
 }
 
 // The words for the wait that someone is allowed.
