@@ -12,7 +12,8 @@ import ./wardrobe { Cut }
 pub fn draw(everyone: Crowd, layout: Places) -> Html {
   var parts = List<Html>()
   for lane, person in everyone.people {
-    body = figure(wardrobe.dress(person.name, layout.jewel(lane)), everyone.standing(person), lane)
+    cuts = wardrobe.dress(person.name, layout.jewel(lane))
+    body = figure(cuts, everyone.standing(person), lane, was_seen: not person.seen.is_empty())
     plate = name_plate(person, min(layout.room() / layout.scale() - 8, 170))
     placed = glass.placed(layout.feet(lane), layout.scale(), body + [plate])
     parts.push("<g class='commuter'><title>{summary(person)}</title>{placed}</g>\n")
@@ -45,11 +46,16 @@ fn name_plate(person: Person, width: F64) -> Html {
   ])
 }
 
-fn figure(cuts: [Cut], standing: Standing, lane: Size) -> List<Html> {
+// Someone who was never seen stays pale below their waterline, or drying would make them look
+// wetter.
+fn figure(cuts: [Cut], standing: Standing, lane: Size, was_seen: Bool = true) -> List<Html> {
   match standing {
     :drenched => [puddle(), glazed(cuts, shade => shade), face(), splash()]
     :pale => [glazed(cuts, faded), face()]
-    :drying(dryness) => [dried(cuts), still_wet(cuts, waterline(dryness), lane)]
+    :drying(dryness) => {
+      colored = glazed(cuts, shade => if was_seen { shade } else { faded(shade) })
+      [dried(cuts), still_wet(colored, waterline(dryness), lane)]
+    }
   }
 }
 
@@ -74,9 +80,9 @@ fn dried(cuts: [Cut]) -> Html {
 // is overdue.
 fn waterline(dryness: Dryness) -> F64 { shapes.mix(-232, 12, shapes.fraction(dryness - 1, 99)) }
 
-fn still_wet(cuts: [Cut], level: F64, lane: Size) -> Html {
+fn still_wet(colored: Html, level: F64, lane: Size) -> Html {
   below = "M-70 {shapes.short(level)}q10-7 20 0t20 0 20 0 20 0 20 0 20 0 20 0V30H-70Z"
-  glass.clipped("wet", below, [glazed(cuts, shade => shade)], lane)
+  glass.clipped("wet", below, [colored], lane)
 }
 
 // Closed, smiling eyes, and cheeks daubed with white din so phong clay.

@@ -490,7 +490,7 @@ test "a backup that never ran is drawn, and can take the elephant's eye" with sc
     svg = window_with("expect backup 24h\nexpect cron 2d\nexpect audit 7d\n", lines)
     expect commuters_in(svg) == ["audit", "backup", "cron", "web"]
     expect commuters_in(svg).map(name => Text(look_of(svg, name)))
-      == ["pale", "drying", "drying", "drenched"]
+      == ["pale", "drying from pale", "drying", "drenched"]
     expect svg.contains("<title>audit: 0 events, expected every 7 days, never seen</title>")
     expect svg.contains("looks at backup.") and svg.contains(">(never seen)</text>")
     expect svg.contains(">backup · quiet for 4 days, expected every 24 hours</text>")

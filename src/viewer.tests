@@ -116,6 +116,7 @@ pub fn look_of(svg: Str, name: Str) -> Str {
     } else {
       "drying"
     }
+    ("clear pale", false, false) => "drying from pale"
     else => "wrong"
   }
 }
