@@ -24,7 +24,7 @@ None.
    as README.md defines it. What the roster expects takes the habit's place.
 9. A roster loses no event, and never changes how wet anyone is whom it doesn't name.
 10. An old excuse hides nobody: whoever stays away after their leave ends, or comes back after leaving
-    and stops again, dries.
+    and stops again, dries. Rule 7 still spares someone who came only once.
 11. With the same log and roster, a later now never makes anyone wetter.
 
 ## Other rules
@@ -62,6 +62,7 @@ None.
 - A name may be repeated on its own `same` line, so `same NOI noi` only changes a spelling.
 - An expected name with no events is spelled as on its `expect` line, unless it's on a `same` line. The
   window's description counts it among the names.
+- Someone who was never seen stays pale below their waterline as they dry, so as not to look wetter.
 - Someone who came only once and is expected stands drenched until they dry, like anyone with a habit.
 - A roster is read before the log, and just one of its mistakes is reported.
 - The same log, roster and options give the same window, apart from `--now now` and dates with no

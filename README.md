@@ -48,6 +48,46 @@ Silences are judged as of the log's last event, unless you give `--now now` or a
 
     ./still-dry examples/bus-stop.log --now 2026-04-20 -o later.svg
 
+## The roster
+`--roster FILE` says what the log can't know. Its lines come in any order. Blank ones, and those that
+begin with `#`, are ignored.
+
+    same Noi "Auntie Noi" noi_w
+    expect backup 24h
+    away Mali 2026-04-10 2026-04-20
+    left old-1 2026-04-06
+
+A name is one word, or is in double quotes or `<>`, and matches as the log's names do. A time is one
+word, as `--now` takes it, but not "now". A date alone means the midnight that starts it for FROM, and
+otherwise the midnight that ends it, in UTC.
+
+- **`same NAME NAME…`** makes names one commuter, spelled and placed as the first. Their events and last
+  words are judged together, and other lines may use any of the names.
+- **`expect NAME SPAN`** takes the place of the habit and of any regular break, even for someone who
+  came only once. SPAN is a whole number and s, m, h or d, from a second to 3650 days. An expected name
+  with no events is "never seen". It has a wholly smoky ribbon, is silent from the log's first event,
+  and stands in pale colors until it dries.
+- **`away NAME FROM TO`** excuses that time. Whatever part of it lies between their last event and now
+  doesn't count toward drying, or toward who is most overdue. Time that leaves share is excused once,
+  and someone who was already drying stays as dry. The scroll gives the whole silence and the excused
+  part. Habits, panes and who came lately don't change.
+- **`left NAME TIME`** means that they never dry or take the eye, even if they're expected. Wherever
+  they would have been drying, they stand in pale colors with a face, and their summary ends in "has
+  left". An event of theirs that's later than TIME cancels the line.
+
+A roster has limits too:
+- `--now` plays no part in `left`, so **a line that's written ahead of time hides an earlier death.**
+- Any other name with no events isn't drawn and is no error, so a misspelled `away` or `left` does
+  nothing.
+- Once someone is back, their time away is a wait like any other, and may become their habit. `expect`
+  overrides that.
+
+The exit code is 2, and nothing is written, if the roster can't be opened or has one of these mistakes,
+even with `--skip-unreadable`. The message gives the line's number, or the later one in a clash.
+- A line that fits none of the four forms, or a FROM that isn't before its TO.
+- A name on two `same` lines.
+- A second `expect` or `left` for one commuter.
+
 ## Logs
 Each line has a time, a name and any words. The lines can be in any order, and in any of these forms:
 
@@ -94,26 +134,27 @@ A million events take about a second, or several with `--time-format`. Every nam
 20 KB each, so you'll need to zoom beyond about forty, and thousands make a file that's slow to open.
 
 ## What's proved
-The proofs start with the events that the lines were read as, and end with the numbers that the
-drawing is given. They cover every run that doesn't panic or run out of memory.
+The proofs start with the events that the lines were read as, and with what the roster was read as saying
+of each name. They end with the numbers that the drawing is given. They cover every run that doesn't
+panic or run out of memory.
 
 **The log**
 - Every event that's read is counted once. An unreadable line stops the run, unless
   `--skip-unreadable` is given, and then a message is printed. Only a blank line or a table's heading
   is passed over in silence, and never one with a carriage return inside it.
-- Every name is one person, in order of name, spelled as on its first line. Each has all of their own
-  events, in order of time, and no others.
+- Every name is one person, in order of name, spelled as on its first line unless a `same` line renames
+  it. Each has all of their own events, in order of time, and no others, whatever the roster says.
 - A person's last words are from their own latest event that had any, and the later line wins a tie.
 - The ribbons' time runs from the first event to the chosen now, or else to the last event. Events
   that were read are refused exactly when there are none, or one is after the chosen now.
-- The window isn't saved or printed until the log has been read.
+- The window isn't saved or printed until the log and any roster have been read.
 
 **The panes**
 - A name's panes fill its ribbon with no gap or overlap, and add up to the number of its events. Each
   holds just the events of its own time, and a bright pane is one slot long.
 
-**Habits and drying**
-- A name has no habit exactly when it came only once, by the rule above. Such a name is a passerby
+**Habits and drying,** for a name with no `expect`, `away` or `left` line
+- A name has no habit exactly when it came only once, by the rule above. Such a name is pale
   exactly when it didn't come lately.
 - A habit is a wait that the name really had. It follows the four-fifths rule, on all of the name's
   own waits but an outage. Its silence runs from its own last event to now.
@@ -127,24 +168,41 @@ drawing is given. They cover every run that doesn't panic or run out of memory.
 - A name with a habit is drying once it has been silent for twice its longest wait, or for a third as
   long as its outage.
 
+**The roster**
+- A name with no `expect`, `away` or `left` line is judged from its events just as with no roster.
+- Everyone who's expected is a commuter, and their habit is the span. Nobody else is there without an
+  event. One who was never seen is silent from the log's first event, and is pale until they dry.
+- The excused time is exactly the part of the silence that's in any leave, counted once. Only the rest
+  counts toward drying and toward who is most overdue. Nobody starts to dry, or dries further, during
+  a leave.
+- Someone has left exactly when they have a `left` line and no later event. They never dry, and are pale
+  wherever they would have been drying.
+- Whoever has a habit, and hasn't left or has come back since, is drying once they've been silent for
+  over one and a half habits after their leaves.
+- With the same log and roster, a later now never stops anyone drying, or makes them less dry. That
+  it never turns the pale to drenched is only tested.
+
 **The elephant**
 - It watches nobody exactly when nobody is drying. Otherwise it watches whoever has missed the most
-  habits, and the first of them in a tie. It never watches a name that came only once.
+  habits, and the first of them in a tie. It never watches someone who has left, or a name that came
+  only once and isn't expected.
 
 ## What's only tested
 - **Reading a line:** its time, name and words, and whether it's blank or a heading. Generated logs
   are read back in eight forms, and hundreds of spellings of a time are each read rightly or refused.
   Levels, dashes, bars and bare numbers are generated too.
   A line that only looks like an event or a heading is taken for one.
+- **Reading the roster:** its lines, its mistakes, and which commuter each line is about. Generated
+  rosters are compared with a slow model, in several orders, and with the same log and no roster.
 - **The command around it:** that every line is looked at, that the options and each stage's results
   are passed on, and what the messages say.
 - **Which spellings are one name.** The proofs take that from the same function as the code.
 - **All of the drawing.** The tests read the finished SVG back, on sample crowds. They check where the
   eyes, the thread, the sunlight and the scroll point, each figure's colors, face and waterline, and
   each pane's place, color and count. They don't render it, or check the ornament.
-- **That text from a log can't break the picture,** with a strict XML parser.
+- **That text from a log or a roster can't break the picture,** with a strict XML parser.
 
 ## What's checked on each run
 `-o` is refused if it's the log itself, by any name or link, or by `< log`. A log that comes through a
 pipe can't be recognized, so `-o` then replaces only an earlier window or an empty file. The shell's own
-`> log` and `>> log` aren't checked.
+`> log` and `>> log` aren't checked. The roster is spared in the same way.
