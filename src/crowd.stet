@@ -272,8 +272,6 @@ fn Roll.in_order(self) -> List<Attendance> {
   }
 
   entries = @by_name.entry_list().sorted_by(entry => entry.key[..])
-
-  // The proof can do without some of these steps, but `judge` then needs the longer search.
   prove every entry in entries {
     @by_name.get(entry.key) is some(one) and identical(one, entry.value)
   }
@@ -403,6 +401,7 @@ pub fn Roll.judge(self, chosen_now: Time?) -> Crowd {
   })
 
   prove every at, one in everyone { people[at].seen == one.seen }
+  prove every one in people { one.rhythm.silence == absence(one, start, now) }
   prove every one in everyone {
     are_last_words(one.last_spoke?.words else "", events_of(@log, @roster, name_key(one.name)))
   }

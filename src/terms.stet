@@ -10,6 +10,7 @@ pub data Terms { expected: Habit? = none, leaves: List<Leave> = [], left: Time? 
 // someone who was never seen runs from `start`, the log's first event.
 pub fn Terms.measure(self, seen: [Time], sitting: Span, start: Time, now: Time) -> Rhythm {
   require @expected is not none or not seen.is_empty()
+  claim result.silence == now - (seen.last() else start)
   claim (result.habit is none)
     == (@expected is none and (seen.last() else 0) - (seen.first() else 0) <= sitting)
 
