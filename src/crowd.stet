@@ -233,6 +233,11 @@ proof fn one_more_event(found: Event?, events: [Event], event: Event) {
   }
 }
 
+proof fn words_of_last_spoken(found: Event?, events: [Event]) {
+  require spoke_last(found, events)
+  claim are_last_words(found?.words else "", events)
+}
+
 // A name's whole history is one visit if it's this short. It's less for a name with many events, or
 // in a brief log, where a few hours could be a long and steady record.
 fn sitting(event_count: Size, log_span: Span) -> Span {
@@ -404,6 +409,8 @@ pub fn Roll.judge(self, chosen_now: Time?) -> Crowd {
   prove every one in people { one.rhythm.silence == absence(one, start, now) }
   prove every one in everyone {
     are_last_words(one.last_spoke?.words else "", events_of(@log, @roster, name_key(one.name)))
+  } by {
+    words_of_last_spoken(one.last_spoke, events_of(@log, @roster, name_key(one.name)))
   }
 
   prove any from in people { from.seen.first() == start }
