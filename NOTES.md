@@ -26,6 +26,8 @@ None.
 10. An old excuse hides nobody: whoever stays away after their leave ends, or comes back after leaving
     and stops again, dries. Rule 7 still spares someone who came only once.
 11. With the same log and roster, a later now never makes anyone wetter.
+12. The overdue list names everyone who has lost their face in the window, once each, and nobody else.
+13. Its first line is whoever the elephant watches, and nobody comes before someone more overdue.
 
 ## Other rules
 - Someone who came only once came "lately" if that was in the last tenth of the ribbons' time.
@@ -67,3 +69,7 @@ None.
 - A roster is read before the log, and just one of its mistakes is reported.
 - The same log, roster and options give the same window, apart from `--now now` and dates with no
   year.
+- In the overdue list, as on the scroll, each run of gaps or control characters in a name is one space.
+- The window is written before the list. So it's still there if the list can't be written, and if the
+  window can't be, an earlier list stays as it was.
+- `--overdue` is refused if it's the window's own file. For either option, `/dev/stdout` counts as `-`.
