@@ -451,4 +451,9 @@ pub fn Crowd.standing(self, person: Person) -> Standing {
   if person.rhythm.habit is none and not came_lately { :pale } else { :drenched }
 }
 
+// The positions of everyone who's drying, with the most overdue first.
+pub fn Crowd.overdue(self) -> List<Size> {
+  rhythm.rank_overdue(@people.map(person => person.rhythm))
+}
+
 pub fn Crowd.event_count(self) -> Int { @people.sum(person => person.seen.size) }

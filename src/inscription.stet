@@ -21,13 +21,18 @@ const smallest_size: F64 = 17
 
 data Scroll { words: Text, footnote: Text }
 
-fn scroll_for(person: Person) -> Scroll {
+// The scroll's last line, for someone who's overdue.
+pub fn footnote_for(person: Person) -> Text {
   habit = person.rhythm.habit else panic("whoever is overdue has a habit")
   var quiet = times.describe_span(person.rhythm.silence)
   if person.rhythm.excused > 0 {
     quiet.add(" ({times.describe_span(person.rhythm.excused)} excused)")
   }
 
+  "{person.name} · quiet for {quiet}, {person.terms.describe(habit)}"
+}
+
+fn scroll_for(person: Person) -> Scroll {
   Scroll {
     words: if person.seen.is_empty() {
       "(never seen)"
@@ -36,7 +41,7 @@ fn scroll_for(person: Person) -> Scroll {
     } else {
       "“{person.last_words}”"
     },
-    footnote: "{person.name} · quiet for {quiet}, {person.terms.describe(habit)}",
+    footnote: footnote_for(person),
   }
 }
 

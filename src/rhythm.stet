@@ -331,3 +331,14 @@ pub fn most_overdue(rhythms: [Rhythm]) -> Size? {
 
   found
 }
+
+// Returns the positions of all who are overdue, from the most to the least. Ties stay in order.
+pub fn rank_overdue(rhythms: [Rhythm]) -> List<Size> {
+  var ranked = List<Size>()
+  for at, rhythm in rhythms {
+    if rhythm.is_overdue() { ranked.push(at) }
+  }
+
+  ranked.sort_with((a, b) => is_later(rhythms[a], rhythms[b]))
+  ranked
+}
