@@ -72,4 +72,5 @@ None.
 - In the overdue list, as on the scroll, each run of gaps or control characters in a name is one space.
 - The window is written before the list. So it's still there if the list can't be written, and if the
   window can't be, an earlier list stays as it was.
-- `--overdue` is refused if it's the window's own file. For either option, `/dev/stdout` counts as `-`.
+- `--overdue` is refused if it's the window's own file. If that only shows once the window exists, as
+  with a dangling link, the window stays saved. For either option, `/dev/stdout` counts as `-`.

@@ -1,4 +1,4 @@
-// The command: reads a log, and prints or saves its window.
+// The command: reads a log, and prints or saves its window, and any list of who is overdue.
 import cli
 import io
 import system
@@ -6,6 +6,7 @@ import ./crowd { Roll }
 import ./entries
 import ./events
 import ./logs
+import ./overdue
 import ./roster { Roster }
 import ./times { Time }
 import ./window
@@ -13,18 +14,20 @@ import ./window
 // Draws a log of who appeared when as a stained glass Songkran window, in SVG. Each line of the log
 // has a time, a name and any words, as in: 2026-04-13 09:00 Noi see you tomorrow
 data Options {
-  log: cli.FileOrDash?,   // the log, or else standard input
-  out: cli.FileOrDash?,   // save the window here, and don't print it
-  roster: cli.File?,      // what the log can't know, in lines such as: same Noi noi_w
-  now: Text?,             // judge the silences at this time, or "now" (default: the last event)
-  chat: Bool,             // a name runs up to a colon, and may have spaces
-  time_format: Text?,     // a strptime pattern for the log's times, such as '%d/%m/%Y, %H:%M'
-  skip_unreadable: Bool,  // leave out lines that aren't events, and say how many
+  log: cli.FileOrDash?,      // the log, or else standard input
+  out: cli.FileOrDash?,      // save the window here, and don't print it
+  overdue: cli.FileOrDash?,  // also list who is overdue here, a line each; printing it needs -o
+  roster: cli.File?,         // what the log can't know, in lines such as: same Noi noi_w
+  now: Text?,                // judge the silences at this time, or "now" (default: the last event)
+  chat: Bool,                // a name runs up to a colon, and may have spaces
+  time_format: Text?,        // a strptime pattern for the log's times, such as '%d/%m/%Y, %H:%M'
+  skip_unreadable: Bool,     // leave out lines that aren't events, and say how many
 }
 
 Options is cli.Cli {
   log as "LOG",
   out as "-o --out FILE",
+  overdue as "--overdue FILE",
   roster as "--roster FILE",
   now as "--now TIME",
   time_format as "--time-format PATTERN"
@@ -61,9 +64,70 @@ fn may_be_input(out: Path, existing: io.Stat) -> Bool {
   start != window.opening.bytes
 }
 
+// Whether an output goes to standard output, by any of the names that `io.save_or_print` knows.
+fn is_printed(output: cli.FileOrDash?) -> Bool {
+  (output?.text() else "-") is "-" | "/dev/stdout" | "/dev/fd/1"
+}
+
+// What's now where the list will go. A path that can't be followed can't be written either, which
+// is reported once the window is safe.
+fn stat_of_list(list: Path) -> io.Stat? {
+  io.stat(list) catch e {
+    if e.reason is not :denied | :invalid { fail e }
+    none
+  }
+}
+
+fn list_failure(error: io.Error) -> Failure { :write_failed("the list can't be written: {error}") }
+
+// Whether saving the list would replace the window. Neither has to exist yet.
+fn would_replace(list: Path, out: Path) -> Bool {
+  if io.stat(list) is some(existing) {
+    return existing.kind is :file and io.is_same_file(list, out)
+  }
+
+  io.is_within(list, out) and io.is_within(out, list)
+}
+
+// Refuses a list that would go where the window does.
+fn spare_window(options: Options) {
+  if options.overdue is none { return }
+  if is_printed(options.overdue) and is_printed(options.out) {
+    fail Failure.bad_request("--overdue - needs -o to save the window in a file")
+  }
+
+  list = options.overdue?.path() else return
+  out = options.out?.path() else return
+  is_shared = would_replace(list, out) catch e {
+    if e.reason is not :denied | :invalid | :not_folder { fail Failure.write_failed("{e}") }
+    false
+  }
+
+  if is_shared {
+    fail Failure.bad_request("--overdue and --out are the same file")
+  }
+}
+
+// Refuses a list that may be the log or the roster, whichever `input` names.
+fn spare_from_list(list: Path, input: Str, source: io.Stat?, is_piped: Bool) {
+  existing = (stat_of_list(list) catch e { fail list_failure(e) }) else return
+  if source is some(file) and existing.is_same_file(file) {
+    fail Failure.bad_request("--overdue is the {input} itself")
+  }
+
+  if is_piped and existing.kind is :file and existing.size > 0 {
+    fail Failure.bad_request("--overdue may be the {input} that's piped in")
+  }
+}
+
 fn open_log(options: Options) -> io.Reader {
   opened = if options.log?.path() is some(path) { io.open(path) } else { io.open_stdin() }
   if options.out?.path() is some(out) { spare_log(opened, out) }
+  if options.overdue?.path() is some(list) {
+    source = opened?.stat()
+    spare_from_list(list, "log", source, is_piped: source?.kind is not some(:file))
+  }
+
   file = take opened else return io.stdin()
   file.into_reader()
 }
@@ -78,16 +142,21 @@ fn spare_roster(file: io.File, out: Path) {
   }
 }
 
-fn open_roster(path: Path, out: Path?) -> io.Reader {
+fn open_roster(path: Path, options: Options) -> io.Reader {
   file = io.open(path)
-  if out is some(target) { spare_roster(file, target) }
+  if options.out?.path() is some(out) { spare_roster(file, out) }
+  if options.overdue?.path() is some(list) {
+    source = file.stat()
+    spare_from_list(list, "roster", source, is_piped: source.kind is :pipe)
+  }
+
   file.into_reader()
 }
 
 fn read_roster(options: Options) -> Roster {
   named = options.roster else return Roster.empty()
   var lines = List<Text>()
-  open_roster(named.path(), options.out?.path())
+  open_roster(named.path(), options)
       .each_line(bytes => { lines.push(logs.decode(bytes)) }) catch io.Error(e) {
     fail Failure.bad_request("the roster can't be read: {e}")
   }
@@ -144,13 +213,15 @@ fn read_log(options: Options, known: Roster) -> Roll {
 }
 
 fn run(options: Options) {
-  // The window is all that's written, and only once the log has been opened safely and read.
+  // Just the window and the list are written, and only once the log has been opened safely and
+  // read.
   claim before io.save_or_print(_, _) { open_log returned _ and read_log returned _ }
 
   // Nor is anything written if the roster was refused.
   claim before io.save_or_print(_, _) { read_roster returned _ }
   claim never uses files except [files.read, io.save_or_print]
 
+  spare_window(options)
   now = chosen_now(options)
   everyone = read_log(options, read_roster(options)).judge(now) catch crowd.Refusal(refusal) {
     fail match refusal {
@@ -163,6 +234,13 @@ fn run(options: Options) {
   svg = window.draw(everyone)
   io.save_or_print(options.out?.path(), add => add(svg)) catch e {
     fail Failure.write_failed("{e}")
+  }
+
+  if options.overdue is some(target) {
+    // Some names for the window, such as a dangling link, only show now that it exists.
+    spare_window(options)
+    list = overdue.list(everyone)
+    io.save_or_print(target.path(), add => add(list)) catch e { fail list_failure(e) }
   }
 }
 

@@ -560,3 +560,177 @@ test "a retired server doesn't hold the elephant's eye, unless it came back" wit
     expect svg.contains("looks at web-3.")
   })
 }
+
+// Returns what's printed with `--overdue list`, which must leave the window as it is without.
+fn run_listing(list: Str, options: Str, input: Str = "") -> Text {
+  listing = run_command("{options} -o w.svg --overdue {list}", input: input)
+  expect (listing.exit_code, listing.stderr) == (0, "")
+  expect read_file("w.svg") == run_command(options, input: input).stdout
+  listing.stdout
+}
+
+test "whoever has missed the most habits is listed first" with scenarios {
+  with_tool(() => {
+    write_file(
+      "rack",
+      beats("2026-04-13", 25, hour, "api ok")
+        + beats("2026-04-13", 4, 4 * hour, "backup ok")
+        + beats("2026-04-13", 11, 2 * hour, "db-1 ok")
+        + "2026-04-13 01:00 guest ok\n"
+        + beats("2026-04-13", 20, hour, "web-3 ok"),
+    )
+    expect run_listing("-", "rack") == """
+      web-3 · quiet for 5 hours, usually back within 60 minutes
+      backup · quiet for 12 hours, usually back within 4 hours
+      db-1 · quiet for 4 hours, usually back within 2 hours\n
+      """
+  })
+}
+
+test "those who tie are listed in the order in which they stand" with scenarios {
+  with_tool(() => {
+    lines = beats("2026-04-13", 5, 2 * hour, "Chai ok")
+      + beats("2026-04-13", 12, hour, "bo ok")
+      + beats("2026-04-13", 3, 4 * hour, "Ann ok")
+    expect run_listing("-", "--now 2026-04-13T14:00", lines) == """
+      bo · quiet for 3 hours, usually back within 60 minutes
+      Chai · quiet for 6 hours, usually back within 2 hours\n
+      """
+  })
+}
+
+test "the list follows the roster" with scenarios {
+  with_tool(() => {
+    lines = [("Lek", 13), ("Mali", 4), ("Noi", 6), ("Pim", 3)].map(
+      ((name, count)) => beats("2026-04-13", count, day, "{name} ok")
+    )
+    write_file("chat", lines.join("") + beats("2026-04-19", 4, day, "noi_w ok"))
+    write_file(
+      "roster",
+      """
+        same "Khun Noi" Noi noi_w
+        expect backup 2d
+        away Mali 2026-04-17 2026-04-23
+        left Pim 2026-04-15
+        """,
+    )
+    expect run_listing("-", "chat --roster roster") == """
+      backup · quiet for 12 days, expected every 2 days
+      Khun Noi · quiet for 3 days, usually back within 24 hours
+      Mali · quiet for 9 days (7 days excused), usually back within 24 hours\n
+      """
+  })
+}
+
+test "a listed name is whole, and isn't escaped" with scenarios {
+  with_tool(() => {
+    name =
+      "Som & Sons nightly reconciliation worker for the northern warehouse in Chiang Mai, number 12"
+    write_file(
+      "rack",
+      beats("2026-04-13", 4, hour, "<{name}> ok") + beats("2026-04-13", 9, hour, "api ok"),
+    )
+    expect run_listing("-", "rack")
+      == "{name} · quiet for 5 hours, usually back within 60 minutes\n"
+  })
+}
+
+const earlier_list = """
+  old-1 · quiet for 9 days, usually back within 24 hours
+  old-2 · quiet for 4 days, expected every 24 hours\n
+  """
+
+const db_is_late = "db-1 · quiet for 3 hours, usually back within 60 minutes\n"
+
+// db-1 stops after four hourly beats.
+fn rack(api_beats: Int = 7) -> Text {
+  beats("2026-04-13", api_beats, hour, "api ok") + beats("2026-04-13", 4, hour, "db-1 ok")
+}
+
+test "a new list replaces the last one, even if it's empty" with scenarios {
+  with_tool(() => {
+    (api_beats, list) = each((7, db_is_late), (4, ""))
+    write_file("rack", rack(api_beats))
+    write_file("late.txt", earlier_list)
+    expect run_listing("late.txt", "rack") == ""
+    expect read_file("late.txt") == list
+  })
+}
+
+test "the window can be printed while the list is saved" with scenarios {
+  with_tool(() => {
+    expect run_command("--overdue late.txt", input: rack()) == run_command("", input: rack())
+    expect read_file("late.txt") == db_is_late
+  })
+}
+
+test "the list and the window can't go to one place" with scenarios {
+  with_tool(() => {
+    write_file("rack", rack())
+    for options in ["-", "- -o -", "- -o /dev/stdout", "/dev/stdout", "/dev/fd/1"] {
+      expect run_command("rack --overdue {options}")
+        == refusal(2, "--overdue - needs -o to save the window in a file")
+    }
+
+    for out in ["w.svg", "old.svg"] {
+      expect run_command("rack -o {out} --overdue ./{out}")
+        == refusal(2, "--overdue and --out are the same file")
+    }
+
+    expect read_file("w.svg") is none and read_file("old.svg") == "old"
+  })
+}
+
+test "a run that's refused gives no list, and leaves an earlier one" with scenarios {
+  with_tool(() => {
+    write_file("damaged", rack() + "no time here\n")
+    write_file("empty", "")
+    write_file("late.txt", earlier_list)
+    (options, exit_code) = each(
+      ("damaged", 1),
+      ("empty", 1),
+      ("missing", 2),
+      ("log --roster damaged", 2),
+      ("log --now 2026-04-01", 2),
+      ("log --unknown", 2),
+    )
+    refused = run_command("{options} -o w.svg --overdue {each("-", "late.txt")}")
+    expect refused.exit_code == exit_code and refused.stdout == ""
+    expect read_file("w.svg") is none and read_file("late.txt") == earlier_list
+  })
+}
+
+test "a list that can't be written is named, and doesn't cost the window" with scenarios {
+  with_tool(() => {
+    expect run_command("log -o w.svg --overdue nowhere/late.txt")
+      == refusal(3, "the list can't be written: \"nowhere/late.txt\": no such file or folder")
+    expect read_file("w.svg") == run_command("log").stdout
+  })
+}
+
+test "a window that can't be written leaves the earlier list" with scenarios {
+  with_tool(() => {
+    write_file("late.txt", earlier_list)
+    expect run_command("log -o nowhere/w.svg --overdue late.txt").exit_code == 3
+    expect read_file("late.txt") == earlier_list
+  })
+}
+
+test "whatever fails, a saved list is the old one or the new one" with scenarios {
+  with_tool(() => {
+    write_file("late.txt", earlier_list)
+    check_all_or_nothing("log --overdue late.txt")
+  })
+}
+
+test "the list overwrites neither the log nor the roster" with scenarios {
+  with_tool(() => {
+    write_file("roster", "same Ann Anna\n")
+    expect run_command("log --overdue ./log") == refusal(2, "--overdue is the log itself")
+    expect run_command("--overdue log", input: log)
+      == refusal(2, "--overdue may be the log that's piped in")
+    expect run_command("log --roster roster --overdue ./roster")
+      == refusal(2, "--overdue is the roster itself")
+    expect read_file("log") == log and read_file("roster") == "same Ann Anna\n"
+  })
+}

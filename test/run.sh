@@ -102,3 +102,58 @@ cmp other window.svg
 mkdir folder
 expect_exit 2 "$PROGRAM" before --roster folder -o unwritten.svg
 test ! -e unwritten.svg
+
+# The list spares the log and the roster too, however they get here and whatever it calls them.
+cat before > log
+for list in log symbolic hard; do
+  for command in \
+    '"$PROGRAM" log' \
+    '"$PROGRAM" < log' \
+    'cat log | "$PROGRAM"' \
+    'cat log | "$PROGRAM" /dev/stdin' \
+    'exec < log; read -r first; "$PROGRAM"'
+  do
+    expect_exit 2 sh -c "$command --overdue $list"
+    expect_text err 'the log'
+    cmp log before
+  done
+done
+
+for list in roster roster-symbolic roster-hard; do
+  for command in '"$PROGRAM" log --roster roster' 'cat roster | "$PROGRAM" log --roster /dev/stdin'; do
+    expect_exit 2 sh -c "$command --overdue $list"
+    expect_text err 'the roster'
+    cmp roster kept
+  done
+done
+
+# It spares the window, even one that isn't there yet.
+ln -s . here
+for list in here/unwritten.svg folder/../unwritten.svg; do
+  expect_exit 2 "$PROGRAM" log -o unwritten.svg --overdue "$list"
+  expect_exit 2 "$PROGRAM" log -o "$list" --overdue unwritten.svg
+  test ! -e unwritten.svg
+done
+
+# A dangling link is only seen to be the window once that's saved.
+ln -s new.svg dangling
+for arguments in '-o new.svg --overdue dangling' '-o dangling --overdue new.svg'; do
+  rm new.svg
+  expect_exit 2 "$PROGRAM" log $arguments
+  cmp new.svg window.svg
+done
+
+# Whatever keeps the list from being written, it's named and the window is saved.
+ln -s loop loop
+for list in folder nowhere/late.txt log/late.txt loop /dev/full; do
+  rm -f new.svg
+  expect_exit 3 "$PROGRAM" log -o new.svg --overdue "$list"
+  expect_text err "$list"
+  cmp new.svg window.svg
+done
+
+echo 'Bo · quiet for 11 days, usually back within 24 hours' > expected.txt
+"$PROGRAM" log -o /dev/null --overdue - | cmp - expected.txt
+
+expect_exit 0 "$PROGRAM" --help
+expect_text out '--overdue FILE'
