@@ -1,7 +1,9 @@
 # Notes
 
 ## Open questions
-None.
+- May a list that also reads as the piped log or roster be replaced? Each new list should replace the
+  last, but rule 6 comes first, so for now it's refused. That takes a piped log and a listed name such as
+  `2026-04-13 standup`, or a piped roster and a list of names such as `#general` alone.
 
 ## Rules that must always hold
 1. Every event is counted, even when crowded panes merge. No line is dropped without my being told.

@@ -73,7 +73,7 @@ fn is_printed(output: cli.FileOrDash?) -> Bool {
 // is reported once the window is safe.
 fn stat_of_list(list: Path) -> io.Stat? {
   io.stat(list) catch e {
-    if e.reason is not :denied | :invalid { fail e }
+    if e.reason is not :denied | :invalid { fail list_failure(e) }
     none
   }
 }
@@ -108,16 +108,53 @@ fn spare_window(options: Options) {
   }
 }
 
-// Refuses a list that may be the log or the roster, whichever `input` names.
-fn spare_from_list(list: Path, input: Str, source: io.Stat?, is_piped: Bool) {
-  existing = (stat_of_list(list) catch e { fail list_failure(e) }) else return
+// Returns the lines of an earlier list, or none if the file has anything else.
+fn read_list(list: Path) -> List<Text>? {
+  var reader = io.reader(list), lines = List<Text>()
+  while reader.read_line() is some(bytes) {
+    line = try bytes.utf8()
+    if overdue.name_on(line) is none { return none }
+    lines.push(line)
+  }
+
+  lines
+}
+
+// Refuses a list that may be the log or the roster, whichever `input` names. If that's piped in,
+// the list may only replace an earlier one, whose lines don't also pass for the input's.
+fn spare_from_list(
+  list: Path,
+  input: Str,
+  source: io.Stat?,
+  is_piped: Bool,
+  pass_for_input: fn([Text]) -> Bool,
+) {
+  existing = stat_of_list(list) else return
   if source is some(file) and existing.is_same_file(file) {
     fail Failure.bad_request("--overdue is the {input} itself")
   }
 
-  if is_piped and existing.kind is :file and existing.size > 0 {
-    fail Failure.bad_request("--overdue may be the {input} that's piped in")
-  }
+  if not is_piped or existing.kind is not :file or existing.size == 0 { return }
+  earlier = read_list(list) catch e { fail list_failure(e) }
+  if earlier is some(lines) and not pass_for_input(lines) { return }
+  fail Failure.bad_request("--overdue may be the {input} that's piped in")
+}
+
+fn style_of(options: Options) -> events.Style {
+  events.Style { today: Clock.now(), time_pattern: options.time_format, is_chat: options.chat }
+}
+
+// Whether what stands for a name, on any of a list's lines, could be the start of a log's line.
+fn pass_for_log(lines: [Text], style: events.Style) -> Bool {
+  lines.filter_map(line => overdue.name_on(line)).any(name => {
+    var reader = logs.Reader.new(style)
+    (reader.read(name) catch _ { none }) is not none
+  })
+}
+
+fn pass_for_roster(lines: [Text]) -> Bool {
+  _ = entries.read(lines) catch _ { return false }
+  true
 }
 
 fn open_log(options: Options) -> io.Reader {
@@ -125,7 +162,8 @@ fn open_log(options: Options) -> io.Reader {
   if options.out?.path() is some(out) { spare_log(opened, out) }
   if options.overdue?.path() is some(list) {
     source = opened?.stat()
-    spare_from_list(list, "log", source, is_piped: source?.kind is not some(:file))
+    is_piped = source?.kind is not some(:file)
+    spare_from_list(list, "log", source, is_piped, lines => pass_for_log(lines, style_of(options)))
   }
 
   file = take opened else return io.stdin()
@@ -147,7 +185,8 @@ fn open_roster(path: Path, options: Options) -> io.Reader {
   if options.out?.path() is some(out) { spare_roster(file, out) }
   if options.overdue?.path() is some(list) {
     source = file.stat()
-    spare_from_list(list, "roster", source, is_piped: source.kind is :pipe)
+    is_piped = source.kind is :pipe
+    spare_from_list(list, "roster", source, is_piped, pass_for_roster)
   }
 
   file.into_reader()
@@ -176,13 +215,7 @@ fn read_log(options: Options, known: Roster) -> Roll {
   claim if succeeds and not options.skip_unreadable { logs.Reader.read never failed }
   claim fails or logs.Reader.read never failed or io.print_error called
 
-  style = events.Style {
-    today: Clock.now(),
-    time_pattern: options.time_format,
-    is_chat: options.chat,
-  }
-
-  var reader = logs.Reader.new(style), roll = Roll.new(known)
+  var reader = logs.Reader.new(style_of(options)), roll = Roll.new(known)
   var line_number = 0, skipped = 0, first_skipped = ""
   open_log(options).each_line(bytes => {
     line_number += 1

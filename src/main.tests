@@ -734,3 +734,29 @@ test "the list overwrites neither the log nor the roster" with scenarios {
     expect read_file("log") == log and read_file("roster") == "same Ann Anna\n"
   })
 }
+
+test "with a piped log, each night's list replaces the last" with scenarios {
+  with_tool(() => {
+    name = each("old-1", "#general", "1776071400", "a,b")
+    write_file("late.txt", earlier_list.replace("old-1", name))
+    for (api_beats, list) in [(7, db_is_late), (4, ""), (7, db_is_late)] {
+      expect run_listing("late.txt", "", rack(api_beats)) == ""
+      expect read_file("late.txt") == list
+    }
+  })
+}
+
+test "a piped log that quotes a list isn't taken for one" with scenarios {
+  with_tool(() => {
+    (lines, options) = each(
+      ("2026-04-13 {db_is_late}", ""),
+      ("bot,2026-04-13,{db_is_late}", ""),
+      ("13/4/2026 - Night Bot: {db_is_late}", "--chat --time-format %d/%m/%Y"),
+      ("{db_is_late}{rack()}", "--skip-unreadable"),
+    )
+    write_file("quoting", lines)
+    expect run_command("{options} --overdue quoting", input: lines)
+      == refusal(2, "--overdue may be the log that's piped in")
+    expect read_file("quoting") == lines
+  })
+}

@@ -11,3 +11,14 @@ pub fn list(everyone: Crowd) -> Text {
 
   text
 }
+
+// Returns the name on a line of a list, or none if no list has a line of that shape.
+pub fn name_on(line: Str) -> Str? {
+  parts = line.split_text(" · quiet for ").list()
+  [_, .., ending] = parts else return none
+  (_, some(allowed)) = ending.cut_text(", ") else return none
+  wait =
+    try (allowed.strip_prefix("usually back within ") else allowed.strip_prefix("expected every "))
+  if wait.words().count() != 2 { return none }
+  line.strip_suffix(" · quiet for {ending}")
+}

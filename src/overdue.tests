@@ -1,3 +1,4 @@
+import ./events { Event }
 import ./samples { crowd_of, neighbors, on_days }
 import ./times { day }
 
@@ -41,4 +42,22 @@ test "the list's order is as a slow model says" (regulars: List<Regular>) {
   }
 
   expect listed_names(crowd_of(log, none, roster)) == expected.sorted().map(pair => pair.1)
+}
+
+test "any line of a list is known for one, whatever its name" (text: Text, habit: u32, quiet: u32) {
+  name = "x{text}{each("", " · quiet for 2 days, expected every 2 days")}"
+  log = [0, Int(habit) + 1].map(time => Event { time, name, words: "" })
+  roster: List<Text> = ["expect Zed 1s", "away Zed 1970-01-01 1970-01-02"]
+  lines = list(crowd_of(log, 200 * day + Int(quiet) * 1000, roster)).lines()
+  expect lines.filter_map(line => name_on(line)).map(found => Text(found)).sorted()
+    == ["Zed", lettering.plain(name)]
+}
+
+test name_on {
+  ""                                => none
+  "2026-04-13 Ann hello"            => none
+  "Ann · quiet for once"            => none
+  "Ann · quiet for 2 days, as ever" => none
+  "Ann · quiet for 9 days, expected every 2 days, says the list" => none
+  "Ann · quiet for 3,000 years, usually back within 1,000 years" => "Ann"
 }

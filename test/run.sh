@@ -155,5 +155,17 @@ done
 echo 'Bo · quiet for 11 days, usually back within 24 hours' > expected.txt
 "$PROGRAM" log -o /dev/null --overdue - | cmp - expected.txt
 
+# Last night's list is replaced, even if the log or the roster is piped in.
+for command in 'cat log | "$PROGRAM"' 'echo "same Ann Anna" | "$PROGRAM" log --roster /dev/stdin'; do
+  "$PROGRAM" log -o new.svg --overdue late.txt --now 2027-01-01
+  expect_exit 0 sh -c "$command -o new.svg --overdue late.txt"
+  cmp late.txt expected.txt
+done
+
+# But a roster that only quotes a list isn't taken for one.
+sed 's/^/# /' expected.txt | tee quoting > kept
+expect_exit 2 sh -c 'cat quoting | "$PROGRAM" log --roster /dev/stdin --overdue quoting'
+cmp quoting kept
+
 expect_exit 0 "$PROGRAM" --help
 expect_text out '--overdue FILE'
