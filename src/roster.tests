@@ -1,8 +1,11 @@
 // Tries generated rosters on generated logs, from the roster's text to how everyone stands.
 import ./crowd { Crowd, Standing }
 import ./events { Event }
+import ./overdue
 import ./samples { Name, crowd_of }
 import ./times { day }
+import ./viewer
+import ./window
 
 // With so few days, events and the roster's times often meet.
 type Day = Int where 0 <= it <= 12
@@ -157,4 +160,15 @@ test "no old excuse hides someone who comes back and stops again" (story: Story,
   log = story.log() + samples.on_days(name.text, [30, 31])
   found = crowd_of(log, 300 * day, story.lines())
   expect standing_of(found, story.commuter(name)) == :drying(100)
+}
+
+test "the overdue list has just the faceless, and starts as the scroll ends" (story: Story) {
+  set_time_limit(120s)
+  found = story.judge(story.today())
+  (svg, lines) = (window.draw(found), overdue.list(found).lines().map(line => Text(line)))
+  faceless = viewer.groups(svg, "class='commuter'").filter(one => not one.contains("class='face'"))
+  expect lines.map(line => Text(line.cut(' ').0)).sorted()
+    == faceless.map(one => Text(viewer.title(one).cut(':').0))
+  first = lines.first() else "Nobody is overdue. This last trunkful is for you."
+  expect viewer.only_group(svg, "class='scroll'").contains(">{first}</text>")
 }

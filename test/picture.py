@@ -1,5 +1,6 @@
 #!/usr/bin/env python3
-"""Reads the built program's windows back with a strict XML parser, on hostile and on large logs."""
+"""Reads the built program's windows back with a strict XML parser, on hostile and on large logs.
+Each window is compared with its overdue list."""
 import os
 import subprocess
 import xml.etree.ElementTree as xml
@@ -9,7 +10,7 @@ START = 1_776_000_000
 
 
 def draw(log, roster=None):
-    command = [os.environ["PROGRAM"]]
+    command = [os.environ["PROGRAM"], "--overdue", "late.txt"]
     if roster is not None:
         with open("roster", "wb") as file:
             file.write(roster)
@@ -17,7 +18,20 @@ def draw(log, roster=None):
 
     # Each of these logs takes a second or two.
     run = subprocess.run(command, input=log, stdout=subprocess.PIPE, check=True, timeout=30)
-    return xml.fromstring(run.stdout)
+    window = xml.fromstring(run.stdout)
+    with open("late.txt", "rb") as file:
+        check_list(file.read().decode(), window)
+    return window
+
+
+def check_list(text, window):
+    assert text == "".join(line + "\n" for line in text.splitlines())
+
+    # The list has each name whole, but XML can't hold U+FFFF.
+    lines = text.replace("\uffff", "\ufffd").splitlines()
+    listed = [line.rsplit(" · quiet for ", 1)[0] for line in lines]
+    faceless = [one for one in of_class(window, "commuter") if not of_class(one, "face")]
+    assert sorted(listed) == sorted(title(one).rsplit(": ", 1)[0] for one in faceless)
 
 
 def of_class(element, name):
@@ -112,6 +126,8 @@ def a_million_heartbeats_are_all_counted():
     faceless = [title(one).split(":")[0] for one in commuters if not of_class(one, "face")]
     assert faceless == ["host-512", "host-7"], faceless
     assert title(of_class(window, "scroll")[0]) == "“beat 399 of host-512”"
+    with open("late.txt", encoding="utf-8") as file:
+        assert [line.split()[0] for line in file] == ["host-512", "host-7"]
 
 
 hostile_text_stays_text()
