@@ -453,6 +453,19 @@ pub fn Crowd.standing(self, person: Person) -> Standing {
 
 // The positions of everyone who's drying, with the most overdue first.
 pub fn Crowd.overdue(self) -> List<Size> {
+  // Everyone who's drying is there once, and nobody else is.
+  claim every at in result { at < @people.size }
+  claim every at, person in @people { result.has(at) == (@standing(person) is :drying(_)) }
+  claim result.all_distinct(at => at)
+
+  // The first is whoever the elephant watches, and nobody comes before someone more overdue.
+  claim result.first() == @watched
+  claim every line in 0..result.size {
+    every above in 0..line {
+      rhythm.ranks_above(@people.map(person => person.rhythm), result[above], result[line])
+    }
+  }
+
   rhythm.rank_overdue(@people.map(person => person.rhythm))
 }
 

@@ -73,7 +73,7 @@ fn Reader.event(self, line: Str) -> Event {
   @style.parse(line) catch problem { bare_row(@style, line, time_at: 1) else fail problem }
 }
 
-fn Reader.is_event(self, line: Str) -> Bool {
+pub fn Reader.is_event(self, line: Str) -> Bool {
   _ = @event(line) catch _ { return false }
   true
 }

@@ -146,10 +146,8 @@ fn style_of(options: Options) -> events.Style {
 
 // Whether what stands for a name, on any of a list's lines, could be the start of a log's line.
 fn pass_for_log(lines: [Text], style: events.Style) -> Bool {
-  lines.filter_map(line => overdue.name_on(line)).any(name => {
-    var reader = logs.Reader.new(style)
-    (reader.read(name) catch _ { none }) is not none
-  })
+  reader = logs.Reader.new(style)
+  lines.any(line => overdue.name_on(line) is some(name) and reader.is_event(name))
 }
 
 fn pass_for_roster(lines: [Text]) -> Bool {
@@ -252,6 +250,9 @@ fn run(options: Options) {
 
   // Nor is anything written if the roster was refused.
   claim before io.save_or_print(_, _) { read_roster returned _ }
+
+  // Or if the log has no events, or has one after now.
+  claim before io.save_or_print(_, _) { crowd.Roll.judge returned _ }
   claim never uses files except [files.read, io.save_or_print]
 
   spare_window(options)
