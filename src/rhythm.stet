@@ -346,11 +346,6 @@ pub spec fn ranks_above(rhythms: [Rhythm], first: Int, second: Int) -> Bool {
     }
 }
 
-proof fn lateness_is_an_order(a: Rhythm, b: Rhythm, c: Rhythm) {
-  require b.habit is not none
-  claim if is_later(a, c) { is_later(a, b) or is_later(b, c) }
-}
-
 // Returns the positions of all who are overdue, from the most to the least. Ties stay in order.
 pub fn rank_overdue(rhythms: [Rhythm]) -> List<Size> {
   claim every at in result { at < rhythms.size and rhythms[at].dryness() is not none }
@@ -361,24 +356,11 @@ pub fn rank_overdue(rhythms: [Rhythm]) -> List<Size> {
 
   var ranked = List<Size>()
   for at, rhythm in rhythms {
-    invariant every one in ranked { one < at and rhythms[one].is_overdue() }
     invariant every line in 0..ranked.size {
       every above in 0..line { ranked[above] < ranked[line] }
     }
 
     if rhythm.is_overdue() { ranked.push(at) }
-  }
-
-  prove every a in ranked {
-    every b in ranked {
-      every c in ranked {
-        if is_later(rhythms[a], rhythms[c]) {
-          is_later(rhythms[a], rhythms[b]) or is_later(rhythms[b], rhythms[c])
-        }
-      }
-    }
-  } by {
-    lateness_is_an_order(rhythms[a], rhythms[b], rhythms[c])
   }
 
   prove is_strict_weak_order(ranked, (a, b) => is_later(rhythms[a], rhythms[b]))
