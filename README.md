@@ -88,6 +88,25 @@ even with `--skip-unreadable`. The message gives the line's number, or the later
 - A name on two `same` lines.
 - A second `expect` or `left` for one commuter.
 
+## The overdue list
+`--overdue FILE` also saves a list in plain UTF-8 text, with a line for each commuter who is drying:
+
+    backup · quiet for 12 days, expected every 2 days
+    Khun Noi · quiet for 3 days, usually back within 24 hours
+    Mali · quiet for 9 days (7 days excused), usually back within 24 hours
+
+Each is the scroll's last line for that person, with the name whole. Whoever has missed the most habits
+comes first, and those who tie go in the order in which they stand. The new list replaces the last one,
+and is empty if nobody is overdue. The exit code is 0 either way.
+
+`--overdue -` prints the list instead, and needs `-o` to save the window in a file:
+
+    ./still-dry examples/bus-stop.log -o window.svg --overdue -
+
+The exit code is 2 if the list and the window would go to the same place. If the log, the roster or an
+option is refused, there's no new list, and an earlier one stays as it was. If the list can't be written,
+the exit code is 3, and the message names its file.
+
 ## Logs
 Each line has a time, a name and any words. The lines can be in any order, and in any of these forms:
 
@@ -120,7 +139,7 @@ strptime pattern:
 
 A line that isn't an event stops the run, unless `--skip-unreadable` is given, which says how many it
 left out. The exit code is 1 for a bad or empty log, 2 for a bad option or file, and 3 if the window
-couldn't be written.
+or the list couldn't be written.
 
 A log may mix forms, and there's no warning of one that isn't known, so check the window's names and
 dates:
@@ -147,7 +166,7 @@ panic or run out of memory.
 - A person's last words are from their own latest event that had any, and the later line wins a tie.
 - The ribbons' time runs from the first event to the chosen now, or else to the last event. Events
   that were read are refused exactly when there are none, or one is after the chosen now.
-- The window isn't saved or printed until the log and any roster have been read.
+- Neither the window nor the list is saved or printed until the log and any roster have been read.
 
 **The panes**
 - A name's panes fill its ribbon with no gap or overlap, and add up to the number of its events. Each
@@ -187,6 +206,11 @@ panic or run out of memory.
   habits, and the first of them in a tie. It never watches someone who has left, or a name that came
   only once and isn't expected.
 
+**The overdue list**
+- It has everyone who is drying, once each, and nobody else.
+- The first is whoever the elephant watches. Nobody comes before someone who has missed more habits, and
+  those who tie are in the order in which they stand.
+
 ## What's only tested
 - **Reading a line:** its time, name and words, and whether it's blank or a heading. Generated logs
   are read back in eight forms, and hundreds of spellings of a time are each read rightly or refused.
@@ -200,9 +224,16 @@ panic or run out of memory.
 - **All of the drawing.** The tests read the finished SVG back, on sample crowds. They check where the
   eyes, the thread, the sunlight and the scroll point, each figure's colors, face and waterline, and
   each pane's place, color and count. They don't render it, or check the ornament.
+- **The list's text,** and telling an earlier list from a piped log or roster. On generated logs and
+  rosters, its names are compared with the window's faceless figures, and its first line with the scroll.
 - **That text from a log or a roster can't break the picture,** with a strict XML parser.
 
 ## What's checked on each run
 `-o` is refused if it's the log itself, by any name or link, or by `< log`. A log that comes through a
 pipe can't be recognized, so `-o` then replaces only an earlier window or an empty file. The shell's own
 `> log` and `>> log` aren't checked. The roster is spared in the same way.
+
+`--overdue` spares both in that way too. If either comes through a pipe, it replaces only an earlier list
+or an empty file, and otherwise the exit code is 2. It won't replace a list that also reads as what's
+piped in: as a log, if any name is like `2026-04-13 standup`, or as a roster, if every name begins with
+`#`. Remove that list first, or give the input as a file. Nor does it check the shell's `>`.
