@@ -14,7 +14,8 @@ pub fn list(everyone: Crowd) -> Text {
 
 // Returns the name on a line of a list, or none if no list has a line of that shape.
 pub fn name_on(line: Str) -> Str? {
-  parts = line.split_text(" · quiet for ").list()
+  // A name may have these words too. With a space at both ends, two matches could overlap.
+  parts = line.split_text("· quiet for ").list()
   [_, .., ending] = parts else return none
   (_, some(allowed)) = ending.cut_text(", ") else return none
   wait =

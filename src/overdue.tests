@@ -60,4 +60,5 @@ test name_on {
   "Ann · quiet for 2 days, as ever" => none
   "Ann · quiet for 9 days, expected every 2 days, says the list" => none
   "Ann · quiet for 3,000 years, usually back within 1,000 years" => "Ann"
+  "x · quiet for · quiet for 9 days, expected every 2 days" => "x · quiet for"
 }
