@@ -153,19 +153,21 @@ A million events take about a second, or several with `--time-format`. Every nam
 20 KB each, so you'll need to zoom beyond about forty, and thousands make a file that's slow to open.
 
 ## What's proved
-The proofs start with the events that the lines were read as, and with what the roster was read as saying
-of each name. They end with the numbers that the drawing is given. They cover every run that doesn't
-panic or run out of memory.
+The proofs cover what happens between reading and drawing, on every run that doesn't panic or run out of
+memory. Reading the log's lines, matching names, finding what the roster says of each person, drawing the
+window and wording the list are only tested. So a misread name can still hide someone who has stopped.
 
 **The log**
 - Every event that's read is counted once. An unreadable line stops the run, unless
-  `--skip-unreadable` is given, and then a message is printed. Only a blank line or a table's heading
-  is passed over in silence, and never one with a carriage return inside it.
-- Every name is one person, in order of name, spelled as on its first line unless a `same` line renames
-  it. Each has all of their own events, in order of time, and no others, whatever the roster says.
+  `--skip-unreadable` is given, and then a message is printed.
+- A line is passed over in silence only if it looks blank or like a table's heading, and has no carriage
+  return inside it.
+- Each name is one person, and so are all the names on a `same` line. A person has all of their own
+  events, in order of time, and no others.
+- People stand in order of name. Each is spelled as on their first line, unless a `same` line renames them.
 - A person's last words are from their own latest event that had any, and the later line wins a tie.
-- The ribbons' time runs from the first event to the chosen now, or else to the last event. Events
-  that were read are refused exactly when there are none, or one is after the chosen now.
+- The ribbons' time runs from the first event to the chosen now, or else to the last event. A log
+  that could be read is refused exactly when it has no events, or has one after the chosen now.
 - Neither the window nor the list is saved or printed until the log and any roster have been read.
 
 **The panes**
@@ -173,19 +175,20 @@ panic or run out of memory.
   holds just the events of its own time, and a bright pane is one slot long.
 
 **Habits and drying,** for a name with no `expect`, `away` or `left` line
-- A name has no habit exactly when it came only once, by the rule above. Such a name is pale
-  exactly when it didn't come lately.
+- A name has no habit exactly when it came only once, by the rule above. Such a name is pale,
+  unless it came lately, which means in the last tenth of the ribbons' time.
 - A habit is a wait that the name really had. It follows the four-fifths rule, on all of the name's
-  own waits but an outage. Its silence runs from its own last event to now.
+  own waits but an outage. A name's silence runs from its own last event to now.
 - A regular break takes the habit's place exactly by the rule above, here and for the elephant.
-  Otherwise the habit stands. Nobody dries during a break that's no longer than those they began at
-  that time on both of the last two days, or in both of the last two weeks.
+  Nobody dries during a break if they took one at least as long, at that time, on both of the last two
+  days or in both of the last two weeks.
 - A name is drying exactly when its silence is over one and a half habits, and is wholly dry exactly
-  from six. With the same log, a later now never makes it wetter.
+  from six. That it dries by degrees in between is only tested.
 - Nobody dries within the shortest wait that they've had. If one wait was over half of a name's
   history, no silence up to that long dries it.
 - A name with a habit is drying once it has been silent for twice its longest wait, or for a third as
-  long as its outage.
+  long as its outage. That needn't be prompt: five hours off each night can become the habit, and a
+  death at noon then goes unnoticed until the evening.
 
 **The roster**
 - A name with no `expect`, `away` or `left` line is judged from its events just as with no roster.
@@ -196,15 +199,17 @@ panic or run out of memory.
   a leave.
 - Someone has left exactly when they have a `left` line and no later event. They never dry, and are pale
   wherever they would have been drying.
-- Whoever has a habit, and hasn't left or has come back since, is drying once they've been silent for
-  over one and a half habits after their leaves.
-- With the same log and roster, a later now never stops anyone drying, or makes them less dry. That
-  it never turns the pale to drenched is only tested.
+- Once their leaves are over, anyone with a habit dries after a silence of over one and a half habits,
+  unless they've left and not come back. An earlier absence may have become that habit.
+
+**A later now,** with the same log, and the same roster or none
+- It never stops anyone drying, or makes them less dry. That it never turns a pale figure into a drenched
+  one is only tested.
 
 **The elephant**
-- It watches nobody exactly when nobody is drying. Otherwise it watches whoever has missed the most
-  habits, and the first of them in a tie. It never watches someone who has left, or a name that came
-  only once and isn't expected.
+- It watches nobody exactly when nobody is drying. Otherwise it watches the drying person who has
+  missed the most habits, and the first of them in a tie. It never watches someone who has left, or a
+  name that came only once and isn't expected.
 
 **The overdue list**
 - It has everyone who is drying, once each, and nobody else.
