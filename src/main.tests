@@ -760,3 +760,52 @@ test "a piped log that quotes a list isn't taken for one" with scenarios {
     expect read_file("quoting") == lines
   })
 }
+
+// The overdue list of a log that's given as a file, with its window left in w.svg.
+fn list_of(lines: [u8], roster: [u8] = "", options: Str = "") -> Text {
+  write_file("given", lines)
+  write_file("roster", roster)
+  listing = run_command("given --roster roster -o w.svg --overdue - {options}")
+  expect (listing.exit_code, listing.stderr) == (0, "")
+  listing.stdout
+}
+
+// The list's line for someone who used to come daily.
+fn late(name: Str, days: Int) -> Text {
+  "{name} · quiet for {days} days, usually back within 24 hours\n"
+}
+
+test "a server that's named in a remark is still missed" with scenarios {
+  with_tool(() => {
+    lines = beats("2026-04-01T09:00", 5, day, "db-1 up")
+      + beats("2026-04-06T09:00", 5, day, "db1 up")
+      + beats("2026-04-01T09:00", 3, day, "db-2 up")
+    expect list_of(lines, "same db-1 db1 # not db-2\n") == late("db-2", 7)
+  })
+}
+
+test "any roster line may have a remark, and a name may still have a #" with scenarios {
+  with_tool(() => {
+    lines = daily([("api", 10), ("#general", 3), ("Mali", 3), ("old-1", 3)])
+      + beats("2026-04-04", 2, day, "#gen up")
+    roster = """
+      same #general #gen # renamed, says "Mali
+      expect "Room # 4" 2d # the door
+      away Mali 2026-04-04 2026-04-06\t#\tholiday
+      left old-1 2026-04-03 #
+      """
+    expect list_of(lines, roster) == """
+      #general · quiet for 5 days, usually back within 24 hours
+      Room # 4 · quiet for 9 days, expected every 2 days
+      Mali · quiet for 7 days (3 days excused), usually back within 24 hours\n
+      """
+  })
+}
+
+test "a remark doesn't complete a roster's line" with scenarios {
+  with_tool(() => {
+    write_file("roster", "same Noi # Nok\n")
+    expect run_command("log --roster roster -o w.svg --overdue -")
+      == refusal(2, "roster line 1: the form is: same NAME NAME…")
+  })
+}
