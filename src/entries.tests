@@ -99,3 +99,44 @@ test "no text makes the reader panic" (text: Text) {
     return
   }
 }
+
+// Names as a roster writes them, and as they're meant. No # in them begins a remark.
+table Written | text: Str    | name: Str {
+  word        | "Noi"        | "Noi"
+  channel     | "#general"   | "#general"
+  language    | "C#"         | "C#"
+  hashes      | "##"         | "##"
+  inches      | `5"`         | `5"`
+  less        | "a<b"        | "a<b"
+  quoted      | `"Room # 4"` | "Room # 4"
+  angled      | `<5" # 6>`   | `5" # 6`
+  hash        | `"#"`        | "#"
+}
+
+test "a line says the same with any remark as with none" (names: List<Written>, text: Text) {
+  name = names.first() else :word
+  (line, entry) = each(
+    (
+      "same a b {names.map(one => one.text).join(" ")}",
+      Entry.same(["a", "b"] + names.map(one => Text(one.name))),
+    ),
+    ("expect {name.text} 1h", Entry.expected(name.name, hour)),
+    ("away {name.text} 1970-01-01 1970-01-01", Entry.away(name.name, Leave { from: 0, to: day })),
+    ("left {name.text} 1970-01-01", Entry.left(name.name, day)),
+  )
+  mark = each(" # ", "\t#\t", "\u{3000}#\u{a0}", " \u{200e}#\u{200b} ")
+
+  // A carriage return would begin another line.
+  remark = each(text.replace("\r", " "), `not "Nok`, "<3", `a" b> #`)
+  expect parse(line) == entry
+  expect parse("{line}{mark}{remark}") == entry
+}
+
+test "a line that's cut short by a remark is refused" {
+  (start, rest) =
+    each(("same a", "b"), ("expect", "1h"), ("expect a", "1h"), ("left", "1970-01-01"))
+  expect parse("{start} # {rest}") fails _
+}
+
+expect parse("same a b # mine\rsame c d") fails :run_together
+expect parse(`same a "b"# mine`) fails :bad_name
