@@ -30,6 +30,7 @@
 11. With the same log and roster, a later now never makes anyone wetter.
 12. The overdue list names everyone who has lost their face in the window, once each, and nobody else.
 13. Its first line is whoever the elephant watches, and nobody comes before someone more overdue.
+14. A remark in the roster never changes the window or the list.
 
 ## Other rules
 - Someone who came only once came "lately" if that was in the last tenth of the ribbons' time.
@@ -61,8 +62,8 @@
 - Clothes, hair and skin are drawn by lot from the name, and say nothing about the person.
 - In a roster, a name that opens a quote or `<` has to close it, just before a gap or the line's end. So
   someone called `<3` is written `"<3"`. The four keywords and a span's unit are in lower case.
-- A roster's line may be indented, even a comment. A `#` later in a line is no comment, since a name may
-  begin with one. A line with a carriage return inside it fits no form, even if it begins with `#`.
+- A roster's line may be indented, even a comment. A `#` still stands alone if only invisible characters
+  touch it. A line with a carriage return inside it fits no form, even in a comment or a remark.
 - A name may be repeated on its own `same` line, so `same NOI noi` only changes a spelling.
 - An expected name with no events is spelled as on its `expect` line, unless it's on a `same` line. The
   window's description counts it among the names.

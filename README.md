@@ -53,9 +53,13 @@ Silences are judged as of the log's last event, unless you give `--now now` or a
 begin with `#`, are ignored.
 
     same Noi "Auntie Noi" noi_w
-    expect backup 24h
+    expect backup 24h  # a remark
     away Mali 2026-04-10 2026-04-20
     left old-1 2026-04-06
+
+On any line, a `#` that stands alone, outside quotes and `<>`, begins a remark that's ignored to the
+line's end. **It needs a gap on both sides, since `#general` is a name.** So `same db-1 db1 #not db-2`
+merges db-2 into db-1, with no warning. Someone who's really called `#` needs quotes or `<>`.
 
 A name is one word, or is in double quotes or `<>`, and matches as the log's names do. A time is one
 word, as `--now` takes it, but not "now". A date alone means the midnight that starts it for FROM, and

@@ -1,5 +1,5 @@
 // Reads a roster's text.
-import ./events { cut_word, tidy }
+import ./events { cut_word, is_invisible, tidy }
 import ./leaves { Leave }
 import ./rhythm { Habit }
 import ./roster { Entry, Line, Mistake, Problem, Roster }
@@ -25,7 +25,7 @@ fn parse(line: Str) -> Entry? {
   if text.has('\r') { fail Problem.run_together }
   if text.is_empty() or text.starts_with("#") { return none }
 
-  (keyword, rest) = cut_word(text)
+  (keyword, rest) = cut_word(without_remark(text))
   match keyword {
     "same" => same(rest)
     "expect" => expected(rest)
@@ -34,6 +34,29 @@ fn parse(line: Str) -> Entry? {
     else => fail Problem.no_form
   }
 }
+
+// A remark begins at a # that stands alone, outside quotes and angle brackets. `text` is tidy.
+fn without_remark(text: Str) -> Str {
+  var rest = text
+  while not rest.is_empty() {
+    if is_enclosed(rest) {
+      (_, after) = events.cut_enclosed(rest) else break
+      rest = cut_word(after).1
+    } else {
+      (word, after) = cut_word(rest)
+      if is_lone_hash(word) { return tidy(text[..text.size - rest.size]) }
+      rest = after
+    }
+  }
+
+  text
+}
+
+fn is_lone_hash(word: Str) -> Bool {
+  word.cut('#') is (before, some(after)) and is_invisible(before) and is_invisible(after)
+}
+
+fn is_enclosed(text: Str) -> Bool { text.bytes is ['"' | '<', ..] }
 
 fn same(text: Str) -> Entry {
   var names = List<Text>(), rest = text
@@ -85,8 +108,7 @@ fn left(text: Str) -> Entry {
 // Returns the name that starts the text, and the text from the next word on. A quote that's left
 // open is refused, since each word after it would become a name.
 fn cut_name(text: Str) -> (Str, Str) {
-  is_enclosed = text.bytes is ['"' | '<', ..]
-  (name, rest) = if is_enclosed {
+  (name, rest) = if is_enclosed(text) {
     (inside, after) = events.cut_enclosed(text) else fail Problem.bad_name
     (stray, next) = cut_word(after)
     if not tidy(stray).is_empty() { fail Problem.bad_name }
@@ -95,6 +117,6 @@ fn cut_name(text: Str) -> (Str, Str) {
     cut_word(text)
   }
 
-  if events.is_invisible(name) { fail Problem.bad_name }
+  if is_invisible(name) { fail Problem.bad_name }
   (tidy(name), rest)
 }

@@ -16,7 +16,7 @@ test "a line that fits no form is refused" {
   expect parse(each("Noi", "Same a b", "same: a b", "samea b")) fails :no_form
   expect parse(each("same", "same Noi", `same "Auntie Noi"`)) fails :bad_same
   expect parse(
-    each("expect a 1h 2h", "expect Auntie Noi 1h", "expect a 1h # hourly")
+    each("expect a 1h 2h", "expect Auntie Noi 1h", "expect a 1h #hourly")
   ) fails :bad_expect
   expect parse(each("same a b\rsame c d", "# mine\rsame a b")) fails :run_together
 }
