@@ -1,5 +1,7 @@
 // These tests run the real main on a simulated machine.
-import server/scenarios { CommandResult, check_all_or_nothing, read_file, run_command, write_file }
+import server/scenarios {
+  CommandResult, check_all_or_nothing, read_file, run_command, start_command, write_file,
+}
 import ./times { day, hour, minute }
 import ./viewer { look_of }
 
@@ -807,5 +809,26 @@ test "a remark doesn't complete a roster's line" with scenarios {
     write_file("roster", "same Noi # Nok\n")
     expect run_command("log --roster roster -o w.svg --overdue -")
       == refusal(2, "roster line 1: the form is: same NAME NAME…")
+  })
+}
+
+test "--now now takes a live log" with scenarios {
+  with_tool(() => {
+    write_file("late.txt", earlier_list)
+    tool = start_command("--now now -o w.svg --overdue late.txt")
+    tool.type_text("{Clock.now().seconds()} db-1 up\n")
+    scenarios.wait(2s)
+    tool.type_text("{Clock.now().seconds()} db-1 up\n")
+    tool.close_input()
+    expect (tool.wait_for_exit(10s), tool.stderr()) == (0, "")
+    expect read_file("late.txt") == ""
+  })
+}
+
+test "--now now still refuses an event that's yet to come" with scenarios {
+  with_tool(() => {
+    lines = beats("2026-04-01T09:00", 3, day, "db-1 up") + "2099-01-01 09:00 db-1 up\n"
+    expect run_command("--now now -o w.svg --overdue -", input: lines)
+      == refusal(2, "--now is before the log's last event, at 2099-01-01T09:00:00.000Z")
   })
 }
