@@ -255,6 +255,13 @@ fn run(options: Options) {
   claim before io.save_or_print(_, _) { crowd.Roll.judge returned _ }
   claim never uses files except [files.read, io.save_or_print]
 
+  // With --now now, silences are judged at a moment when the whole log had been read.
+  claim before crowd.Roll.judge(_, now) {
+    options.now != "now" or after read_log returned _ {
+      any Clock.now returned moment { now is some(time) and time == moment.ms() }
+    }
+  }
+
   spare_window(options)
   now = chosen_now(options)
   everyone = read_log(options, read_roster(options)).judge(now) catch crowd.Refusal(refusal) {

@@ -2,6 +2,7 @@
 import server/scenarios {
   CommandResult, check_all_or_nothing, read_file, run_command, start_command, write_file,
 }
+import zone
 import ./times { day, hour, minute }
 import ./viewer { look_of }
 
@@ -830,5 +831,34 @@ test "--now now still refuses an event that's yet to come" with scenarios {
     lines = beats("2026-04-01T09:00", 3, day, "db-1 up") + "2099-01-01 09:00 db-1 up\n"
     expect run_command("--now now -o w.svg --overdue -", input: lines)
       == refusal(2, "--now is before the log's last event, at 2099-01-01T09:00:00.000Z")
+  })
+}
+
+table Pause | length: Duration {
+  moment    | 2s
+  night     | 9h
+  weekend   | 60h
+}
+
+type Pauses = List<Pause> where it.size <= 4
+
+// The log stays open through one more pause after its last event.
+test "a live log is judged as the same file would be when it ends" (pauses: Pauses) with scenarios {
+  set_time_limit(120s)
+  with_tool(() => {
+    pattern = each("%s", "%b %e %T")
+    tool = start_command("--now now -o live.svg")
+    var lines = ""
+    for pause in pauses + [Pause.night] {
+      line = "{zone.format(pattern, Clock.now())} db-1 up\n"
+      tool.type_text(line)
+      lines.add(line)
+      scenarios.wait(pause.length)
+    }
+
+    ended = Clock.now()
+    tool.close_input()
+    expect (tool.wait_for_exit(10s), tool.stderr()) == (0, "")
+    expect read_file("live.svg") == window_of(lines, "--now {ended}")
   })
 }
