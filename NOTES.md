@@ -31,6 +31,7 @@
 12. The overdue list names everyone who has lost their face in the window, once each, and nobody else.
 13. Its first line is whoever the elephant watches, and nobody comes before someone more overdue.
 14. A remark in the roster never changes the window or the list.
+15. `--now now` never refuses an event that had already happened when it was read.
 
 ## Other rules
 - Someone who came only once came "lately" if that was in the last tenth of the ribbons' time.
@@ -51,7 +52,8 @@
   four rows end in "…", and a long name loses its middle. Both are whole under the pointer.
 - Times are kept to the millisecond, and shown in UTC. One with no offset is in UTC.
 - A date with no year, from syslog or `--time-format`, is the latest such time up to a day from the
-  clock's now. A `--time-format` with no date at all puts every event on 1 January 1970.
+  clock's now, which keeps up with a piped log. A `--time-format` with no date at all puts every event
+  on 1 January 1970.
 - `--now` before the last event is refused, since some events would go uncounted.
 - An event is one line. The later lines of a message, and a chat's notices, are unreadable lines unless
   they look like events. So is a line that has several events, or a heading and a row, with only

@@ -48,6 +48,9 @@ Silences are judged as of the log's last event, unless you give `--now now` or a
 
     ./still-dry examples/bus-stop.log --now 2026-04-20 -o later.svg
 
+"now" is the moment when the whole log has been read, so a live log can be piped in. A later event is
+refused. That goes by this machine's clock, and a time with no offset is taken to be in UTC.
+
 ## The roster
 `--roster FILE` says what the log can't know. Its lines come in any order. Blank ones, and those that
 begin with `#`, are ignored.
@@ -172,6 +175,7 @@ window and wording the list are only tested. So a misread name can still hide so
 - A person's last words are from their own latest event that had any, and the later line wins a tie.
 - The ribbons' time runs from the first event to the chosen now, or else to the last event. A log
   that could be read is refused exactly when it has no events, or has one after the chosen now.
+- With `--now now`, that's a time that the clock gave after the whole log had been read.
 - Neither the window nor the list is saved or printed until the log and any roster have been read.
 
 **The panes**

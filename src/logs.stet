@@ -15,6 +15,9 @@ const words_headings: List<Text> = ["words", "message", "msg", "text", "content"
 
 pub fn Reader.new(style: Style) -> Reader { Reader { style } }
 
+// A live log may go on for days, and a date with no year would then fall in the year before.
+pub fn Reader.set_today(edit self, today: Moment) { @style.today = today }
+
 // A byte that isn't UTF-8 is spelled out, as in \xe9, so that names in another encoding stay apart.
 pub fn decode(line: [u8]) -> Text {
   if line.utf8() is some(text) { return text }

@@ -215,8 +215,11 @@ fn read_log(options: Options, known: Roster) -> Roll {
 
   var reader = logs.Reader.new(style_of(options)), roll = Roll.new(known)
   var line_number = 0, skipped = 0, first_skipped = ""
-  open_log(options).each_line(bytes => {
+  input = open_log(options) catch io.Error(e) { fail Failure.bad_request("{e}") }
+  is_live = input.size() is none  // A file is only read as far as it reached when it was opened.
+  input.each_line(bytes => {
     line_number += 1
+    if is_live { reader.set_today(Clock.now()) }
     found = reader.read(logs.decode(bytes)) catch problem {
       complaint = "line {line_number}: {problem.message}"
       if not options.skip_unreadable {
@@ -263,8 +266,11 @@ fn run(options: Options) {
   }
 
   spare_window(options)
-  now = chosen_now(options)
-  everyone = read_log(options, read_roster(options)).judge(now) catch crowd.Refusal(refusal) {
+
+  // A bad --now is refused at once, but "now" is only known when a live log has ended.
+  _ = chosen_now(options)
+  roll = read_log(options, read_roster(options))
+  everyone = roll.judge(chosen_now(options)) catch crowd.Refusal(refusal) {
     fail match refusal {
       :no_events => Failure.bad_log("the log has no events")
       :event_after_now(last) =>
