@@ -862,3 +862,32 @@ test "a live log is judged as the same file would be when it ends" (pauses: Paus
     expect read_file("live.svg") == window_of(lines, "--now {ended}")
   })
 }
+
+// A line at 09:00 on each of so many days from 1 April, with its time written by `pattern`.
+fn mornings(pattern: Str, stays: [(Str, Int)]) -> Text {
+  first = Moment.from_ms(times.parse("2026-04-01T09:00") else panic("not a time"))
+  stays
+    .flat_map(((rest, days)) => {
+      List.filled_by(days, at => "{zone.format(pattern, first + 24h * at)}{rest}\n")
+    })
+    .join("")
+}
+
+test "two names between tabs don't become their first word" with scenarios {
+  with_tool(() => {
+    lines = mornings("[%F %R]\t", [
+      ("Khun Lek\thi", 10),
+      ("Khun Noi\thi", 3),
+      ("INFO\tdb-1\tup", 4),
+      ("<Auntie Som>\thi", 5),
+      ("Mali see you soon", 6),
+      ("Pim: one\ttwo", 7),
+    ])
+    expect list_of(lines)
+      == late("Khun Noi", 7)
+        + late("db-1", 6)
+        + late("Auntie Som", 5)
+        + late("Mali", 4)
+        + late("Pim", 3)
+  })
+}
