@@ -136,6 +136,12 @@ test "a name has spaces only between two lone bars" {
   expect parse("2026-04-13 09:00 {rest}") == Event { time: songkran, name, words }
 }
 
+test "a name between tabs is found after any time, but gives way to bars and to --chat" {
+  expect Style { ..usual, time_pattern: "%s" }.parse("5\t Khun Lek\thi").name == "Khun Lek"
+  expect parse("[2026-04-13] |\tKhun\tLek | hi").name == "Khun\tLek"
+  expect Style { ..usual, is_chat: true }.parse("[2026-04-13]\tKhun\tLek: hi").name == "Khun\tLek"
+}
+
 test "a clock or a date after a level or a bar is no name" {
   expect parse(
     "2026-04-13 {each("| 09:00 | Noi", "INFO 09:00 Noi", "INFO 2026-05-01, Noi")}"

@@ -229,6 +229,28 @@ test "whatever level and dividers come first, a line keeps its name and its word
   expect read_all(start) fails :no_name
 }
 
+test "on any plain line, a name between two tabs is whole, and so are its words" (
+  line: Line,
+  preamble: Preamble,
+) {
+  set_time_limit(120s)
+  event = line.event()
+  at = Moment.from_ms(event.time)
+
+  // A tab just after a bare time would make the line a table's row.
+  start = each("[{at}]", "[{at}]\t", "{at} - ", "{zone.format("%b %e %T", at)} | ")
+  before = "{start}{preamble.text().replace(" ", "\t")}{each("\t", " \t ")}"
+  name = "Khun {event.name}"
+  marked = each(name, "{name}: ", "<{name}>", "\"{name}\"")
+  words = event.words.replace(" ", "\t")
+  expect read_all("{before}{marked}\t{words}") == [Event { ..event, name, words }]
+
+  // A colon ends the name sooner, and one tab isn't enough.
+  expect read_all("{before}{event.name}: a b\tc") == [Event { ..event, words: "a b\tc" }]
+  expect read_all("{before}{event.name} a b") == [Event { ..event, words: "a b" }]
+  expect read_all("{before}- {event.name} a\tb") == [Event { ..event, words: "a\tb" }]
+}
+
 // Ways that programs write 09:00 UTC on Songkran, whether or not the reader knows them.
 fn any_spelling() -> Text {
   (clock, zone_name) = each(
