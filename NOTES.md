@@ -38,8 +38,9 @@
 - Names that differ only in case, in invisible characters or in the kind of gap between their words are
   one person, spelled as on their first line. People stand in order of name, and the first wins a tie
   for most overdue.
-- A name is one word, unless it's in `<>` or quotes, between two lone bars, in a table's cell, or read
-  with `--chat`. The first bar has to come just before it, and `<>` or quotes end it before a bar does.
+- A name is one word, unless it's in `<>` or quotes, between two lone bars or two tabs, in a table's
+  cell, or read with `--chat`. The first bar or tab has to come just before it, though spaces may pad it.
+  `<>` or quotes end it before a bar does, and a second bar before a tab does.
 - A line is unreadable if a clock or a date stands where its name should, even after a level, or if a
   plain line's time runs on into AM, PM or a common zone such as CEST. `--time-format` can read those,
   as in `'%F %T CEST'`. Someone who's really called PM or EST needs a colon, `<>`, quotes or

@@ -132,6 +132,13 @@ name, even the first word of a message, and a line with nothing left is unreadab
 lone bars may have spaces. Someone who's really called INFO needs `<>` or quotes. None of this applies
 to tables or `--chat`.
 
+Here ⇥ is a tab:
+- **On a plain line, a name between two tabs may have spaces,** as in `[2026-04-01 09:00]⇥Khun Lek⇥hi`.
+  A level is still passed over, and `<>`, quotes or a first word that ends in a colon still end the name.
+  With no second tab it's one word. Otherwise all that's between the tabs is the name, even in
+  `[2026-04-01 09:00]⇥db-1 disk full⇥95%`. A tab just after a time with no brackets makes the line a
+  table's row, whose second cell is the name even if it's INFO.
+
 A bare number, in a log or in `--now`, is a Unix time only if it has exactly ten digits before any
 fraction (seconds) or thirteen (milliseconds), doesn't begin with 0, and is before the year 2100. Any
 other is no time, even `20260413` or `20260413090000`, though `--time-format` can read those in a log.

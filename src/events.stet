@@ -30,7 +30,7 @@ pub fn Style.parse(self, line: Str) -> Event {
   if not @is_chat {
     (from_name, follows_bar) = skip_to_name(rest)
     if @time_pattern is none and times.is_when(first_field(from_name)) { fail Problem.no_name }
-    (name, words) = cut_name(from_name, follows_bar)
+    (name, words) = cut_name(line, from_name, follows_bar)
     return event(time, name, words)
   }
 
@@ -58,9 +58,9 @@ pub fn is_invisible(text: Str) -> Bool {
 
 // Chat exports put invisible direction marks around their fields, and where two logs were joined, a
 // line may begin with a byte-order mark.
-pub fn tidy(text: Str) -> Str {
-  unicode.trim_where(text, c => c.is_space() or c.is_unsafe_to_print() or c == '\u{feff}')
-}
+pub fn tidy(text: Str) -> Str { unicode.trim_where(text, c => is_padding(c)) }
+
+fn is_padding(c: Char) -> Bool { c.is_space() or c.is_unsafe_to_print() or c == '\u{feff}' }
 
 // Returns the time that starts the line, and what follows it.
 fn Style.leading_time(self, line: Str) -> (Time, Str)? {
@@ -136,15 +136,17 @@ fn skip_to_name(text: Str) -> (Str, Bool) {
   }
 }
 
-// A name is one word, unless it's in angle brackets or quotes, or between two lone bars.
-fn cut_name(text: Str, follows_bar: Bool) -> (Str, Str) {
+// A name is one word, unless it's in angle brackets or quotes, or between two lone bars or two
+// tabs. `text` is the end of `tidy(line)`, from the name on.
+fn cut_name(line: Str, text: Str, follows_bar: Bool) -> (Str, Str) {
   if cut_enclosed(text) is some((name, after)) {
     words = tidy(after.trim_prefix(":"))
     if follows_bar and cut_word(words) is ("|", after_bar) { return (name, after_bar) }
     return (name, words)
   }
 
-  (name, words) = if follows_bar { cut_at_bar(text) else cut_word(text) } else { cut_word(text) }
+  at_bar = if follows_bar { cut_at_bar(text) } else { none }
+  (name, words) = at_bar else cut_between_tabs(line, text) else cut_word(text)
   (name.trim_suffix(":"), words)
 }
 
@@ -166,3 +168,17 @@ fn cut_at_bar(text: Str) -> (Str, Str)? {
 
   none
 }
+
+// Returns what's on each side of the next tab, if one also came just before `text` and its first
+// word doesn't end in a colon. This looks at the whole line, since `text` has lost any tab at its
+// end.
+fn cut_between_tabs(line: Str, text: Str) -> (Str, Str)? {
+  if not line.has('\t') or ends_in_colon(cut_word(text).0) { return none }
+  start = unicode.split_suffix_where(line, c => is_padding(c)).0.size - text.size
+  gap = unicode.split_suffix_where(line[..start], c => is_padding(c)).1
+  if not gap.has('\t') { return none }
+  (name, some(words)) = line[start..].cut('\t') else return none
+  (tidy(name), words)
+}
+
+fn ends_in_colon(word: Str) -> Bool { tidy(word).ends_with(":") }
