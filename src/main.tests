@@ -891,3 +891,14 @@ test "two names between tabs don't become their first word" with scenarios {
         + late("Pim", 3)
   })
 }
+
+test "a tab after the time doesn't make each message a commuter" with scenarios {
+  with_tool(() => {
+    lines = mornings("%F %R\t", [("api", 10), ("Khun Lek", 5)]) + """
+      2026-04-01 09:00\tNoi: hello there
+      2026-04-02 09:00\tNoi: coffee?
+      2026-04-03 09:00\tNoi: bye now
+      """
+    expect list_of(lines) == late("Noi", 7) + late("Khun Lek", 5)
+  })
+}
