@@ -251,6 +251,41 @@ test "on any plain line, a name between two tabs is whole, and so are its words"
   expect read_all("{before}- {event.name} a\tb") == [Event { ..event, words: "a\tb" }]
 }
 
+test "a line whose only tab is before a word with a colon reads as with a space" (line: Line) {
+  set_time_limit(120s)
+  event = line.event()
+  at = Moment.from_ms(event.time)
+  (time, time_pattern) = each<(Text, Text?)>(
+    ("{at}", none),
+    ("[{at}]", none),
+    ("{event.time}", none),
+    (zone.format("%F %T,000 UTC", at), none),
+    (zone.format("%b %e %T", at), none),
+    (zone.format("%d/%m/%Y, %T", at), some("%d/%m/%Y, %T")),
+  )
+  (is_chat, marked) = each(
+    (false, "{event.name}:"),
+    (false, "<{event.name}>:"),
+    (false, "INFO: {event.name}"),
+    (true, "{event.name}:"),
+  )
+  var reader = Reader.new(Style { today: Moment.from_ms(songkran), time_pattern, is_chat })
+  expect reader.read("{time}{each(" ", "\t", " \t ")}{marked} {event.words}") == event
+}
+
+test "with a heading, another tab or no colon just there, a tab still ends a cell" {
+  (log, name) = each(
+    ("time\tname\n2026-04-13 09:00\tNoi: hi", "Noi: hi"),
+    ("2026-04-13 09:00\tNoi: hi\tthere", "Noi: hi"),
+    ("2026-04-13 09:00\tKhun Noi: hi", "Khun Noi: hi"),
+    ("2026-04-13 09:00\tNoi:hi", "Noi:hi"),
+    ("2026-04-13 09:00,Noi,a\tb: c", "Noi"),
+  )
+  expect read_all(log).map(event => event.name) == [name]
+}
+
+expect read_all("2026-04-13 09:00 Noi a\tb: c")[0].words == "a\tb: c"
+
 // Ways that programs write 09:00 UTC on Songkran, whether or not the reader knows them.
 fn any_spelling() -> Text {
   (clock, zone_name) = each(
