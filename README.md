@@ -138,6 +138,9 @@ Here ⇥ is a tab:
   With no second tab it's one word. Otherwise all that's between the tabs is the name, even in
   `[2026-04-01 09:00]⇥db-1 disk full⇥95%`. A tab just after a time with no brackets makes the line a
   table's row, whose second cell is the name even if it's INFO.
+- **With no heading, `2026-04-01 09:00⇥Noi: hello there` reads as with a space for the tab.** That has to
+  be the line's only tab, just after its time, and the next word has to end in a colon. Otherwise such a
+  line is a table's row, so after the tab, `Noi hello there` or `Khun Noi: hello` is all one name.
 
 A bare number, in a log or in `--now`, is a Unix time only if it has exactly ten digits before any
 fraction (seconds) or thirteen (milliseconds), doesn't begin with 0, and is before the year 2100. Any
@@ -159,8 +162,7 @@ A log may mix forms, and there's no warning of one that isn't known, so check th
 dates:
 - A message's later line that looks like an event is taken for one, and so is a chat's notice with a
   colon. In a table, a line such as `who, when` is taken for a new heading.
-- A syslog time's year or a rare zone is taken for the name. In `09:00:00,123,db,up` the name is 123. If
-  a tab follows the time but not the name, the whole message is the name.
+- A syslog time's year or a rare zone is taken for the name. In `09:00:00,123,db,up` the name is 123.
 - There's no `--year`, so a log with no years that reaches back to this day last year is torn in two.
 
 A million events take about a second, or several with `--time-format`. Every name is drawn, at some

@@ -173,7 +173,7 @@ fn cut_at_bar(text: Str) -> (Str, Str)? {
 // word doesn't end in a colon. This looks at the whole line, since `text` has lost any tab at its
 // end.
 fn cut_between_tabs(line: Str, text: Str) -> (Str, Str)? {
-  if not line.has('\t') or ends_in_colon(cut_word(text).0) { return none }
+  if not line.has('\t') or starts_with_speaker(text) { return none }
   start = unicode.split_suffix_where(line, c => is_padding(c)).0.size - text.size
   gap = unicode.split_suffix_where(line[..start], c => is_padding(c)).1
   if not gap.has('\t') { return none }
@@ -181,4 +181,5 @@ fn cut_between_tabs(line: Str, text: Str) -> (Str, Str)? {
   (tidy(name), words)
 }
 
-fn ends_in_colon(word: Str) -> Bool { tidy(word).ends_with(":") }
+// Whether the first word ends in a colon.
+pub fn starts_with_speaker(text: Str) -> Bool { tidy(cut_word(text).0).ends_with(":") }

@@ -71,9 +71,24 @@ pub fn Reader.read(edit self, line: Str) -> Event? {
 
 fn Reader.event(self, line: Str) -> Event {
   if @columns is some(columns) { return row(@style, columns, line) else fail Problem.no_time }
-  if @style.is_chat { return @style.parse(line) }
-  if bare_row(@style, line, time_at: 0) is some(event) { return event }
-  @style.parse(line) catch problem { bare_row(@style, line, time_at: 1) else fail problem }
+  if has_tab_for_space(@style, line) { return bare_event(@style, line.replace("\t", " ")) }
+  bare_event(@style, line)
+}
+
+// Whether the line's only tab is between its time and a word that ends in a colon. As a table's
+// row, its whole message would be the name.
+fn has_tab_for_space(style: Style, line: Str) -> Bool {
+  (before, some(after)) = line.cut('\t') else return false
+  not after.has('\t')
+    and events.starts_with_speaker(events.tidy(after))
+    and style.whole_time(events.tidy(before)) is not none
+}
+
+// Reads a line that's under no heading.
+fn bare_event(style: Style, line: Str) -> Event {
+  if style.is_chat { return style.parse(line) }
+  if bare_row(style, line, time_at: 0) is some(event) { return event }
+  style.parse(line) catch problem { bare_row(style, line, time_at: 1) else fail problem }
 }
 
 pub fn Reader.is_event(self, line: Str) -> Bool {
