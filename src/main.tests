@@ -863,9 +863,9 @@ test "a live log is judged as the same file would be when it ends" (pauses: Paus
   })
 }
 
-// A line at 09:00 on each of so many days from 1 April, with its time written by `pattern`.
-fn mornings(pattern: Str, stays: [(Str, Int)]) -> Text {
-  first = Moment.from_ms(times.parse("2026-04-01T09:00") else panic("not a time"))
+// A line at 09:00 on each of so many days, with its time written by `pattern`.
+fn mornings(pattern: Str, stays: [(Str, Int)], from: Str = "2026-04-01") -> Text {
+  first = Moment.from_ms(times.parse("{from}T09:00") else panic("not a time"))
   stays
     .flat_map(((rest, days)) => {
       List.filled_by(days, at => "{zone.format(pattern, first + 24h * at)}{rest}\n")
@@ -900,5 +900,13 @@ test "a tab after the time doesn't make each message a commuter" with scenarios 
       2026-04-03 09:00\tNoi: bye now
       """
     expect list_of(lines) == late("Noi", 7) + late("Khun Lek", 5)
+  })
+}
+
+test "a syslog time's year isn't a commuter" with scenarios {
+  with_tool(() => {
+    stays = [("web-1 up", 10), ("web-2 sshd[71]: session opened", 3), ("<2024> up", 5)]
+    expect list_of(mornings("%b %e %T %Y ", stays, "2024-12-29"), options: "--now 2025-01-07T09:00")
+      == late("web-2", 7) + late("2024", 5)
   })
 }
