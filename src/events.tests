@@ -150,3 +150,9 @@ test "a clock or a date after a level or a bar is no name" {
 
 expect Style { ..usual, time_pattern: "%s" }.parse("5 | INFO | db | up").name == "db"
 expect Style { ..usual, is_chat: true }.parse("2026-04-13 INFO | Noi: hi").name == "INFO | Noi"
+
+test "--chat and --time-format take no year after a syslog time" {
+  line = "Apr 13 09:00:00 2025 Noi: hi"
+  expect Style { ..usual, is_chat: true }.parse(line).name == "2025 Noi"
+  expect Style { ..usual, time_pattern: "%b %e %T" }.parse(line).name == "2025"
+}

@@ -286,6 +286,40 @@ test "with a heading, another tab or no colon just there, a tab still ends a cel
 
 expect read_all("2026-04-13 09:00 Noi a\tb: c")[0].words == "a\tb: c"
 
+test "a syslog line with a year from 1970 to 2099 reads back, whatever today is" (
+  line: Line,
+  preamble: Preamble,
+  seconds: u32,
+) {
+  set_time_limit(120s)
+  year_2100 = 4_102_444_800
+  event = Event { ..line.event(), time: each(0, Int(seconds) % year_2100, year_2100 - 1) * 1000 }
+  pattern = each("%b %e %T %Y", "%b %d %T.000  %Y", "[%b %e %T %Y]")
+  start = "{zone.format(pattern, Moment.from_ms(event.time))} {preamble.text()}"
+  expect read_all("{start} {event.name} {event.words}") == [event]
+  expect read_all("{start} 2024 {event.words}") == [Event { ..event, name: "2024" }]
+  expect read_all(start) fails :no_name
+}
+
+test "any other number after a syslog time is a name" {
+  (line, name) = each(
+    ("Apr 13 09:00:00 1969 up", "1969"),
+    ("Apr 13 09:00:00 2100 up", "2100"),
+    ("Apr 13 09:00:00 02025 up", "02025"),
+    ("Apr 13 09:00:00 2025: up", "2025"),
+    ("Apr 13 09:00:00 <2025> up", "2025"),
+    (`Apr 13 09:00:00 "2025" up`, "2025"),
+    ("Apr 13 09:00:00 INFO 2025 up", "2025"),
+    ("[Apr 13 09:00:00] 2025 up", "2025"),
+    ("Apr 13 09:00:00,2025,up", "2025"),
+    ("Apr 13 09:00:00\t2025\tup", "2025"),
+    ("2026-04-13 09:00:00 2025 up", "2025"),
+  )
+  expect read_all(line) == [Event { time: songkran, name, words: "up" }]
+}
+
+expect read_all("Feb 29 09:00:00 2025 web-1 up") fails :no_time
+
 // Ways that programs write 09:00 UTC on Songkran, whether or not the reader knows them.
 fn any_spelling() -> Text {
   (clock, zone_name) = each(
