@@ -132,12 +132,17 @@ name, even the first word of a message, and a line with nothing left is unreadab
 lone bars may have spaces. Someone who's really called INFO needs `<>` or quotes. None of this applies
 to tables or `--chat`.
 
+On a plain line, a four-digit word from 1970 to 2099, just after a syslog time, is its year, as in
+`Jan  2 09:00:00 2025 web-1 up`. Someone really called that needs `<>` or quotes. Any other number is a
+name, and so is one that follows a level or the time's closing bracket. The line is unreadable if that
+year has no such date. A table or `--chat` needs `--time-format '%b %e %T %Y'` to read the year.
+
 Here ⇥ is a tab:
 - **On a plain line, a name between two tabs may have spaces,** as in `[2026-04-01 09:00]⇥Khun Lek⇥hi`.
   A level is still passed over, and `<>`, quotes or a first word that ends in a colon still end the name.
   With no second tab it's one word. Otherwise all that's between the tabs is the name, even in
-  `[2026-04-01 09:00]⇥db-1 disk full⇥95%`. A tab just after a time with no brackets makes the line a
-  table's row, whose second cell is the name even if it's INFO.
+  `[2026-04-01 09:00]⇥db-1 disk full⇥95%`. A tab just after the time makes the line a table's row, whose
+  second cell is the name even if it's INFO, unless the time has brackets or a syslog year.
 - **With no heading, `2026-04-01 09:00⇥Noi: hello there` reads as with a space for the tab.** That has to
   be the line's only tab, just after its time, and the next word has to end in a colon. Otherwise such a
   line is a table's row, so after the tab, `Noi hello there` or `Khun Noi: hello` is all one name.
@@ -162,7 +167,7 @@ A log may mix forms, and there's no warning of one that isn't known, so check th
 dates:
 - A message's later line that looks like an event is taken for one, and so is a chat's notice with a
   colon. In a table, a line such as `who, when` is taken for a new heading.
-- A syslog time's year or a rare zone is taken for the name. In `09:00:00,123,db,up` the name is 123.
+- A rare zone is taken for the name. In `09:00:00,123,db,up` the name is 123.
 - There's no `--year`, so a log with no years that reaches back to this day last year is torn in two.
 
 A million events take about a second, or several with `--time-format`. Every name is drawn, at some

@@ -66,11 +66,24 @@ fn is_padding(c: Char) -> Bool { c.is_space() or c.is_unsafe_to_print() or c == 
 fn Style.leading_time(self, line: Str) -> (Time, Str)? {
   if line.strip_prefix("[")?.cut(']') is some((inside, some(rest))) {
     if @whole_time(inside) is some(time) { return (time, rest) }
+    if @time_pattern is none and @leading_syslog(inside) is some((time, "")) { return (time, rest) }
   }
 
   if @time_pattern is some(pattern) { return @leading_match(pattern, line) }
-  end = if line.bytes is ['A'..='Z', ..] { syslog_size(line) } else { iso_size(line) }
-  (try @whole_time(line[..end]), line[end..])
+  if line.bytes is ['A'..='Z', ..] { return @leading_syslog(line) }
+  end = iso_size(line)
+  (try times.parse(line[..end]), line[end..])
+}
+
+// The same, for a syslog time and any year that follows it.
+fn Style.leading_syslog(self, line: Str) -> (Time, Str)? {
+  end = syslog_size(line)
+  (word, rest) = cut_word(tidy(line[end..]))
+  if not @is_chat and times.is_year(word) {
+    return (try times.parse_syslog_with_year("{line[..end]} {word}"), rest)
+  }
+
+  (try times.parse_syslog(line[..end], @today), line[end..])
 }
 
 // The clock is the word that follows a date such as "Apr 13 ".

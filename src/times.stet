@@ -66,6 +66,16 @@ fn needs_year(pattern: Str) -> Bool {
 // Reads a syslog time, such as Apr 13 09:00:00.
 pub fn parse_syslog(text: Str, today: Moment) -> Time? { parse_as("%b %e %T%.f", text, today) }
 
+// Reads one such as Apr 13 09:00:00 2026.
+pub fn parse_syslog_with_year(text: Str) -> Time? {
+  from_parsed(try zone.parse("%b %e %T%.f %Y", text))
+}
+
+// Whether a word after a syslog time is its year, and not a name.
+pub fn is_year(word: Str) -> Bool {
+  word.size == 4 and word.parse_digits(10) is some(1970..=2099)
+}
+
 fn from_parsed(parsed: zone.ParsedTime) -> Time? {
   local = parsed.local_time()
   Time.of(local.date.at(local.time).ms() - (parsed.offset else 0) * 1000)
