@@ -910,3 +910,24 @@ test "a syslog time's year isn't a commuter" with scenarios {
       == late("web-2", 7) + late("2024", 5)
   })
 }
+
+// The first comes on ten days, and the second only on the first three.
+fn one_stays_and_one_stops(stays: [u8], stops: [u8]) -> List<u8> {
+  (
+    List.filled_by(10, at => raw_line(at + 1, stays))
+      + List.filled_by(3, at => raw_line(at + 1, stops))
+  ).join([])
+}
+
+test "names in Shift JIS or TIS-620 don't become one person" with scenarios {
+  with_tool(() => {
+    (stays, stops, listed) = each<(List<u8>, List<u8>, Str)>(
+      ([0x83, 0x8c, 0x83, 0x49], [0x83, 0x8c, 0x83, 0x69], `\x83\x8c\x83i`),  // レオ and レナ
+      ([0xaa, 0xc5, 0xb4, 0xd2], [0xaa, 0xc5, 0xb5, 0xd2], `\xaaŵ\xd2`),      // ชลดา and ชลตา
+    )
+    lines = one_stays_and_one_stops(stays, stops)
+    expect list_of(lines) == late(listed, 7)
+    expect list_of(lines, concat(["left ", stays, " 2026-04-30"])) == late(listed, 7)
+    expect list_of(lines, concat(["same ", stays, " ", stops])) == ""
+  })
+}
