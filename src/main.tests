@@ -931,3 +931,76 @@ test "names in Shift JIS or TIS-620 don't become one person" with scenarios {
     expect list_of(lines, concat(["same ", stays, " ", stops])) == ""
   })
 }
+
+// What a name's bytes may happen to look like. Most have a twin that UTF-8 names don't tell apart.
+table Piece    | text: Str {
+  nothing      | ""
+  capital      | "I"
+  small        | "i"
+  accented     | "Ŵ"
+  accented_low | "ŵ"
+  decomposed   | "w\u{302}"
+  soft_hyphen  | "\u{ad}"
+  control      | "\u{84}"
+  delete       | "\u{7f}"
+  mark         | "\u{200e}"
+  code         | `\xff`
+  private      | "\u{10fdff}"
+  last_private | "\u{10feff}"
+}
+
+type Pieces = List<Piece> where it.size <= 3
+
+test "names that aren't UTF-8 are one person only if their bytes are the same" (
+  pieces: Pieces,
+  is_first: Bool,
+) with scenarios {
+  set_time_limit(120s)
+  with_tool(() => {
+    rest = pieces.map(piece => piece.text).join("")
+    names = (Piece.all.map(piece => concat([piece.text])) + [[u8(0xff)]]).map(varied => {
+      if is_first { concat([varied, rest, [u8(0xff)]]) } else { concat([[u8(0xff)], rest, varied]) }
+    })
+
+    // Each comes on two days, in two forms of line. The roster has one of them leave.
+    lines = names.flat_map(name => concat(["2026-04-01 ", name, " hi\n2026-04-02,", name, "\n"]))
+    list = list_of(lines, concat(["left ", names[1], " 2026-04-02"]), "--now 2026-04-09")
+    expect list.lines().size == names.size - 1
+    svg = read_file("w.svg") else ""
+    expect svg.contains("{2 * names.size} events from {names.size} names.")
+  })
+}
+
+test "a gap in a name that isn't UTF-8 matches only the same gap" with scenarios {
+  with_tool(() => {
+    gaps = [" ", "  ", "\u{a0}", " \u{200b} ", " \u{10feff} "]
+    lines = gaps.map(gap => raw_line(13, concat(["<Jos", [u8(0xe9)], gap, "Lee>"])))
+    expect description_of(lines).contains("5 events from 5 names.")
+  })
+}
+
+test "a name that's UTF-8 matches as ever, whatever else is on its line" with scenarios {
+  with_tool(() => {
+    (before, after) =
+      each((" ", " "), (" ", "\u{3000}"), (" <", ">"), (` "`, `"`), (",", ","), ("\t", "\t"))
+    lines = ["Émile", "éMILE", "\u{200e}E\u{301}mile\u{ad}", "Émile\u{10feff}"].map(name => {
+      concat(["\u{feff}2026-04-13", before, name, after, [u8(0xe9)], "\n"])
+    })
+
+    expect description_of(lines).contains("4 events from 1 name.")
+  })
+}
+
+test "a byte is painted as its code, but isn't the same as that code" with scenarios {
+  with_tool(() => {
+    byte: List<u8> = [0xe9]
+    name_and_words = concat(["Jos", byte, " น้อย", byte, "\u{10fde9}"])
+    lines = one_stays_and_one_stops(each(`Jos\xe9`, "Jos\u{10fde9}"), name_and_words)
+    expect list_of(lines) == late(`Jos\xe9`, 7)
+
+    // The window is just as it would be with the codes written out.
+    expect list_of(one_stays_and_one_stops("Lek", name_and_words)) == late(`Jos\xe9`, 7)
+    expect read_file("w.svg")
+      == window_of(one_stays_and_one_stops("Lek", "Jos\\xe9 น้อย\\xe9\u{10fde9}").utf8_lossy())
+  })
+}
