@@ -32,11 +32,12 @@
 13. Its first line is whoever the elephant watches, and nobody comes before someone more overdue.
 14. A remark in the roster never changes the window or the list.
 15. `--now now` never refuses an event that had already happened when it was read.
+16. Different names that aren't UTF-8 stay apart, unless a `same` line joins them.
 
 ## Other rules
 - Someone who came only once came "lately" if that was in the last tenth of the ribbons' time.
-- Names that differ only in case, in invisible characters or in the kind of gap between their words are
-  one person, spelled as on their first line. People stand in order of name, and the first wins a tie
+- UTF-8 names that differ only in case, in invisible characters or in the kind of gap between their words
+  are one person, spelled as on their first line. People stand in order of name, and the first wins a tie
   for most overdue.
 - A name is one word, unless it's in `<>` or quotes, between two lone bars or two tabs, in a table's
   cell, or read with `--chat`. The first bar or tab has to come just before it, though spaces may pad it.
@@ -61,7 +62,7 @@
   carriage returns between them.
 - A name that has only invisible characters is no name, so its line is unreadable. Words that
   are wholly invisible are no words.
-- A byte that isn't UTF-8 is painted as its code, such as `\xe9`, so that such names stay apart.
+- A name that isn't UTF-8 stands in order by how it's painted, and then by its bytes.
 - Clothes, hair and skin are drawn by lot from the name, and say nothing about the person.
 - In a roster, a name that opens a quote or `<` has to close it, just before a gap or the line's end. So
   someone called `<3` is written `"<3"`. The four keywords and a span's unit are in lower case.

@@ -147,6 +147,11 @@ Here ⇥ is a tab:
   be the line's only tab, just after its time, and the next word has to end in a colon. Otherwise such a
   line is a table's row, so after the tab, `Noi hello there` or `Khun Noi: hello` is all one name.
 
+A name with any byte that isn't UTF-8 matches only the very same bytes, in the log or the roster, so case
+counts in it. Each such byte is shown as its code, such as `\xe9`, though that code in a roster doesn't
+match it. Bytes that happen to be UTF-8 are taken for it. So if they form a space they still end a word,
+and a name that's wholly such bytes matches as any other does. Use `iconv` to avoid all of that.
+
 A bare number, in a log or in `--now`, is a Unix time only if it has exactly ten digits before any
 fraction (seconds) or thirteen (milliseconds), doesn't begin with 0, and is before the year 2100. Any
 other is no time, even `20260413` or `20260413090000`, though `--time-format` can read those in a log.

@@ -12,7 +12,7 @@ import ./wardrobe { Cut }
 pub fn draw(everyone: Crowd, layout: Places) -> Html {
   var parts = List<Html>()
   for lane, person in everyone.people {
-    cuts = wardrobe.dress(person.name, layout.jewel(lane))
+    cuts = wardrobe.dress(person.shown_name(), layout.jewel(lane))
     body = figure(cuts, everyone.standing(person), lane, was_seen: not person.seen.is_empty())
     plate = name_plate(person, min(layout.room() / layout.scale() - 8, 170))
     placed = glass.placed(layout.feet(lane), layout.scale(), body + [plate])
@@ -33,7 +33,7 @@ fn summary(person: Person) -> Text {
   }
 
   leaving = if person.rhythm.has_left { ", has left" } else { "" }
-  "{lettering.plain(person.name)}: {event_count(person)}, {habit}, {last_seen}{leaving}"
+  "{lettering.plain(person.shown_name())}: {event_count(person)}, {habit}, {last_seen}{leaving}"
 }
 
 fn event_count(person: Person) -> Text { person.seen.size.with_noun("event", "events") }
@@ -41,7 +41,7 @@ fn event_count(person: Person) -> Text { person.seen.size.with_noun("event", "ev
 fn name_plate(person: Person, width: F64) -> Html {
   leaded(2.5, [
     piece(shapes.box(-width / 2, 5, width / 2, places.plate_height), glass.ivory),
-    lettering.paint(person.name, point(0, 19), 22, width - 8),
+    lettering.paint(person.shown_name(), point(0, 19), 22, width - 8),
     lettering.paint(event_count(person), point(0, 37), 12.5, width - 8),
   ])
 }

@@ -1,4 +1,5 @@
 // Gathers a log's events by name, and says how each name stands.
+import ./encodings
 import ./events { Event }
 import ./leaves { time_away }
 import ./names { name_key }
@@ -77,6 +78,8 @@ pub type Standing =
   | drying(Dryness)
 
 pub data Person { name: Text, seen: List<Time>, last_words: Text, terms: Terms, rhythm: Rhythm }
+
+pub fn Person.shown_name(self) -> Text { encodings.spell(@name) }
 
 // `watched` is the position of the person whom the elephant looks at.
 pub type Crowd {

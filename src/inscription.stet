@@ -2,6 +2,7 @@
 // says what time the ribbons cover.
 import markup
 import ./crowd { Crowd, Person }
+import ./encodings
 import ./frame { left, middle, right }
 import ./glass { leaded, piece }
 import ./lettering
@@ -29,7 +30,7 @@ pub fn footnote_for(person: Person) -> Text {
     quiet.add(" ({times.describe_span(person.rhythm.excused)} excused)")
   }
 
-  "{person.name} · quiet for {quiet}, {person.terms.describe(habit)}"
+  "{person.shown_name()} · quiet for {quiet}, {person.terms.describe(habit)}"
 }
 
 fn scroll_for(person: Person) -> Scroll {
@@ -39,7 +40,7 @@ fn scroll_for(person: Person) -> Scroll {
     } else if person.last_words.is_empty() {
       "(no words were logged)"
     } else {
-      "“{person.last_words}”"
+      "“{encodings.spell(person.last_words)}”"
     },
     footnote: footnote_for(person),
   }

@@ -18,23 +18,6 @@ pub fn Reader.new(style: Style) -> Reader { Reader { style } }
 // A live log may go on for days, and a date with no year would then fall in the year before.
 pub fn Reader.set_today(edit self, today: Moment) { @style.today = today }
 
-// A byte that isn't UTF-8 is spelled out, as in \xe9, so that names in another encoding stay apart.
-pub fn decode(line: [u8]) -> Text {
-  if line.utf8() is some(text) { return text }
-  var decoded = "", at = 0
-  while at < line.size {
-    if line.decode_char(at) is some((c, size)) {
-      decoded.push_char(c)
-      at += size
-    } else {
-      decoded.add("\\x{line[at].hex(2)}")
-      at += 1
-    }
-  }
-
-  decoded
-}
-
 // Returns none for a blank line or a heading.
 pub fn Reader.read(edit self, line: Str) -> Event? {
   // No other line is passed over in silence, and a log that began plain has no headings.

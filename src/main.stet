@@ -3,6 +3,7 @@ import cli
 import io
 import system
 import ./crowd { Roll }
+import ./encodings
 import ./entries
 import ./events
 import ./logs
@@ -194,7 +195,7 @@ fn read_roster(options: Options) -> Roster {
   named = options.roster else return Roster.empty()
   var lines = List<Text>()
   open_roster(named.path(), options)
-      .each_line(bytes => { lines.push(logs.decode(bytes)) }) catch io.Error(e) {
+      .each_line(bytes => { lines.push(encodings.decode(bytes)) }) catch io.Error(e) {
     fail Failure.bad_request("the roster can't be read: {e}")
   }
 
@@ -220,7 +221,7 @@ fn read_log(options: Options, known: Roster) -> Roll {
   input.each_line(bytes => {
     line_number += 1
     if is_live { reader.set_today(Clock.now()) }
-    found = reader.read(logs.decode(bytes)) catch problem {
+    found = reader.read(encodings.decode(bytes)) catch problem {
       complaint = "line {line_number}: {problem.message}"
       if not options.skip_unreadable {
         fail Failure.bad_log("{complaint} (--skip-unreadable leaves such lines out)")

@@ -133,7 +133,9 @@ pub fn draw(everyone: Crowd, layout: Places) -> Html {
   for lane, person in everyone.people {
     cut = panes.cut(person.seen, everyone.start, everyone.now)
     ribbon = Ribbon { layout, lane }.draw(cut, everyone.standing(person) is :drenched, edit rng)
-    parts.push("<g class='ribbon'><title>{lettering.plain(person.name)}</title>{ribbon}</g>\n")
+    parts.push(
+      "<g class='ribbon'><title>{lettering.plain(person.shown_name())}</title>{ribbon}</g>\n"
+    )
   }
 
   "{parts}{burst()}"

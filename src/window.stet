@@ -48,6 +48,6 @@ fn layers(everyone: Crowd) -> List<Html> {
 fn description(everyone: Crowd) -> Text {
   events = everyone.event_count().with_noun("event", "events")
   names = everyone.people.size.with_noun("name", "names")
-  gaze = if everyone.watched is some(at) { everyone.people[at].name } else { "you" }
+  gaze = if everyone.watched is some(at) { everyone.people[at].shown_name() } else { "you" }
   "A stained glass Songkran window of {events} from {names}. The elephant looks at {gaze}."
 }
