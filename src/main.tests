@@ -1004,3 +1004,13 @@ test "a byte is painted as its code, but isn't the same as that code" with scena
       == window_of(one_stays_and_one_stops("Lek", "Jos\\xe9 น้อย\\xe9\u{10fde9}").utf8_lossy())
   })
 }
+
+test "the scroll has the last words, though their column's title isn't known" with scenarios {
+  with_tool(() => {
+    rows = mornings("%F %R,", [("db-1,up", 10), ("db-2,up", 2)])
+    expect list_of("time,host,status\n{rows}2026-04-03 09:00,db-2,disk full, halting\n")
+      == late("db-2", 7)
+    expect viewer.title(viewer.only_group(read_file("w.svg") else "", "class='scroll'"))
+      == "“disk full, halting”"
+  })
+}
