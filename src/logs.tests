@@ -447,3 +447,35 @@ test "a row has its own name and whole words, or is refused if it may have slipp
 
   expect found == [Event { time: songkran, name, words }]
 }
+
+test "with no known title for words, a row has the words that it has with no heading" (
+  line: Line,
+  marks: List<Mark>,
+) {
+  set_time_limit(120s)
+  event = line.event()
+  text = "{event.words}{marks.map(mark => mark.text).join("")}"
+  gap = each(",", "\t")
+  (titles, cells) = each(
+    ("time{gap}host", "{event.time}{gap}{event.name}"),
+    ("host{gap}time", "{event.name}{gap}{event.time}"),
+  )
+  row = "{cells}{gap}{each(text, quoted(text), "a{gap}{text}")}"
+  heading = "{titles}{each("", "{gap}status", "{gap}code{gap}note")}"
+  expect read_all("{heading}\n{row}") == read_all(row)
+}
+
+test "with no known title, the words are all that follows both the time and the name" {
+  (log, words) = each(
+    ("id,time,host,status\n7,1776070800,db,\"full, halting\"", "full, halting"),
+    ("time,level,host,code,status\n1776070800,INFO,db,28,full", "28,full"),
+    ("host,id,time,status\ndb,7,1776070800,full", "full"),
+    ("id,time,host,status\n7,1776070800,db", ""),
+    ("status,time,host\nfull,1776070800,db", ""),
+    ("time,host,status,msg\n1776070800,db,full,halting", "halting"),
+    ("text,time,host,status\n,1776070800,db,full", ""),
+  )
+  expect read_all(log) == [Event { time: songkran, name: "db", words }]
+}
+
+expect read_all("id,time,host,status\n7,1776070800,db,full, halting") fails :extra_cells
