@@ -48,7 +48,7 @@
   `--time-format`.
 - A table's heading may be repeated or changed on a later line. Words in the last column run to the
   end of the line. Any other row with more cells than its heading is unreadable, unless the table starts
-  with the time and the name and has no words.
+  with the time and the name and has no known title for words.
 - A line with seven digits or more where its time should begin is never a heading.
 - The last words are from the latest event that had any, and the later line wins a tie. Words beyond
   four rows end in "…", and a long name loses its middle. Both are whole under the pointer.

@@ -157,8 +157,20 @@ fraction (seconds) or thirteen (milliseconds), doesn't begin with 0, and is befo
 other is no time, even `20260413` or `20260413090000`, though `--time-format` can read those in a log.
 A number that fits is still taken for a time, whatever it really is.
 
-A table's columns can be in any order if it has a heading, such as `user,message,timestamp`. For a
-chat export, `--chat` takes everything up to the colon as the name, and `--time-format` takes a
+A table's columns can be in any order if it has a heading, such as `user,message,timestamp`. These
+titles are known, in any case, and a heading needs one for the time and one for the name:
+
+| Column | Titles, with the one that wins first |
+|-|-|
+| time | time, timestamp, datetime, when, ts, date |
+| name | name, who, user, author, sender, from, host |
+| words | words, message, msg, text, content |
+
+So under `time,host,user` the name is the user, wherever that column is. Of two columns with one title,
+the left wins. With no known title for words, as in `time,host,status`, they're whatever follows both the
+time and the name, to the line's end. A column before either of those is then left out.
+
+For a chat export, `--chat` takes everything up to the colon as the name, and `--time-format` takes a
 strptime pattern:
 
     echo '13/04/2026, 09:00 - Auntie Noi: hello' |

@@ -4,7 +4,7 @@ import ./times
 
 type Separator = comma | tab
 
-// What a table's heading says. With no column of words, a row has none.
+// What a table's heading says. With no title for words, they follow both the time and the name.
 data Columns { separator: Separator, count: Size, time: Size, name: Size, words: Size? }
 
 pub type Reader { style: Style, columns: Columns? = none, has_events: Bool = false }
@@ -145,18 +145,25 @@ fn column(titles: [Text], headings: [Text]) -> Size? {
 }
 
 fn row(style: Style, columns: Columns, line: Str) -> Event? {
-  ends_in_words = columns.words == columns.count - 1
-  cells = columns.separator.cells(line, if ends_in_words { columns.words } else { none })
+  words_at = columns.words else (max(columns.time, columns.name) + 1)
+  ends_in_words = columns.words is none or words_at == columns.count - 1
+  cells = columns.separator.cells(line, if ends_in_words { words_at } else { none })
   time = try style.whole_time(events.tidy(try cells.get(columns.time)))
 
-  // An extra cell may be half of an earlier one. That's harmless if only the first two are read.
-  is_overfull = cells[min(columns.count, cells.size)..].any(cell => not cell.is_blank())
-  if is_overfull and (columns.words is not none or max(columns.time, columns.name) > 1) {
-    fail Problem.extra_cells
+  // An extra cell may be half of an earlier one. That's harmless if the time and the name come
+  // first, and all the rest is words.
+  may_have_slipped = if columns.words is none {
+    words_at > 2 and columns.is_overfull(columns.separator.cells(line))
+  } else {
+    columns.is_overfull(cells)
   }
 
-  words = if columns.words is some(at) { cells.get(at) else "" } else { "" }
-  events.event(time, cells.get(columns.name) else "", words)
+  if may_have_slipped { fail Problem.extra_cells }
+  events.event(time, cells.get(columns.name) else "", cells.get(words_at) else "")
+}
+
+fn Columns.is_overfull(self, cells: [Text]) -> Bool {
+  cells[min(@count, cells.size)..].any(cell => not cell.is_blank())
 }
 
 // Reads a row of a table that has no heading: a time and a name, in either order, and then words.
