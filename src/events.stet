@@ -60,7 +60,7 @@ pub fn is_invisible(text: Str) -> Bool {
 // line may begin with a byte-order mark.
 pub fn tidy(text: Str) -> Str { unicode.trim_where(text, c => is_padding(c)) }
 
-fn is_padding(c: Char) -> Bool { c.is_space() or c.is_unsafe_to_print() or c == '\u{feff}' }
+inline fn is_padding(c: Char) -> Bool { c.is_space() or c.is_unsafe_to_print() or c == '\u{feff}' }
 
 // Returns the time that starts the line, and what follows it.
 fn Style.leading_time(self, line: Str) -> (Time, Str)? {
@@ -195,4 +195,6 @@ fn cut_between_tabs(line: Str, text: Str) -> (Str, Str)? {
 }
 
 // Whether the first word ends in a colon.
-pub fn starts_with_speaker(text: Str) -> Bool { tidy(cut_word(text).0).ends_with(":") }
+pub fn starts_with_speaker(text: Str) -> Bool {
+  text.has(':') and tidy(cut_word(text).0).ends_with(":")
+}
