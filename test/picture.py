@@ -111,6 +111,25 @@ def a_long_run_of_dividers_or_words_before_a_bar_is_quick():
     assert events_by_name(draw(log.encode())) == {"Ann": 1, "Bo": 1}
 
 
+def long_remarks_and_runs_of_tabs_are_quick():
+    log = b"[%d]%sKhun Ann\t%s\n" % (START, b"\t-" * 1_000_000 + b"\t", b"w\t" * 1_000_000)
+    log += b"%d\tBo: %s\n" % (START, b"w " * 1_000_000)
+    roster = b"same Lek Bo %s# <Khun Ann> %s\n" % (b'"a # b" ' * 300_000, b'< " \xff' * 1_000_000)
+    assert events_by_name(draw(log, roster)) == {"Khun Ann": 1, "Lek": 1}
+
+
+def real_names_in_old_encodings_stay_apart():
+    for encoding, names in [
+        ("shift_jis", ["レ" + chr(letter) for letter in range(ord("ァ"), ord("ヶ"))]),
+        ("tis-620", [f"ชล{chr(letter)}า" for letter in range(ord("ก"), ord("ฮ"))]),
+        ("gbk", ["明", "聞明", "聶明"]),
+        ("latin-1", ["José", "JOSé", "josé"]),
+    ]:
+        log = "".join(f"{START + day * 86400} {name} hi\n" for name in names for day in (0, 1))
+        window = draw(f"{log}{START + 9 * 86400} Ann\n".encode(encoding))
+        assert len(of_class(window, "commuter")) == len(names) + 1, encoding
+
+
 def a_million_heartbeats_are_all_counted():
     counts = {f"host-{n}": 1000 for n in range(1000)} | {"host-7": 990, "host-512": 400}
     log = "".join(
@@ -136,4 +155,6 @@ a_huge_roster_is_quick()
 no_long_run_of_anything_is_slow()
 a_name_padded_with_nothing_is_drawn_quickly()
 a_long_run_of_dividers_or_words_before_a_bar_is_quick()
+long_remarks_and_runs_of_tabs_are_quick()
+real_names_in_old_encodings_stay_apart()
 a_million_heartbeats_are_all_counted()

@@ -167,5 +167,10 @@ sed 's/^/# /' expected.txt | tee quoting > kept
 expect_exit 2 sh -c 'cat quoting | "$PROGRAM" log --roster /dev/stdin --overdue quoting'
 cmp quoting kept
 
+# A live log isn't refused, though its last event comes after the run began.
+{ echo "$(date +%s) db-1 up"; sleep 2; echo "$(date +%s) db-1 up"; } |
+  "$PROGRAM" --now now -o new.svg --overdue late.txt
+expect_text new.svg '2 events from 1 name.'
+
 expect_exit 0 "$PROGRAM" --help
 expect_text out '--overdue FILE'
