@@ -1,9 +1,7 @@
 # Notes
 
 ## Open questions
-- May a list that also reads as the piped log or roster be replaced? Each new list should replace the
-  last, but rule 6 comes first, so for now it's refused. That takes a piped log and a listed name such as
-  `2026-04-13 standup`, or a piped roster and a list of names such as `#general` alone.
+None.
 
 ## Rules that must always hold
 1. Every event is counted, even when crowded panes merge. No line is dropped without my being told.
@@ -16,10 +14,13 @@
 4. Whoever has stopped turning up loses their face, and dries further down the longer they stay away,
    unless the roster says that they've left or excuses that time. Staying away longer never makes anyone
    wetter. The exception is a guest, who may get their face back as the log grows long enough to make
-   their history one visit. A regular break doesn't delay noticing someone who stops at another hour.
+   their history one visit. A regular break doesn't delay noticing someone who stops at another hour,
+   unless breaks fill over a fifth of their time. Those can become their habit, so a death at noon is then
+   noticed late.
 5. The elephant looks at the most overdue figure, whose last words are underfoot. It looks at me only
    if nobody is overdue. Someone who has left is never overdue.
 6. Nothing that's written in a log or a roster can break the picture, and neither is ever overwritten.
+   That comes before replacing a list that also reads as the piped log or roster.
 7. Someone who came only once is never overdue, and never takes the elephant's eye, unless the roster
    expects them.
 8. A name's habit is a wait that it really had, and a regular who stops is noticed despite one outage,

@@ -22,7 +22,8 @@ Open window.svg in a browser. With no file it reads standard input, and with no 
   longest wait that it began within an hour, before or after, and exactly an hour counts. If both waits
   are over one and a half habits, the shorter is a regular break. The same goes for seven and fourteen
   days back, and the longer of a daily and a weekly break counts. `--now` plays no part. So a server
-  that's off each night keeps its face, and is still noticed promptly if it dies at noon.
+  that's off each night keeps its face, and is still noticed promptly if it dies at noon, so long as its
+  breaks fill no more than a fifth of its time.
 - **After one and a half habits of silence,** a figure's head turns to clear glass with no face. After
   six, it's clear to the feet.
 - **Someone who came only once** has no habit and is never overdue. Unless they came lately, they stand
@@ -39,6 +40,8 @@ No log can always tell a visit or an absence from a rhythm, so those rules have 
   name's history.
 - A break may dry a figure the first two times, and again after it has been skipped or cut short. One
   that keeps to no time of day or week may dry it every time.
+- Breaks that fill over a fifth of a name's time, such as five hours each night, can become its habit.
+  A death at noon is then noticed late.
 - A death at the start of a regular break, or within an hour of that, is noticed later.
 - A break can pass for an outage until it has happened twice. So a weekly visitor who stays for
   well over two days at a time may dry early between their second visit and their third. So may
@@ -226,8 +229,8 @@ window and wording the list are only tested. So a misread name can still hide so
 - Nobody dries within the shortest wait that they've had. If one wait was over half of a name's
   history, no silence up to that long dries it.
 - A name with a habit is drying once it has been silent for twice its longest wait, or for a third as
-  long as its outage. That needn't be prompt: five hours off each night can become the habit, and a
-  death at noon then goes unnoticed until the evening.
+  long as its outage. That needn't be prompt: breaks that fill over a fifth of its time can become the
+  habit. With five hours off each night, a death at noon then goes unnoticed until the evening.
 
 **The roster**
 - A name with no `expect`, `away` or `left` line is judged from its events just as with no roster.

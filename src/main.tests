@@ -306,6 +306,20 @@ test "a server with a nightly break is noticed promptly if it dies at noon" with
   })
 }
 
+test "breaks that fill over a fifth of the time become the habit, even at noon" with scenarios {
+  with_tool(() => {
+    (hours_off, habit, look) = each((4, "60 minutes", "drying"), (5, "5 hours", "drenched"))
+    days = List.filled_by(11, at => {
+      count = if at < 10 { 25 - hours_off } else { 13 - hours_off }
+      beats("2026-04-{10 + at}T0{hours_off}:00", count, hour, "db-1 ok")
+    })
+
+    svg = window_of(days.join(""), "--now 2026-04-20T15:00")
+    expect figure_of(svg, "db-1").contains("usually back within {habit},")
+    expect look_of(svg, "db-1") == look
+  })
+}
+
 test "a shop keeps its face on Sunday" with scenarios {
   with_tool(() => {
     weeks = ["06", "13", "20"].map(monday => beats("2026-04-{monday}", 24, 6 * hour, "shop open"))
