@@ -1,7 +1,9 @@
 # Notes
 
 ## Open questions
-None.
+- Should bytes that happen to form a UTF-8 space count as part of a name in another encoding? In GBK, 聽 is
+  the bytes of a no-break space. For now they're a gap, so a name that ends in it matches the same name
+  without it, despite rule 16. Otherwise a bad byte in the words or a remark could change a UTF-8 name.
 
 ## Rules that must always hold
 1. Every event is counted, even when crowded panes merge. No line is dropped without my being told.
@@ -32,7 +34,8 @@ None.
 12. The overdue list names everyone who has lost their face in the window, once each, and nobody else.
 13. Its first line is whoever the elephant watches, and nobody comes before someone more overdue.
 14. A remark in the roster never changes the window or the list.
-15. `--now now` never refuses an event that had already happened when it was read.
+15. `--now now` never refuses an event that had already happened when it was read. That goes by the
+    event's time as it's read, which is in UTC if it has no offset.
 16. Different names that aren't UTF-8 stay apart, unless a `same` line joins them.
 
 ## Other rules
@@ -42,7 +45,7 @@ None.
   for most overdue.
 - A name is one word, unless it's in `<>` or quotes, between two lone bars or two tabs, in a table's
   cell, or read with `--chat`. The first bar or tab has to come just before it, though spaces may pad it.
-  `<>` or quotes end it before a bar does, and a second bar before a tab does.
+  If more than one could end it, `<>` or quotes win, then a bar, and then a tab.
 - A line is unreadable if a clock or a date stands where its name should, even after a level, or if a
   plain line's time runs on into AM, PM or a common zone such as CEST. `--time-format` can read those,
   as in `'%F %T CEST'`. Someone who's really called PM or EST needs a colon, `<>`, quotes or

@@ -64,7 +64,7 @@ begin with `#`, are ignored.
     left old-1 2026-04-06
 
 On any line, a `#` that stands alone, outside quotes and `<>`, begins a remark that's ignored to the
-line's end. **It needs a gap on both sides, since `#general` is a name.** So `same db-1 db1 #not db-2`
+line's end. **Don't join it to a word, since `#general` is still a name.** So `same db-1 db1 #not db-2`
 merges db-2 into db-1, with no warning. Someone who's really called `#` needs quotes or `<>`.
 
 A name is one word, or is in double quotes or `<>`, and matches as the log's names do. A time is one
@@ -137,7 +137,7 @@ to tables or `--chat`.
 
 On a plain line, a four-digit word from 1970 to 2099, just after a syslog time, is its year, as in
 `Jan  2 09:00:00 2025 web-1 up`. Someone really called that needs `<>` or quotes. Any other number is a
-name, and so is one that follows a level or the time's closing bracket. The line is unreadable if that
+name, and so is a year after a level or after the time's closing bracket. The line is unreadable if its
 year has no such date. A table or `--chat` needs `--time-format '%b %e %T %Y'` to read the year.
 
 Here ⇥ is a tab:
@@ -163,15 +163,16 @@ A number that fits is still taken for a time, whatever it really is.
 A table's columns can be in any order if it has a heading, such as `user,message,timestamp`. These
 titles are known, in any case, and a heading needs one for the time and one for the name:
 
-| Column | Titles, with the one that wins first |
+| Column | Titles, best first |
 |-|-|
 | time | time, timestamp, datetime, when, ts, date |
 | name | name, who, user, author, sender, from, host |
 | words | words, message, msg, text, content |
 
-So under `time,host,user` the name is the user, wherever that column is. Of two columns with one title,
-the left wins. With no known title for words, as in `time,host,status`, they're whatever follows both the
-time and the name, to the line's end. A column before either of those is then left out.
+The best title wins, wherever its column is, so under `time,host,user` the name is the user. Of two
+columns with one title, the left wins. With no known title for words, as in `time,host,status`, they're
+whatever follows both the time and the name, to the line's end. Any earlier column is then left out. A row
+with more cells than such a heading is unreadable, unless it starts with the time and the name.
 
 For a chat export, `--chat` takes everything up to the colon as the name, and `--time-format` takes a
 strptime pattern:
@@ -261,13 +262,15 @@ window and wording the list are only tested. So a misread name can still hide so
 ## What's only tested
 - **Reading a line:** its time, name and words, and whether it's blank or a heading. Generated logs
   are read back in eight forms, and hundreds of spellings of a time are each read rightly or refused.
-  Levels, dashes, bars and bare numbers are generated too.
+  Levels, dashes, bars, tabs, syslog years and bare numbers are generated too.
   A line that only looks like an event or a heading is taken for one.
 - **Reading the roster:** its lines, its mistakes, and which commuter each line is about. Generated
   rosters are compared with a slow model, in several orders, and with the same log and no roster.
+  Generated lines say the same with a remark as without.
 - **The command around it:** that every line is looked at, that the options and each stage's results
-  are passed on, and what the messages say.
-- **Which spellings are one name.** The proofs take that from the same function as the code.
+  are passed on, and what the messages say. Live logs are compared with the same log as a file.
+- **Which spellings are one name.** The proofs take that from the same function as the code. That names
+  which aren't UTF-8 stay apart is tested on generated bytes, and on names in four old encodings.
 - **All of the drawing.** The tests read the finished SVG back, on sample crowds. They check where the
   eyes, the thread, the sunlight and the scroll point, each figure's colors, face and waterline, and
   each pane's place, color and count. They don't render it, or check the ornament.
