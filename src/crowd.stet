@@ -307,6 +307,12 @@ fn Roll.in_order(self) -> List<Attendance> {
     history_has_own_times(one.name, one.seen, @log, @roster)
   }
 
+  prove every one in everyone {
+    not one.seen.is_empty() or @roster.expected.has(name_key(one.name))
+  } by {
+    never_seen_is_expected(one.name, one.seen, @log, @roster)
+  }
+
   prove every event in @log { entries.any(entry => entry.value.seen.has(event.time)) } by {
     prove events_of(@log, @roster, owner(event, @roster)).has(event)
     prove @by_name[owner(event, @roster)].seen.has(event.time)
@@ -325,6 +331,11 @@ proof fn history_has_own_times(name: Str, seen: [Time], log: [Event], known: Ros
 
   own = events_of(log, known, name_key(name))
   prove every time in seen { own.any(event => event.time == time) }
+}
+
+proof fn never_seen_is_expected(name: Str, seen: [Time], log: [Event], known: Roster) {
+  require is_history(name, seen, log, known)
+  claim not seen.is_empty() or known.expected.has(name_key(name))
 }
 
 // The times of the first event and the last.
