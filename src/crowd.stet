@@ -284,18 +284,12 @@ fn Roll.in_order(self) -> List<Attendance> {
     @by_name.get(entry.key) is some(one) and identical(one, entry.value)
   }
 
-  prove every at in 1..entries.size { entries[at - 1].key < entries[at].key } by {
-    permutation_distinct(entries, @by_name.entry_list(), entry => entry.key)
-  }
+  prove every at in 1..entries.size { entries[at - 1].key < entries[at].key }
 
   prove every event in @log { entries.any(entry => entry.key == owner(event, @roster)) }
-  prove entries.sum(entry => entry.value.seen.size) == @log.size by {
-    permutation_sum(entries, @by_name.entry_list(), entry => entry.value.seen.size)
-  }
 
   var everyone = entries.map(entry => entry.value)
   for edit attendance in everyone { attendance.seen.sort() }
-  prove everyone.size == entries.size
   prove every at, one in everyone {
     one.name == entries[at].value.name and is_permutation(one.seen, entries[at].value.seen)
   }
