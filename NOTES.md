@@ -1,66 +1,60 @@
 # Notes
 
-## Open questions
-- Should bytes that happen to form a UTF-8 space count as part of a name in another encoding? In GBK, 聽 is
-  the bytes of a no-break space. For now they're a gap, so a name that ends in it matches the same name
-  without it, despite rule 16. Otherwise a bad byte in the words or a remark could change a UTF-8 name.
-
 ## Rules that must always hold
-1. Every event is counted, even when crowded panes merge. No line is dropped without my being told.
+1. Every event is counted, even when crowded panes merge, and whatever the roster says. No line is
+   dropped without my being told.
 2. Every name is one commuter with one ribbon, however many there are. Names on one `same` line of the
    roster are one name.
-3. Nobody dries while they keep to their own rhythm, or to the one that the roster expects in its place.
+3. Different names that aren't UTF-8 stay apart, unless a `same` line joins them. The exception is bytes
+   that happen to form a UTF-8 space, which are a gap and no part of a name. So in GBK, a name that ends
+   in 聽 matches the same name without it. Otherwise a bad byte in the words or a remark could change a
+   UTF-8 name.
+4. A name's habit is a wait that it really had, and a regular who stops is noticed despite one outage,
+   as README.md defines it. What the roster expects takes the habit's place.
+5. Nobody dries while they keep to their own rhythm, or to the one that the roster expects in its place.
    A weekly visitor isn't a ghost after two days, however much they chatter, and nobody dries during a
    regular break. The exceptions are a break's first two times, a break that keeps to no time of day or
    week, and a wait that passes for the one outage.
-4. Whoever has stopped turning up loses their face, and dries further down the longer they stay away,
-   unless the roster says that they've left or excuses that time. Staying away longer never makes anyone
-   wetter. The exception is a guest, who may get their face back as the log grows long enough to make
-   their history one visit. A regular break doesn't delay noticing someone who stops at another hour,
-   unless breaks fill over a fifth of their time. Those can become their habit, so a death at noon is then
-   noticed late.
-5. The elephant looks at the most overdue figure, whose last words are underfoot. It looks at me only
-   if nobody is overdue. Someone who has left is never overdue.
-6. Nothing that's written in a log or a roster can break the picture, and neither is ever overwritten.
-   That comes before replacing a list that also reads as the piped log or roster.
-7. Someone who came only once is never overdue, and never takes the elephant's eye, unless the roster
-   expects them.
-8. A name's habit is a wait that it really had, and a regular who stops is noticed despite one outage,
-   as README.md defines it. What the roster expects takes the habit's place.
-9. A roster loses no event, and never changes how wet anyone is whom it doesn't name.
-10. An old excuse hides nobody: whoever stays away after their leave ends, or comes back after leaving
-    and stops again, dries. Rule 7 still spares someone who came only once.
-11. With the same log and roster, a later now never makes anyone wetter.
-12. The overdue list names everyone who has lost their face in the window, once each, and nobody else.
-13. Its first line is whoever the elephant watches, and nobody comes before someone more overdue.
-14. A remark in the roster never changes the window or the list.
-15. `--now now` never refuses an event that had already happened when it was read. That goes by the
+6. Whoever has stopped turning up loses their face, and dries further down the longer they stay away,
+   unless the roster says that they've left or excuses that time.
+   - Staying away longer never makes anyone wetter, so nor does a later now with the same log and roster.
+     Only a longer log can: a guest may get their face back as it grows long enough to make their history
+     one visit.
+   - An old excuse hides nobody. Whoever stays away after their leave ends, or comes back after leaving
+     and stops again, dries, unless rule 7 spares them.
+   - A regular break doesn't delay noticing someone who stops at another hour, unless breaks fill over a
+     fifth of their time. Those can become their habit, so a death at noon is then noticed late.
+7. Someone who has left is never overdue, and never takes the elephant's eye. Nor does someone who came
+   only once, unless the roster expects them.
+8. The window and the overdue list agree. The list names everyone who has lost their face, once each, and
+   nobody else, and nobody comes before someone more overdue. The elephant looks at the first of them,
+   whose last words are underfoot. It looks at me only if nobody is overdue.
+9. A roster never changes how wet anyone is whom it doesn't name, and a remark in it never changes the
+   window or the list.
+10. Nothing that's written in a log or a roster can break the picture, and neither is ever overwritten.
+    That comes before replacing a list that also reads as the piped log or roster.
+11. `--now now` never refuses an event that had already happened when it was read. That goes by the
     event's time as it's read, which is in UTC if it has no offset.
-16. Different names that aren't UTF-8 stay apart, unless a `same` line joins them.
 
 ## Other rules
-- Someone who came only once came "lately" if that was in the last tenth of the ribbons' time.
 - UTF-8 names that differ only in case, in invisible characters or in the kind of gap between their words
-  are one person, spelled as on their first line. People stand in order of name, and the first wins a tie
-  for most overdue.
-- A name is one word, unless it's in `<>` or quotes, between two lone bars or two tabs, in a table's
-  cell, or read with `--chat`. The first bar or tab has to come just before it, though spaces may pad it.
-  If more than one could end it, `<>` or quotes win, then a bar, and then a tab.
+  are one person.
+- For a name to be between two lone bars or two tabs, the first has to come just before it, though spaces
+  may pad it. If more than one thing could end a name, `<>` or quotes win, then a bar, and then a tab.
 - A line is unreadable if a clock or a date stands where its name should, even after a level, or if a
   plain line's time runs on into AM, PM or a common zone such as CEST. `--time-format` can read those,
   as in `'%F %T CEST'`. Someone who's really called PM or EST needs a colon, `<>`, quotes or
   `--time-format`.
 - A table's heading may be repeated or changed on a later line. Words in the last column run to the
-  end of the line. Any other row with more cells than its heading is unreadable, unless the table starts
-  with the time and the name and has no known title for words.
+  end of the line. If their title is in an earlier column, a row with more cells than its heading is
+  unreadable. Blank cells at the end of a row don't count toward that, whatever the heading.
 - A line with seven digits or more where its time should begin is never a heading.
-- The last words are from the latest event that had any, and the later line wins a tie. Words beyond
-  four rows end in "…", and a long name loses its middle. Both are whole under the pointer.
-- Times are kept to the millisecond, and shown in UTC. One with no offset is in UTC.
+- Last words beyond four rows end in "…", and a long name loses its middle. Both are whole under the
+  pointer.
+- Times are kept to the millisecond, and shown in UTC.
 - A date with no year, from syslog or `--time-format`, is the latest such time up to a day from the
   clock's now, which keeps up with a piped log. A `--time-format` with no date at all puts every event
   on 1 January 1970.
-- `--now` before the last event is refused, since some events would go uncounted.
 - An event is one line. The later lines of a message, and a chat's notices, are unreadable lines unless
   they look like events. So is a line that has several events, or a heading and a row, with only
   carriage returns between them.
