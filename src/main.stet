@@ -292,7 +292,7 @@ fn run(options: Options) {
   }
 }
 
-fn main() -> u8 {
+pub fn main() -> u8 {
   options = cli.read<Options>("still-dry") catch e { return cli.report(e) }
   run(options) catch failure {
     (exit_code, message) = match failure {

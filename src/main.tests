@@ -3,25 +3,9 @@ import server/scenarios {
   CommandResult, check_all_or_nothing, read_file, run_command, start_command, write_file,
 }
 import zone
+import ./commands { list_of, log, refusal, window_of, with_tool }
 import ./times { day, hour, minute }
-import ./viewer { look_of }
-
-const log = """
-  2026-04-01 Ann hello
-  2026-04-01 Bo morning
-  2026-04-02 Bo back in a minute
-
-  2026-04-07 Ann hello again
-  2026-04-13 Ann anyone seen Bo?
-  """
-
-fn with_tool(scene: fn()) {
-  scenarios.run(main, autostart: false, files: [("log", log), ("old.svg", "old")], scene)
-}
-
-fn refusal(exit_code: u8, message: Str) -> CommandResult {
-  CommandResult { exit_code, stderr: "still-dry: {message}\n" }
-}
+import ./viewer { look_of, names_in, summary_of }
 
 test "a file and standard input give the same window, printed or saved" with scenarios {
   with_tool(() => {
@@ -109,17 +93,6 @@ test "a chat export is read with --chat and --time-format" with scenarios {
   })
 }
 
-fn window_of(lines: Str, options: Str = "") -> Text {
-  expect run_command("-o w.svg {options}", input: lines) == CommandResult {}
-  read_file("w.svg") else panic("the window wasn't saved")
-}
-
-// The part of a window that draws this commuter, beginning with what its title says of them.
-fn figure_of(svg: Str, name: Str) -> Text {
-  rest = svg.cut_text("<g class='commuter'><title>{name}: ").1 else panic("no such commuter")
-  rest.cut('\n').0
-}
-
 // `count` lines that are `step` apart.
 fn beats(first: Str, count: Int, step: Int, name_and_words: Str) -> Text {
   start = times.parse(first) else panic("not a time")
@@ -150,13 +123,6 @@ test "logs that each begin with a byte-order mark can be joined" with scenarios 
   })
 }
 
-// The window's description, for a log that needn't be UTF-8.
-fn description_of(lines: [List<u8>]) -> Text {
-  write_file("raw", lines.join([]))
-  rest = run_command("raw").stdout.cut_text("<desc>").1 else panic("no window was drawn")
-  rest.cut('<').0
-}
-
 fn raw_line(date: Int, name_and_words: [u8]) -> List<u8> {
   concat(["2026-04-{date.zero_pad(2)} ", name_and_words, "\n"])
 }
@@ -166,7 +132,8 @@ test "two Thai names in TIS-620 are two people" with scenarios {
     noi: List<u8> = [0xb9, 0xe9, 0xcd, 0xc2]
     mali: List<u8> = [0xc1, 0xd0, 0xc5, 0xd4]
     lines = [raw_line(1, mali), raw_line(2, mali), raw_line(12, noi), raw_line(13, noi)]
-    expect description_of(lines).ends_with(`2 names. The elephant looks at \xc1\xd0\xc5\xd4.`)
+    expect window_of(lines.join([]))
+      .contains(`2 names. The elephant looks at \xc1\xd0\xc5\xd4.</desc>`)
   })
 }
 
@@ -175,10 +142,10 @@ test "any byte tells two names apart, and no byte in the words does" with scenar
     high = List<u8>.filled_by(128, at => u8(128 + at))
     (before, after) = each(("", ""), ("Jos", ""), ("น้อย", "-1"))
     names = high.map(byte => raw_line(13, concat([before, [byte], after])))
-    expect description_of(names).contains("128 events from 128 names.")
+    expect window_of(names.join([])).contains("128 events from 128 names.")
 
     words = high.map(byte => raw_line(13, concat(["น้อย ", before, [byte], after])))
-    expect description_of(words + [raw_line(13, "น้อย")]).contains("129 events from 1 name.")
+    expect window_of(words.join([]) + raw_line(13, "น้อย")).contains("129 events from 1 name.")
   })
 }
 
@@ -189,7 +156,7 @@ test "a guest's one conversation doesn't take the elephant's eye" with scenarios
       2026-01-05 09:40 Guest oops, wrong group
       {mali_stops_coming}
       """)
-    expect figure_of(svg, "Guest").starts_with("2 events, one visit,")
+    expect summary_of(svg, "Guest").starts_with("2 events, one visit,")
     expect look_of(svg, "Guest") == "pale"
     expect svg.contains("looks at Mali.") and svg.contains(">“see you tomorrow”</text>")
   })
@@ -204,8 +171,8 @@ test "a visit can last twelve hours, and no longer" with scenarios {
       2026-01-05 21:01 Longer bye
       {mali_stops_coming}
       """)
-    expect figure_of(svg, "Twelve").starts_with("2 events, one visit,")
-    expect figure_of(svg, "Longer").starts_with("2 events, usually back within 12 hours,")
+    expect summary_of(svg, "Twelve").starts_with("2 events, one visit,")
+    expect summary_of(svg, "Longer").starts_with("2 events, usually back within 12 hours,")
     expect svg.contains("looks at Longer.")
   })
 }
@@ -217,8 +184,8 @@ test "a hundred events are a record, and 99 are a visit" with scenarios {
         + beats("2026-01-05T09:00", 99, minute, "old-99")
         + mali_stops_coming
     )
-    expect figure_of(svg, "old-99").starts_with("99 events, one visit,")
-    expect figure_of(svg, "old-100").starts_with("100 events, usually back within 60 seconds,")
+    expect summary_of(svg, "old-99").starts_with("99 events, one visit,")
+    expect summary_of(svg, "old-100").starts_with("100 events, usually back within 60 seconds,")
     expect svg.contains("looks at old-100.")
   })
 }
@@ -227,7 +194,7 @@ test "a server that dies is noticed, despite one outage" with scenarios {
   with_tool(() => {
     lines = beats("2026-04-01", 25, hour, "db-1 ok") + beats("2026-04-04", 85, hour, "db-1 ok")
     svg = window_of(lines, "--now 2026-04-08T00:00")
-    expect figure_of(svg, "db-1").starts_with("110 events, usually back within 60 minutes,")
+    expect summary_of(svg, "db-1").starts_with("110 events, usually back within 60 minutes,")
     expect look_of(svg, "db-1") == "clear to the feet"
     expect svg.contains("looks at db-1.")
 
@@ -243,7 +210,7 @@ test "the week between two chatty visits isn't an outage" with scenarios {
     lines = beats("2026-04-01T09:00", 13, 5 * minute, "Chai chatter")
       + beats("2026-04-08T09:00", 13, 5 * minute, "Chai chatter")
     svg = window_of(lines, "--now 2026-04-10T10:00")
-    expect figure_of(svg, "Chai").starts_with("26 events, usually back within 7 days,")
+    expect summary_of(svg, "Chai").starts_with("26 events, usually back within 7 days,")
     expect look_of(svg, "Chai") == "drenched"
     expect svg.contains("looks at you.")
   })
@@ -258,9 +225,9 @@ test "an outage is over five times each other wait, and no more than their total
       + beats("2026-04-13T01:00", 4, hour, "Cat")
       + beats("2026-04-13T10:00", 3, hour, "Cat")
     svg = window_of(lines, "--now 2026-04-13T14:00")
-    expect figure_of(svg, "Ann").starts_with("8 events, usually back within 60 minutes,")
-    expect figure_of(svg, "Bo").starts_with("8 events, usually back within 5 hours,")
-    expect figure_of(svg, "Cat").starts_with("7 events, usually back within 6 hours,")
+    expect summary_of(svg, "Ann").starts_with("8 events, usually back within 60 minutes,")
+    expect summary_of(svg, "Bo").starts_with("8 events, usually back within 5 hours,")
+    expect summary_of(svg, "Cat").starts_with("7 events, usually back within 6 hours,")
     expect look_of(svg, "Ann") == "drying"
     expect look_of(svg, each("Bo", "Cat")) == "drenched"
     expect svg.contains("looks at Ann.")
@@ -278,7 +245,7 @@ fn nightly_server() -> Text {
 test "a server keeps its face through its nightly break" with scenarios {
   with_tool(() => {
     svg = window_of(nightly_server(), "--now 2026-04-08T04:00")
-    expect figure_of(svg, "db-1").starts_with("44 events, usually back within 4 hours,")
+    expect summary_of(svg, "db-1").starts_with("44 events, usually back within 4 hours,")
     expect look_of(svg, "db-1") == "drenched"
     expect svg.contains("looks at you.")
   })
@@ -287,7 +254,7 @@ test "a server keeps its face through its nightly break" with scenarios {
 test "a server that doesn't come back from its break dries" with scenarios {
   with_tool(() => {
     svg = window_of(nightly_server(), "--now 2026-04-08T07:01")
-    expect figure_of(svg, "db-1").starts_with("44 events, usually back within 4 hours,")
+    expect summary_of(svg, "db-1").starts_with("44 events, usually back within 4 hours,")
     expect look_of(svg, "db-1") == "drying"
     expect svg.contains("looks at db-1.")
     expect svg.contains(">db-1 · quiet for 6 hours, usually back within 4 hours</text>")
@@ -300,7 +267,7 @@ test "a server with a nightly break is noticed promptly if it dies at noon" with
       + beats("2026-04-08T05:00", 21, hour, "db-1 ok")
       + beats("2026-04-09T05:00", 8, hour, "db-1 ok")
     svg = window_of(lines, "--now 2026-04-09T14:00")
-    expect figure_of(svg, "db-1").starts_with("73 events, usually back within 60 minutes,")
+    expect summary_of(svg, "db-1").starts_with("73 events, usually back within 60 minutes,")
     expect look_of(svg, "db-1") == "drying"
     expect svg.contains("looks at db-1.")
   })
@@ -315,7 +282,7 @@ test "breaks that fill over a fifth of the time become the habit, even at noon" 
     })
 
     svg = window_of(days.join(""), "--now 2026-04-20T15:00")
-    expect figure_of(svg, "db-1").contains("usually back within {habit},")
+    expect summary_of(svg, "db-1").contains("usually back within {habit},")
     expect look_of(svg, "db-1") == look
   })
 }
@@ -324,7 +291,7 @@ test "a shop keeps its face on Sunday" with scenarios {
   with_tool(() => {
     weeks = ["06", "13", "20"].map(monday => beats("2026-04-{monday}", 24, 6 * hour, "shop open"))
     svg = window_of(weeks.join(""), "--now 2026-04-26T18:00")
-    expect figure_of(svg, "shop").starts_with("72 events, usually back within 30 hours,")
+    expect summary_of(svg, "shop").starts_with("72 events, usually back within 30 hours,")
     expect look_of(svg, "shop") == "drenched"
     expect svg.contains("looks at you.")
   })
@@ -342,9 +309,9 @@ test "a break is regular if it began within an hour of that time on both days" w
       + beats("2026-04-06T00:00", 31, hour, "Cat")
       + beats("2026-04-07T10:00", 21, hour, "Cat")
     svg = window_of(lines, "--now 2026-04-08T09:00")
-    expect figure_of(svg, "Ann").starts_with("50 events, usually back within 3 hours,")
-    expect figure_of(svg, "Bo").starts_with("50 events, usually back within 60 minutes,")
-    expect figure_of(svg, "Cat").starts_with("52 events, usually back within 60 minutes,")
+    expect summary_of(svg, "Ann").starts_with("50 events, usually back within 3 hours,")
+    expect summary_of(svg, "Bo").starts_with("50 events, usually back within 60 minutes,")
+    expect summary_of(svg, "Cat").starts_with("52 events, usually back within 60 minutes,")
     expect look_of(svg, "Ann") == "drenched"
     expect look_of(svg, each("Bo", "Cat")) == "drying"
     expect svg.contains("looks at Bo.")
@@ -383,7 +350,7 @@ test "a Unix time has ten digits or thirteen, and is before 2100" with scenarios
     expect drawn.stderr
       == "still-dry: skipped 5 lines, starting with line 4: no time could be read\n"
     expect drawn.stdout.contains("3 events from 3 names.")
-    expect figure_of(drawn.stdout, each("first", "last", "milli")).starts_with("1 event,")
+    expect summary_of(drawn.stdout, each("first", "last", "milli")).starts_with("1 event,")
 
     expect run_command("--time-format %s", input: "999999999 nine\n66812345678 eleven").stdout
       .contains("2 events from 2 names.")
@@ -412,26 +379,17 @@ test "neither a level nor a bar is a commuter" with scenarios {
       2026-04-13 11:00:00 <INFO> my real name
       """)
     expect svg.contains("8 events from 4 names. The elephant looks at Khun Lek.")
-    expect figure_of(svg, "db-1").starts_with("3 events,")
-    expect figure_of(svg, "db-2").starts_with("2 events,")
-    expect figure_of(svg, "INFO").starts_with("1 event,")
-    expect figure_of(svg, "Khun Lek").starts_with("2 events,")
+    expect summary_of(svg, "db-1").starts_with("3 events,")
+    expect summary_of(svg, "db-2").starts_with("2 events,")
+    expect summary_of(svg, "INFO").starts_with("1 event,")
+    expect summary_of(svg, "Khun Lek").starts_with("2 events,")
     expect svg.contains(">“fix a | b”</text>")
   })
 }
 
-fn window_with(roster: Str, lines: Str, options: Str = "") -> Text {
-  write_file("roster", roster)
-  window_of(lines, "--roster roster {options}")
-}
-
-fn commuters_in(svg: Str) -> List<Text> {
-  viewer.groups(svg, "class='commuter'").map(figure => Text(viewer.title(figure).cut(':').0))
-}
-
 test "an empty roster changes nothing" with scenarios {
   with_tool(() => {
-    expect window_with(each("", "\n# nobody yet\r\n\n"), log) == window_of(log)
+    expect window_of(log, roster: each("", "\n# nobody yet\r\n\n")) == window_of(log)
   })
 }
 
@@ -440,10 +398,10 @@ test "a friend who changed her name leaves no ghost" with scenarios {
     lines = beats("2026-04-01", 3, day, "Noi hello")
       + "2026-04-04 00:00 <Auntie Noi> hello\n2026-04-05 00:00 noi_w new phone\n"
       + beats("2026-04-01", 8, day, "Lek hello")
-    svg = window_with(`same "Khun Noi" noi <Auntie Noi> NOI_W`, lines)
-    expect commuters_in(svg) == ["Khun Noi", "Lek"]
-    expect figure_of(svg, "Khun Noi").starts_with("5 events, usually back within 24 hours,")
-    expect figure_of(svg, "Lek").starts_with("8 events,")
+    svg = window_of(lines, roster: `same "Khun Noi" noi <Auntie Noi> NOI_W`)
+    expect names_in(svg) == ["Khun Noi", "Lek"]
+    expect summary_of(svg, "Khun Noi").starts_with("5 events, usually back within 24 hours,")
+    expect summary_of(svg, "Lek").starts_with("8 events,")
     expect look_of(svg, "Khun Noi") == "drying"
     expect svg.contains("looks at Khun Noi.") and svg.contains(">“new phone”</text>")
   })
@@ -454,7 +412,7 @@ test "a roster's name matches one in the log that isn't UTF-8" with scenarios {
     jose = concat(["Jos", [u8(0xe9)]])
     write_file("raw", raw_line(1, jose))
     write_file("roster", concat(["same Pepe ", jose]))
-    expect commuters_in(run_command("raw --roster roster").stdout) == ["Pepe"]
+    expect names_in(run_command("raw --roster roster").stdout) == ["Pepe"]
   })
 }
 
@@ -483,8 +441,8 @@ test "the roster is never overwritten" with scenarios {
 test "what's expected takes a habit's place, be it longer or shorter" with scenarios {
   with_tool(() => {
     lines = beats("2026-04-13", 7, hour, "Ann ok") + beats("2026-04-11T08:14", 3, day, "Bo hi")
-    svg = window_with("expect Ann 7200s\nexpect Bo 30m\n", lines, "--now 2026-04-13T09:00")
-    expect figure_of(svg, "Ann").starts_with("7 events, expected every 2 hours, last seen 13 Apr")
+    svg = window_of(lines, "--now 2026-04-13T09:00", roster: "expect Ann 7200s\nexpect Bo 30m\n")
+    expect summary_of(svg, "Ann").starts_with("7 events, expected every 2 hours, last seen 13 Apr")
     expect (look_of(svg, "Ann"), look_of(svg, "Bo")) == ("drenched", "drying")
     expect svg.contains("looks at Bo.")
     expect svg.contains(">Bo · quiet for 46 minutes, expected every 30 minutes</text>")
@@ -504,9 +462,9 @@ test "a second expect is refused, even with --skip-unreadable" with scenarios {
 test "a backup that never ran is drawn, and can take the elephant's eye" with scenarios {
   with_tool(() => {
     lines = beats("2026-04-10", 5, day, "web ok") + "2026-04-10 12:00 cron ran\n"
-    svg = window_with("expect backup 24h\nexpect cron 2d\nexpect audit 7d\n", lines)
-    expect commuters_in(svg) == ["audit", "backup", "cron", "web"]
-    expect commuters_in(svg).map(name => Text(look_of(svg, name)))
+    svg = window_of(lines, roster: "expect backup 24h\nexpect cron 2d\nexpect audit 7d\n")
+    expect names_in(svg) == ["audit", "backup", "cron", "web"]
+    expect names_in(svg).map(name => Text(look_of(svg, name)))
       == ["pale", "drying from pale", "drying", "drenched"]
     expect svg.contains("<title>audit: 0 events, expected every 7 days, never seen</title>")
     expect svg.contains("looks at backup.") and svg.contains(">(never seen)</text>")
@@ -531,10 +489,10 @@ fn daily(stays: [(Str, Int)]) -> Text {
 
 test "excused time counts neither toward drying nor toward who is most overdue" with scenarios {
   with_tool(() => {
-    svg = window_with(
-      "{malis_leaves}away Pim 2026-04-06 2026-04-20\n",
+    svg = window_of(
       daily([("Mali", 5), ("Pim", 3), ("Dao", 9), ("Lek", 13)]),
       "--now 2026-04-13T12:00",
+      roster: "{malis_leaves}away Pim 2026-04-06 2026-04-20\n",
     )
     expect look_of(svg, "Mali") == "drenched"
     expect look_of(svg, each("Pim", "Dao")) == "drying"
@@ -546,7 +504,7 @@ test "excused time counts neither toward drying nor toward who is most overdue" 
 test "whoever stays away after their leave dries, and the scroll says what was excused"
     with scenarios {
   with_tool(() => {
-    svg = window_with(malis_leaves, daily([("Mali", 5), ("Lek", 13)]), "--now 2026-04-14")
+    svg = window_of(daily([("Mali", 5), ("Lek", 13)]), "--now 2026-04-14", roster: malis_leaves)
     expect look_of(svg, "Mali") == "drying" and svg.contains("looks at Mali.")
     expect svg.contains(">Mali · quiet for 9 days (7 days excused), usually back within 24 hours<")
   })
@@ -567,36 +525,24 @@ test "a retired server doesn't hold the elephant's eye, unless it came back" wit
       left db-1 2026-04-30
       left old-9 2026-01-01
       """
-    svg = window_with(roster, lines.join(""))
-    expect commuters_in(svg) == ["db-1", "old-1", "old-2", "web-3"]
-    expect commuters_in(svg).map(name => Text(look_of(svg, name)))
+    svg = window_of(lines.join(""), roster: roster)
+    expect names_in(svg) == ["db-1", "old-1", "old-2", "web-3"]
+    expect names_in(svg).map(name => Text(look_of(svg, name)))
       == ["drenched", "pale", "pale", "drying"]
-    expect commuters_in(svg)
-        .map(name => viewer.title(viewer.commuter(svg, name)).ends_with(" UTC, has left"))
+    expect names_in(svg).map(name => summary_of(svg, name).ends_with(" UTC, has left"))
       == [true, true, true, false]
     expect svg.contains("looks at web-3.")
   })
 }
 
-// Returns what's printed with `--overdue list`, which must leave the window as it is without.
-fn run_listing(list: Str, options: Str, input: Str = "") -> Text {
-  listing = run_command("{options} -o w.svg --overdue {list}", input: input)
-  expect (listing.exit_code, listing.stderr) == (0, "")
-  expect read_file("w.svg") == run_command(options, input: input).stdout
-  listing.stdout
-}
-
 test "whoever has missed the most habits is listed first" with scenarios {
   with_tool(() => {
-    write_file(
-      "rack",
-      beats("2026-04-13", 25, hour, "api ok")
-        + beats("2026-04-13", 4, 4 * hour, "backup ok")
-        + beats("2026-04-13", 11, 2 * hour, "db-1 ok")
-        + "2026-04-13 01:00 guest ok\n"
-        + beats("2026-04-13", 20, hour, "web-3 ok"),
-    )
-    expect run_listing("-", "rack") == """
+    lines = beats("2026-04-13", 25, hour, "api ok")
+      + beats("2026-04-13", 4, 4 * hour, "backup ok")
+      + beats("2026-04-13", 11, 2 * hour, "db-1 ok")
+      + "2026-04-13 01:00 guest ok\n"
+      + beats("2026-04-13", 20, hour, "web-3 ok")
+    expect list_of(lines) == """
       web-3 · quiet for 5 hours, usually back within 60 minutes
       backup · quiet for 12 hours, usually back within 4 hours
       db-1 · quiet for 4 hours, usually back within 2 hours\n
@@ -609,7 +555,7 @@ test "those who tie are listed in the order in which they stand" with scenarios 
     lines = beats("2026-04-13", 5, 2 * hour, "Chai ok")
       + beats("2026-04-13", 12, hour, "bo ok")
       + beats("2026-04-13", 3, 4 * hour, "Ann ok")
-    expect run_listing("-", "--now 2026-04-13T14:00", lines) == """
+    expect list_of(lines, "--now 2026-04-13T14:00") == """
       bo · quiet for 3 hours, usually back within 60 minutes
       Chai · quiet for 6 hours, usually back within 2 hours\n
       """
@@ -621,17 +567,14 @@ test "the list follows the roster" with scenarios {
     lines = [("Lek", 13), ("Mali", 4), ("Noi", 6), ("Pim", 3)].map(
       ((name, count)) => beats("2026-04-13", count, day, "{name} ok")
     )
-    write_file("chat", lines.join("") + beats("2026-04-19", 4, day, "noi_w ok"))
-    write_file(
-      "roster",
+    chat = lines.join("") + beats("2026-04-19", 4, day, "noi_w ok")
+    roster = """
+      same "Khun Noi" Noi noi_w
+      expect backup 2d
+      away Mali 2026-04-17 2026-04-23
+      left Pim 2026-04-15
       """
-        same "Khun Noi" Noi noi_w
-        expect backup 2d
-        away Mali 2026-04-17 2026-04-23
-        left Pim 2026-04-15
-        """,
-    )
-    expect run_listing("-", "chat --roster roster") == """
+    expect list_of(chat, roster: roster) == """
       backup · quiet for 12 days, expected every 2 days
       Khun Noi · quiet for 3 days, usually back within 24 hours
       Mali · quiet for 9 days (7 days excused), usually back within 24 hours\n
@@ -643,12 +586,8 @@ test "a listed name is whole, and isn't escaped" with scenarios {
   with_tool(() => {
     name =
       "Som & Sons nightly reconciliation worker for the northern warehouse in Chiang Mai, number 12"
-    write_file(
-      "rack",
-      beats("2026-04-13", 4, hour, "<{name}> ok") + beats("2026-04-13", 9, hour, "api ok"),
-    )
-    expect run_listing("-", "rack")
-      == "{name} · quiet for 5 hours, usually back within 60 minutes\n"
+    lines = beats("2026-04-13", 4, hour, "<{name}> ok") + beats("2026-04-13", 9, hour, "api ok")
+    expect list_of(lines) == "{name} · quiet for 5 hours, usually back within 60 minutes\n"
   })
 }
 
@@ -669,7 +608,8 @@ test "a new list replaces the last one, even if it's empty" with scenarios {
     (api_beats, list) = each((7, db_is_late), (4, ""))
     write_file("rack", rack(api_beats))
     write_file("late.txt", earlier_list)
-    expect run_listing("late.txt", "rack") == ""
+    expect run_command("rack -o w.svg --overdue late.txt") == CommandResult {}
+    expect read_file("w.svg") == run_command("rack").stdout
     expect read_file("late.txt") == list
   })
 }
@@ -678,6 +618,14 @@ test "the window can be printed while the list is saved" with scenarios {
   with_tool(() => {
     expect run_command("--overdue late.txt", input: rack()) == run_command("", input: rack())
     expect read_file("late.txt") == db_is_late
+  })
+}
+
+test "a piped log's list can be printed while its window is saved" with scenarios {
+  with_tool(() => {
+    expect run_command("-o w.svg --overdue -", input: rack())
+      == CommandResult { stdout: db_is_late }
+    expect read_file("w.svg") == run_command("", input: rack()).stdout
   })
 }
 
@@ -757,7 +705,8 @@ test "with a piped log, each night's list replaces the last" with scenarios {
     name = each("old-1", "#general", "1776071400", "a,b")
     write_file("late.txt", earlier_list.replace("old-1", name))
     for (api_beats, list) in [(7, db_is_late), (4, ""), (7, db_is_late)] {
-      expect run_listing("late.txt", "", rack(api_beats)) == ""
+      lines = rack(api_beats)
+      expect window_of(lines, "--overdue late.txt") == run_command("", input: lines).stdout
       expect read_file("late.txt") == list
     }
   })
@@ -778,15 +727,6 @@ test "a piped log that quotes a list isn't taken for one" with scenarios {
   })
 }
 
-// The overdue list of a log that's given as a file, with its window left in w.svg.
-fn list_of(lines: [u8], roster: [u8] = "", options: Str = "") -> Text {
-  write_file("given", lines)
-  write_file("roster", roster)
-  listing = run_command("given --roster roster -o w.svg --overdue - {options}")
-  expect (listing.exit_code, listing.stderr) == (0, "")
-  listing.stdout
-}
-
 // The list's line for someone who used to come daily.
 fn late(name: Str, days: Int) -> Text {
   "{name} · quiet for {days} days, usually back within 24 hours\n"
@@ -797,7 +737,7 @@ test "a server that's named in a remark is still missed" with scenarios {
     lines = beats("2026-04-01T09:00", 5, day, "db-1 up")
       + beats("2026-04-06T09:00", 5, day, "db1 up")
       + beats("2026-04-01T09:00", 3, day, "db-2 up")
-    expect list_of(lines, "same db-1 db1 # not db-2\n") == late("db-2", 7)
+    expect list_of(lines, roster: "same db-1 db1 # not db-2\n") == late("db-2", 7)
   })
 }
 
@@ -811,7 +751,7 @@ test "any roster line may have a remark, and a name may still have a #" with sce
       away Mali 2026-04-04 2026-04-06\t#\tholiday
       left old-1 2026-04-03 #
       """
-    expect list_of(lines, roster) == """
+    expect list_of(lines, roster: roster) == """
       #general · quiet for 5 days, usually back within 24 hours
       Room # 4 · quiet for 9 days, expected every 2 days
       Mali · quiet for 7 days (3 days excused), usually back within 24 hours\n
@@ -920,7 +860,7 @@ test "a tab after the time doesn't make each message a commuter" with scenarios 
 test "a syslog time's year isn't a commuter" with scenarios {
   with_tool(() => {
     stays = [("web-1 up", 10), ("web-2 sshd[71]: session opened", 3), ("<2024> up", 5)]
-    expect list_of(mornings("%b %e %T %Y ", stays, "2024-12-29"), options: "--now 2025-01-07T09:00")
+    expect list_of(mornings("%b %e %T %Y ", stays, "2024-12-29"), "--now 2025-01-07T09:00")
       == late("web-2", 7) + late("2024", 5)
   })
 }
@@ -941,8 +881,8 @@ test "names in Shift JIS or TIS-620 don't become one person" with scenarios {
     )
     lines = one_stays_and_one_stops(stays, stops)
     expect list_of(lines) == late(listed, 7)
-    expect list_of(lines, concat(["left ", stays, " 2026-04-30"])) == late(listed, 7)
-    expect list_of(lines, concat(["same ", stays, " ", stops])) == ""
+    expect list_of(lines, roster: concat(["left ", stays, " 2026-04-30"])) == late(listed, 7)
+    expect list_of(lines, roster: concat(["same ", stays, " ", stops])) == ""
   })
 }
 
@@ -978,7 +918,7 @@ test "names that aren't UTF-8 are one person only if their bytes are the same" (
 
     // Each comes on two days, in two forms of line. The roster has one of them leave.
     lines = names.flat_map(name => concat(["2026-04-01 ", name, " hi\n2026-04-02,", name, "\n"]))
-    list = list_of(lines, concat(["left ", names[1], " 2026-04-02"]), "--now 2026-04-09")
+    list = list_of(lines, "--now 2026-04-09", roster: concat(["left ", names[1], " 2026-04-02"]))
     expect list.lines().size == names.size - 1
     svg = read_file("w.svg") else ""
     expect svg.contains("{2 * names.size} events from {names.size} names.")
@@ -989,7 +929,7 @@ test "a gap in a name that isn't UTF-8 matches only the same gap" with scenarios
   with_tool(() => {
     gaps = [" ", "  ", "\u{a0}", " \u{200b} ", " \u{10feff} "]
     lines = gaps.map(gap => raw_line(13, concat(["<Jos", [u8(0xe9)], gap, "Lee>"])))
-    expect description_of(lines).contains("5 events from 5 names.")
+    expect window_of(lines.join([])).contains("5 events from 5 names.")
   })
 }
 
@@ -1001,7 +941,7 @@ test "a name that's UTF-8 matches as ever, whatever else is on its line" with sc
       concat(["\u{feff}2026-04-13", before, name, after, [u8(0xe9)], "\n"])
     })
 
-    expect description_of(lines).contains("4 events from 1 name.")
+    expect window_of(lines.join([])).contains("4 events from 1 name.")
   })
 }
 

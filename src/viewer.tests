@@ -68,6 +68,16 @@ pub fn placement(part: Str) -> Placement {
 // The part of a window that draws this commuter.
 pub fn commuter(svg: Str, name: Str) -> Text { only_group(svg, "class='commuter'><title>{name}: ") }
 
+// What the pointer shows on a commuter, after their name.
+pub fn summary_of(svg: Str, name: Str) -> Text {
+  title(commuter(svg, name)).trim_prefix("{name}: ")
+}
+
+// The commuters' names, in the order in which they stand.
+pub fn names_in(svg: Str) -> List<Text> {
+  groups(svg, "class='commuter'").map(figure => Text(title(figure).cut(':').0))
+}
+
 // A color as it's seen. The hue is a unit vector.
 pub data Shade { lightness: F64, chroma: F64, hue: Point }
 
