@@ -4,6 +4,7 @@ import server/scenarios {
 }
 import zone
 import ./commands { list_of, log, refusal, window_of, with_tool }
+import ./samples { beats, daily }
 import ./times { day, hour, minute }
 import ./viewer { look_of, names_in, summary_of }
 
@@ -93,12 +94,6 @@ test "a chat export is read with --chat and --time-format" with scenarios {
   })
 }
 
-// `count` lines that are `step` apart.
-fn beats(first: Str, count: Int, step: Int, name_and_words: Str) -> Text {
-  start = times.parse(first) else panic("not a time")
-  List.filled_by(count, at => "{Moment.from_ms(start + at * step)} {name_and_words}\n").join("")
-}
-
 const mali_stops_coming = """
   2026-04-01 08:00 Mali morning
   2026-04-02 08:00 Mali morning
@@ -123,17 +118,19 @@ test "logs that each begin with a byte-order mark can be joined" with scenarios 
   })
 }
 
-fn raw_line(date: Int, name_and_words: [u8]) -> List<u8> {
-  concat(["2026-04-{date.zero_pad(2)} ", name_and_words, "\n"])
+// A line on each of so many days from that date in April. Unlike `beats`, it takes any bytes.
+fn raw_lines(date: Int, days: Int, name_and_words: [u8]) -> List<u8> {
+  List
+    .filled_by(days, at => concat(["2026-04-{(date + at).zero_pad(2)} ", name_and_words, "\n"]))
+    .join([])
 }
 
 test "two Thai names in TIS-620 are two people" with scenarios {
   with_tool(() => {
     noi: List<u8> = [0xb9, 0xe9, 0xcd, 0xc2]
     mali: List<u8> = [0xc1, 0xd0, 0xc5, 0xd4]
-    lines = [raw_line(1, mali), raw_line(2, mali), raw_line(12, noi), raw_line(13, noi)]
-    expect window_of(lines.join([]))
-      .contains(`2 names. The elephant looks at \xc1\xd0\xc5\xd4.</desc>`)
+    lines = raw_lines(1, 2, mali) + raw_lines(12, 2, noi)
+    expect window_of(lines).contains(`2 names. The elephant looks at \xc1\xd0\xc5\xd4.</desc>`)
   })
 }
 
@@ -141,11 +138,11 @@ test "any byte tells two names apart, and no byte in the words does" with scenar
   with_tool(() => {
     high = List<u8>.filled_by(128, at => u8(128 + at))
     (before, after) = each(("", ""), ("Jos", ""), ("น้อย", "-1"))
-    names = high.map(byte => raw_line(13, concat([before, [byte], after])))
-    expect window_of(names.join([])).contains("128 events from 128 names.")
+    names = high.flat_map(byte => raw_lines(13, 1, concat([before, [byte], after])))
+    expect window_of(names).contains("128 events from 128 names.")
 
-    words = high.map(byte => raw_line(13, concat(["น้อย ", before, [byte], after])))
-    expect window_of(words.join([]) + raw_line(13, "น้อย")).contains("129 events from 1 name.")
+    words = high.flat_map(byte => raw_lines(13, 1, concat(["น้อย ", before, [byte], after])))
+    expect window_of(words + raw_lines(13, 1, "น้อย")).contains("129 events from 1 name.")
   })
 }
 
@@ -410,7 +407,7 @@ test "a friend who changed her name leaves no ghost" with scenarios {
 test "a roster's name matches one in the log that isn't UTF-8" with scenarios {
   with_tool(() => {
     jose = concat(["Jos", [u8(0xe9)]])
-    write_file("raw", raw_line(1, jose))
+    write_file("raw", raw_lines(1, 1, jose))
     write_file("roster", concat(["same Pepe ", jose]))
     expect names_in(run_command("raw --roster roster").stdout) == ["Pepe"]
   })
@@ -482,15 +479,15 @@ test "an empty log is refused, whoever is expected" with scenarios {
 
 const malis_leaves = "away Mali 2026-04-03 2026-04-09\naway mali 2026-04-08T00:00 2026-04-11\n"
 
-// Each comes daily from 1 April, for so many days.
-fn daily(stays: [(Str, Int)]) -> Text {
-  stays.map(((name, days)) => beats("2026-04-01", days, day, "{name} hello")).join("")
-}
-
 test "excused time counts neither toward drying nor toward who is most overdue" with scenarios {
   with_tool(() => {
     svg = window_of(
-      daily([("Mali", 5), ("Pim", 3), ("Dao", 9), ("Lek", 13)]),
+      daily("2026-04-01", [
+        ("Mali hello", 5),
+        ("Pim hello", 3),
+        ("Dao hello", 9),
+        ("Lek hello", 13),
+      ]),
       "--now 2026-04-13T12:00",
       roster: "{malis_leaves}away Pim 2026-04-06 2026-04-20\n",
     )
@@ -504,7 +501,11 @@ test "excused time counts neither toward drying nor toward who is most overdue" 
 test "whoever stays away after their leave dries, and the scroll says what was excused"
     with scenarios {
   with_tool(() => {
-    svg = window_of(daily([("Mali", 5), ("Lek", 13)]), "--now 2026-04-14", roster: malis_leaves)
+    svg = window_of(
+      daily("2026-04-01", [("Mali hello", 5), ("Lek hello", 13)]),
+      "--now 2026-04-14",
+      roster: malis_leaves,
+    )
     expect look_of(svg, "Mali") == "drying" and svg.contains("looks at Mali.")
     expect svg.contains(">Mali · quiet for 9 days (7 days excused), usually back within 24 hours<")
   })
@@ -564,10 +565,8 @@ test "those who tie are listed in the order in which they stand" with scenarios 
 
 test "the list follows the roster" with scenarios {
   with_tool(() => {
-    lines = [("Lek", 13), ("Mali", 4), ("Noi", 6), ("Pim", 3)].map(
-      ((name, count)) => beats("2026-04-13", count, day, "{name} ok")
-    )
-    chat = lines.join("") + beats("2026-04-19", 4, day, "noi_w ok")
+    chat = daily("2026-04-13", [("Lek ok", 13), ("Mali ok", 4), ("Noi ok", 6), ("Pim ok", 3)])
+      + beats("2026-04-19", 4, day, "noi_w ok")
     roster = """
       same "Khun Noi" Noi noi_w
       expect backup 2d
@@ -743,8 +742,12 @@ test "a server that's named in a remark is still missed" with scenarios {
 
 test "any roster line may have a remark, and a name may still have a #" with scenarios {
   with_tool(() => {
-    lines = daily([("api", 10), ("#general", 3), ("Mali", 3), ("old-1", 3)])
-      + beats("2026-04-04", 2, day, "#gen up")
+    lines = daily("2026-04-01", [
+      ("api hello", 10),
+      ("#general hello", 3),
+      ("Mali hello", 3),
+      ("old-1 hello", 3),
+    ]) + beats("2026-04-04", 2, day, "#gen up")
     roster = """
       same #general #gen # renamed, says "Mali
       expect "Room # 4" 2d # the door
@@ -817,26 +820,17 @@ test "a live log is judged as the same file would be when it ends" (pauses: Paus
   })
 }
 
-// A line at 09:00 on each of so many days, with its time written by `pattern`.
-fn mornings(pattern: Str, stays: [(Str, Int)], from: Str = "2026-04-01") -> Text {
-  first = Moment.from_ms(times.parse("{from}T09:00") else panic("not a time"))
-  stays
-    .flat_map(((rest, days)) => {
-      List.filled_by(days, at => "{zone.format(pattern, first + 24h * at)}{rest}\n")
-    })
-    .join("")
-}
-
 test "two names between tabs don't become their first word" with scenarios {
   with_tool(() => {
-    lines = mornings("[%F %R]\t", [
+    stays = [
       ("Khun Lek\thi", 10),
       ("Khun Noi\thi", 3),
       ("INFO\tdb-1\tup", 4),
       ("<Auntie Som>\thi", 5),
       ("Mali see you soon", 6),
       ("Pim: one\ttwo", 7),
-    ])
+    ]
+    lines = daily("2026-04-01T09:00", stays, "[%F %R]\t")
     expect list_of(lines)
       == late("Khun Noi", 7)
         + late("db-1", 6)
@@ -848,7 +842,7 @@ test "two names between tabs don't become their first word" with scenarios {
 
 test "a tab after the time doesn't make each message a commuter" with scenarios {
   with_tool(() => {
-    lines = mornings("%F %R\t", [("api", 10), ("Khun Lek", 5)]) + """
+    lines = daily("2026-04-01T09:00", [("api", 10), ("Khun Lek", 5)], "%F %R\t") + """
       2026-04-01 09:00\tNoi: hello there
       2026-04-02 09:00\tNoi: coffee?
       2026-04-03 09:00\tNoi: bye now
@@ -860,17 +854,9 @@ test "a tab after the time doesn't make each message a commuter" with scenarios 
 test "a syslog time's year isn't a commuter" with scenarios {
   with_tool(() => {
     stays = [("web-1 up", 10), ("web-2 sshd[71]: session opened", 3), ("<2024> up", 5)]
-    expect list_of(mornings("%b %e %T %Y ", stays, "2024-12-29"), "--now 2025-01-07T09:00")
+    expect list_of(daily("2024-12-29T09:00", stays, "%b %e %T %Y "), "--now 2025-01-07T09:00")
       == late("web-2", 7) + late("2024", 5)
   })
-}
-
-// The first comes on ten days, and the second only on the first three.
-fn one_stays_and_one_stops(stays: [u8], stops: [u8]) -> List<u8> {
-  (
-    List.filled_by(10, at => raw_line(at + 1, stays))
-      + List.filled_by(3, at => raw_line(at + 1, stops))
-  ).join([])
 }
 
 test "names in Shift JIS or TIS-620 don't become one person" with scenarios {
@@ -879,7 +865,7 @@ test "names in Shift JIS or TIS-620 don't become one person" with scenarios {
       ([0x83, 0x8c, 0x83, 0x49], [0x83, 0x8c, 0x83, 0x69], `\x83\x8c\x83i`),  // レオ and レナ
       ([0xaa, 0xc5, 0xb4, 0xd2], [0xaa, 0xc5, 0xb5, 0xd2], `\xaaŵ\xd2`),      // ชลดา and ชลตา
     )
-    lines = one_stays_and_one_stops(stays, stops)
+    lines = raw_lines(1, 10, stays) + raw_lines(1, 3, stops)
     expect list_of(lines) == late(listed, 7)
     expect list_of(lines, roster: concat(["left ", stays, " 2026-04-30"])) == late(listed, 7)
     expect list_of(lines, roster: concat(["same ", stays, " ", stops])) == ""
@@ -928,8 +914,8 @@ test "names that aren't UTF-8 are one person only if their bytes are the same" (
 test "a gap in a name that isn't UTF-8 matches only the same gap" with scenarios {
   with_tool(() => {
     gaps = [" ", "  ", "\u{a0}", " \u{200b} ", " \u{10feff} "]
-    lines = gaps.map(gap => raw_line(13, concat(["<Jos", [u8(0xe9)], gap, "Lee>"])))
-    expect window_of(lines.join([])).contains("5 events from 5 names.")
+    lines = gaps.flat_map(gap => raw_lines(13, 1, concat(["<Jos", [u8(0xe9)], gap, "Lee>"])))
+    expect window_of(lines).contains("5 events from 5 names.")
   })
 }
 
@@ -937,31 +923,31 @@ test "a name that's UTF-8 matches as ever, whatever else is on its line" with sc
   with_tool(() => {
     (before, after) =
       each((" ", " "), (" ", "\u{3000}"), (" <", ">"), (` "`, `"`), (",", ","), ("\t", "\t"))
-    lines = ["Émile", "éMILE", "\u{200e}E\u{301}mile\u{ad}", "Émile\u{10feff}"].map(name => {
+    lines = ["Émile", "éMILE", "\u{200e}E\u{301}mile\u{ad}", "Émile\u{10feff}"].flat_map(name => {
       concat(["\u{feff}2026-04-13", before, name, after, [u8(0xe9)], "\n"])
     })
 
-    expect window_of(lines.join([])).contains("4 events from 1 name.")
+    expect window_of(lines).contains("4 events from 1 name.")
   })
 }
 
 test "a byte is painted as its code, but isn't the same as that code" with scenarios {
   with_tool(() => {
     byte: List<u8> = [0xe9]
-    name_and_words = concat(["Jos", byte, " น้อย", byte, "\u{10fde9}"])
-    lines = one_stays_and_one_stops(each(`Jos\xe9`, "Jos\u{10fde9}"), name_and_words)
-    expect list_of(lines) == late(`Jos\xe9`, 7)
+    stopped = raw_lines(1, 3, concat(["Jos", byte, " น้อย", byte, "\u{10fde9}"]))
+    expect list_of(raw_lines(1, 10, each(`Jos\xe9`, "Jos\u{10fde9}")) + stopped)
+      == late(`Jos\xe9`, 7)
 
     // The window is just as it would be with the codes written out.
-    expect list_of(one_stays_and_one_stops("Lek", name_and_words)) == late(`Jos\xe9`, 7)
-    expect read_file("w.svg")
-      == window_of(one_stays_and_one_stops("Lek", "Jos\\xe9 น้อย\\xe9\u{10fde9}").utf8_lossy())
+    lek = raw_lines(1, 10, "Lek")
+    expect list_of(lek + stopped) == late(`Jos\xe9`, 7)
+    expect read_file("w.svg") == window_of(lek + raw_lines(1, 3, "Jos\\xe9 น้อย\\xe9\u{10fde9}"))
   })
 }
 
 test "the scroll has the last words, though their column's title isn't known" with scenarios {
   with_tool(() => {
-    rows = mornings("%F %R,", [("db-1,up", 10), ("db-2,up", 2)])
+    rows = daily("2026-04-01T09:00", [("db-1,up", 10), ("db-2,up", 2)], "%F %R,")
     expect list_of("time,host,status\n{rows}2026-04-03 09:00,db-2,disk full, halting\n")
       == late("db-2", 7)
     expect viewer.title(viewer.only_group(read_file("w.svg") else "", "class='scroll'"))

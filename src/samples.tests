@@ -1,4 +1,5 @@
 // Small logs for the tests of several modules.
+import zone
 import ./crowd { Crowd, Roll }
 import ./entries
 import ./events { Event }
@@ -35,4 +36,19 @@ pub fn neighbors() -> List<Event> {
     + on_days("Bo", [0, 2, 4, 6, 8])
     + on_days("Chai", [0, 7, 14, 21, 28])
     + on_days("Dao", [3])
+}
+
+const iso_time = "%FT%T.000Z "
+
+// The text of `count` lines that are `step` apart. `pattern` writes the time and what follows it.
+pub fn beats(first: Str, count: Int, step: Int, rest: Str, pattern: Str = iso_time) -> Text {
+  start = times.parse(first) else panic("not a time")
+  List
+    .filled_by(count, at => "{zone.format(pattern, Moment.from_ms(start + at * step))}{rest}\n")
+    .join("")
+}
+
+// The same, for several names that each come on so many days from `first`.
+pub fn daily(first: Str, stays: [(Str, Int)], pattern: Str = iso_time) -> Text {
+  stays.map(((rest, days)) => beats(first, days, day, rest, pattern)).join("")
 }
