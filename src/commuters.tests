@@ -1,6 +1,5 @@
-import ./samples { crowd_of, neighbors, on_days }
+import ./samples { crowd_of, layer_of, neighbors, on_days }
 import ./viewer { commuter, look_of, placement }
-import ./events
 
 fn drawn(name: Str, standing: Standing) -> Text {
   Html.join(figure(wardrobe.dress(name, glass.ruby), standing, 0)).into_text()
@@ -34,11 +33,6 @@ test "a figure tells its count, its habit and when it was last seen" {
   expect name_plate(people[2], 100).text().contains(">Chai</text>")
 }
 
-fn bus_stop(log: [events.Event]) -> Text {
-  everyone = crowd_of(log)
-  draw(everyone, places.arrange(everyone.people.size, everyone.watched)).into_text()
-}
-
 // Nine names take every jewel color, and each family draws other clothes.
 test "the drenched are in jewel colors, a passerby is pale and the dry are clear" {
   (days, look) = each(
@@ -50,7 +44,7 @@ test "the drenched are in jewel colors, a passerby is pale and the dry are clear
   )
   family = each("a", "b", "c")
   names = List.filled_by(9, at => "{family}{at}")
-  svg = bus_stop(names.flat_map(name => on_days(name, days[..])) + on_days("Zed", [0, 100]))
+  svg = layer_of(names.flat_map(name => on_days(name, days[..])) + on_days("Zed", [0, 100]), draw)
   for name in names { expect look_of(svg, name) == look }
 }
 
@@ -58,14 +52,14 @@ test "the longer someone stays away, the further down they've dried" {
   // Each has a habit of two days.
   days_away = [4, 5, 7, 9, 11, 12]
   log = days_away.flat_map(away => on_days("n{away}", [18 - away, 20 - away]))
-  svg = bus_stop(log + on_days("Zed", [20]))
+  svg = layer_of(log + on_days("Zed", [20]), draw)
   levels = days_away.map(away => viewer.waterline(svg, "n{away}"))
   expect -240 < levels[0] < -180 and levels[5] > 5
   for at in 1..levels.size { expect levels[at - 1] + 20 < levels[at] }
 }
 
 test "people stand apart in order of name, each on a plate with their name and count" {
-  svg = bus_stop(on_days("chai", [1, 2, 3]) + on_days("Dao", [3]) + on_days("Ann", [1, 3]))
+  svg = layer_of(on_days("chai", [1, 2, 3]) + on_days("Dao", [3]) + on_days("Ann", [1, 3]), draw)
   figures = ["Ann", "chai", "Dao"].map(name => commuter(svg, name))
   for at in 1..3 {
     expect placement(figures[at - 1]).origin.x + 112 < placement(figures[at]).origin.x

@@ -1,6 +1,6 @@
 import zone
+import ./samples { songkran }
 
-const songkran = 1_776_070_800_000  // 13 April 2026, 09:00 UTC
 const usual = Style { today: Moment.from_ms(songkran) }
 
 fn parse(line: Str) -> Event { usual.parse(line) }

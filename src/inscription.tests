@@ -1,15 +1,10 @@
 import ./events { Event }
-import ./samples { crowd_of, neighbors, on_days }
+import ./samples { crowd_of, layer_of, neighbors, on_days }
 import ./times { day }
 import ./viewer
 
-fn drawn(log: [Event]) -> Text {
-  everyone = crowd_of(log)
-  draw(everyone, places.arrange(everyone.people.size, everyone.watched)).into_text()
-}
-
 test "the last words of the most overdue are painted" {
-  text = drawn(neighbors())
+  text = layer_of(neighbors(), draw)
   expect text.contains(">“Bo on day 8”</text>")
   expect text.contains(">Bo · quiet for 22 days, usually back within 2 days</text>")
   expect text.contains(">42 events, falling from 1 Jan 1970, 00:00 at the trunk to 31 Jan 1970")
@@ -23,8 +18,10 @@ test "the caption ends at the moment of judgment" {
 test "every row of the words is painted, and they're whole under the pointer" {
   (repeats, is_cut) = each((5, false), (40, true))
   words = "see you at the stop tomorrow ".repeat(repeats).trim()
-  text =
-    drawn(on_days("Ann", [0, 30]) + [0, 1].map(at => Event { time: at * day, name: "Bo", words }))
+  text = layer_of(
+    on_days("Ann", [0, 30]) + [0, 1].map(at => Event { time: at * day, name: "Bo", words }),
+    draw,
+  )
   scroll = viewer.only_group(text, "class='scroll'")
   expect viewer.title(scroll) == "“{words}”"
   rows = viewer.groups(scroll, "font-style='italic'").map(row => viewer.painted(row))
@@ -34,11 +31,11 @@ test "every row of the words is painted, and they're whole under the pointer" {
 
 test "someone who never spoke is given no words" {
   silent = [0, 1].map(number => Event { time: number * day, name: "db", words: "" })
-  expect drawn(on_days("Ann", [0, 30]) + silent).contains(">(no words were logged)</text>")
+  expect layer_of(on_days("Ann", [0, 30]) + silent, draw).contains(">(no words were logged)</text>")
 }
 
 test "if nobody is overdue, the scroll greets you" {
-  expect drawn(on_days("Ann", [0, 1])).contains("Nobody is overdue.")
+  expect layer_of(on_days("Ann", [0, 1]), draw).contains("Nobody is overdue.")
 }
 
 test "words are painted whole until four small rows are full" {

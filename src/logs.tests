@@ -1,6 +1,5 @@
 import zone
-
-const songkran = 1_776_070_800_000  // 13 April 2026, 09:00 UTC
+import ./samples { songkran }
 
 fn read_all(log: Str) -> List<Event> {
   var reader = Reader.new(Style { today: Moment.from_ms(songkran) }), found = List<Event>()

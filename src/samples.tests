@@ -1,9 +1,13 @@
 // Small logs for the tests of several modules.
+import markup
 import zone
 import ./crowd { Crowd, Roll }
 import ./entries
 import ./events { Event }
+import ./places { Places }
 import ./times { Time, day }
+
+pub const songkran = 1_776_070_800_000  // 13 April 2026, 09:00 UTC
 
 pub table Name | text: Str {
   ann          | "Ann"
@@ -28,6 +32,12 @@ pub fn crowd_of(log: [Event], now: Time? = none, roster: [Text] = []) -> Crowd {
   var roll = Roll.new(entries.read(roster))
   for event in log { roll.add(event) }
   roll.judge(now)
+}
+
+// The layer of a log's window that `draw` makes.
+pub fn layer_of(log: [Event], draw: fn(Crowd, Places) -> Html) -> Text {
+  everyone = crowd_of(log)
+  draw(everyone, places.arrange(everyone.people.size, everyone.watched)).into_text()
 }
 
 // Ann comes daily, Bo has stopped, Chai is between weekly visits and Dao came once.

@@ -1,13 +1,12 @@
 import ./events { Event }
-import ./samples { Visit, crowd_of, neighbors, on_days }
+import ./samples { Visit, crowd_of, layer_of, neighbors, on_days }
 import ./times { day }
 import ./viewer { center, commuter, corners, groups, only_group, placement, shades, values }
 import ./window
 
 test "each name's ribbon shows all of its events" (visits: List<Visit>) {
   if visits.is_empty() { return }
-  everyone = crowd_of(visits.map(visit => visit.event()))
-  text = draw(everyone, places.arrange(everyone.people.size, everyone.watched)).into_text()
+  text = layer_of(visits.map(visit => visit.event()), draw)
   ribbons = text.split_text("class='ribbon'><title>").list()[1..]
   expect ribbons.size == Set.of(visits.map(visit => visit.name.text)).size
   for ribbon in ribbons {

@@ -1,4 +1,4 @@
-const songkran = 1_776_070_800_000  // 13 April 2026, 09:00 UTC
+import ./samples { songkran }
 
 test "one instant can be written in many ways" {
   text = each(
