@@ -1,6 +1,8 @@
 // Runs the real main on a simulated machine, for the tests of the whole command.
 import server/scenarios { CommandResult, read_file, run_command, write_file }
 import ./main
+import ./samples { beats }
+import ./times { hour }
 
 // Every machine starts with this in the file `log`.
 pub const log = """
@@ -42,3 +44,22 @@ pub fn list_of(lines: [u8], options: Str = "", roster: [u8]? = none) -> Text {
   expect read_file("w.svg") == run_command(arguments).stdout
   listing.stdout
 }
+
+// The list's line for someone who used to come daily.
+pub fn late(name: Str, days: Int) -> Text {
+  "{name} · quiet for {days} days, usually back within 24 hours\n"
+}
+
+// Stands for what the last run left.
+pub const earlier_list = """
+  old-1 · quiet for 9 days, usually back within 24 hours
+  old-2 · quiet for 4 days, expected every 24 hours\n
+  """
+
+// db-1 stops after four hourly beats.
+pub fn rack(api_beats: Int = 7) -> Text {
+  beats("2026-04-13", api_beats, hour, "api ok") + beats("2026-04-13", 4, hour, "db-1 ok")
+}
+
+// The list of `rack()`.
+pub const db_is_late = "db-1 · quiet for 3 hours, usually back within 60 minutes\n"

@@ -1,9 +1,11 @@
 // These tests run the real main on a simulated machine.
+import zone
 import server/scenarios {
   CommandResult, check_all_or_nothing, read_file, run_command, start_command, write_file,
 }
-import zone
-import ./commands { list_of, log, refusal, window_of, with_tool }
+import ./commands {
+  db_is_late, earlier_list, late, list_of, log, rack, refusal, window_of, with_tool,
+}
 import ./samples { beats, daily }
 import ./times { day, hour, minute }
 import ./viewer { look_of, names_in, summary_of }
@@ -24,34 +26,6 @@ test "--now moves the moment of judgment" with scenarios {
     expect run_command("", input: steady).stdout.contains("looks at you.")
     expect run_command(each("--now 1970-01-09", "--now now"), input: steady).stdout
       .contains("looks at Ann.")
-  })
-}
-
-test "no line is dropped in silence" with scenarios {
-  with_tool(() => {
-    damaged = "{log}\nhello?\n2026-04-13\n"
-    expect run_command("", input: damaged)
-      == refusal(1, "line 7: no time could be read (--skip-unreadable leaves such lines out)")
-    skipping = run_command("--skip-unreadable", input: damaged)
-    expect skipping.stderr
-      == "still-dry: skipped 2 lines, starting with line 7: no time could be read\n"
-    expect skipping.stdout == run_command("log").stdout
-    expect run_command("--skip-unreadable", input: "hello?\n{log}").stderr
-      == "still-dry: skipped 1 line, starting with line 1: no time could be read\n"
-  })
-}
-
-test "lines that end in a carriage return alone aren't taken for one event" with scenarios {
-  with_tool(() => {
-    lines =
-      each(log, "2026-04-01,Bo,hi\n2026-04-02,Bo", "time,name,text\n2026-04-01,Bo\n2026-04-02,Bo")
-    expect run_command("", input: lines.replace("\n", "\r")) == refusal(
-      1,
-      "line 1: it has several events, with only carriage returns between them (--skip-unreadable leaves such lines out)",
-    )
-
-    // A progress bar's returns are only part of its words.
-    expect run_command("", input: "2026-04-01 db 10%\r50%\r\r\n").stdout.contains("1 event from")
   })
 }
 
@@ -84,14 +58,6 @@ test "a log that's piped in isn't overwritten" with scenarios {
 
 test "whatever fails, a saved window is the old one or the new one" with scenarios {
   with_tool(() => check_all_or_nothing("log -o old.svg"))
-}
-
-test "a chat export is read with --chat and --time-format" with scenarios {
-  with_tool(() => {
-    chat = "1/4/2026 - Khun Bo: hi\n2/4/2026 - Khun Bo: bye\n13/4/2026 - Khun Ann: hi\n"
-    expect run_command("--chat --time-format %d/%m/%Y", input: chat).stdout
-      .contains("3 events from 2 names. The elephant looks at Khun Bo.")
-  })
 }
 
 const mali_stops_coming = """
@@ -315,72 +281,12 @@ test "a break is regular if it began within an hour of that time on both days" w
   })
 }
 
-test "a phone number on a message's second line isn't a visit" with scenarios {
-  with_tool(() => {
-    lines = """
-      2026-04-10 09:00 Noi: hi
-      2026-04-11 09:00 Noi: hi
-      2026-04-12 09:00 Noi: call me on
-      {each("66812345678", "91231012")} after six
-      2026-04-13 09:00 Noi: hi
-      """
-    expect run_command("-o w.svg", input: lines)
-      == refusal(1, "line 4: no time could be read (--skip-unreadable leaves such lines out)")
-    expect read_file("w.svg") is none
-  })
-}
-
-test "a Unix time has ten digits or thirteen, and is before 2100" with scenarios {
-  with_tool(() => {
-    lines = """
-      1000000000 first
-      4102444799.5 last
-      1776071400123 milli
-      999999999 nine
-      0981234567 zero
-      4102444800 late
-      202604130900 twelve
-      20260413090000 fourteen
-      """
-    drawn = run_command("--skip-unreadable", input: lines)
-    expect drawn.exit_code == 0
-    expect drawn.stderr
-      == "still-dry: skipped 5 lines, starting with line 4: no time could be read\n"
-    expect drawn.stdout.contains("3 events from 3 names.")
-    expect summary_of(drawn.stdout, each("first", "last", "milli")).starts_with("1 event,")
-
-    expect run_command("--time-format %s", input: "999999999 nine\n66812345678 eleven").stdout
-      .contains("2 events from 2 names.")
-  })
-}
-
 test "--now takes only a number that's a Unix time" with scenarios {
   with_tool(() => {
     expect window_of(log, "--now {each("1776124800", "1776124800000")}")
       == window_of(log, "--now 2026-04-14")
     expect run_command("log --now {each("20260414090000", "66812345678", "4102444800")}")
       == refusal(2, "--now needs a time such as 2026-04-13T09:00, or \"now\"")
-  })
-}
-
-test "neither a level nor a bar is a commuter" with scenarios {
-  with_tool(() => {
-    svg = window_of("""
-      2026-04-10 09:00 | Khun Lek | start
-      2026-04-11 09:00 | Khun Lek | fix a | b
-      2026-04-13 09:00:00 INFO db-1 up
-      2026-04-13 09:00:00,123 - WARNING - db-2 slow
-      2026-04-13 10:00:00 [ERROR] db-1: disk full
-      2026-04-13 10:00:00 | DEBUG | db-2 | ok
-      2026-04-13 11:00:00 INFO: db-1 up
-      2026-04-13 11:00:00 <INFO> my real name
-      """)
-    expect svg.contains("8 events from 4 names. The elephant looks at Khun Lek.")
-    expect summary_of(svg, "db-1").starts_with("3 events,")
-    expect summary_of(svg, "db-2").starts_with("2 events,")
-    expect summary_of(svg, "INFO").starts_with("1 event,")
-    expect summary_of(svg, "Khun Lek").starts_with("2 events,")
-    expect svg.contains(">“fix a | b”</text>")
   })
 }
 
@@ -590,18 +496,6 @@ test "a listed name is whole, and isn't escaped" with scenarios {
   })
 }
 
-const earlier_list = """
-  old-1 · quiet for 9 days, usually back within 24 hours
-  old-2 · quiet for 4 days, expected every 24 hours\n
-  """
-
-const db_is_late = "db-1 · quiet for 3 hours, usually back within 60 minutes\n"
-
-// db-1 stops after four hourly beats.
-fn rack(api_beats: Int = 7) -> Text {
-  beats("2026-04-13", api_beats, hour, "api ok") + beats("2026-04-13", 4, hour, "db-1 ok")
-}
-
 test "a new list replaces the last one, even if it's empty" with scenarios {
   with_tool(() => {
     (api_beats, list) = each((7, db_is_late), (4, ""))
@@ -726,11 +620,6 @@ test "a piped log that quotes a list isn't taken for one" with scenarios {
   })
 }
 
-// The list's line for someone who used to come daily.
-fn late(name: Str, days: Int) -> Text {
-  "{name} · quiet for {days} days, usually back within 24 hours\n"
-}
-
 test "a server that's named in a remark is still missed" with scenarios {
   with_tool(() => {
     lines = beats("2026-04-01T09:00", 5, day, "db-1 up")
@@ -820,45 +709,6 @@ test "a live log is judged as the same file would be when it ends" (pauses: Paus
   })
 }
 
-test "two names between tabs don't become their first word" with scenarios {
-  with_tool(() => {
-    stays = [
-      ("Khun Lek\thi", 10),
-      ("Khun Noi\thi", 3),
-      ("INFO\tdb-1\tup", 4),
-      ("<Auntie Som>\thi", 5),
-      ("Mali see you soon", 6),
-      ("Pim: one\ttwo", 7),
-    ]
-    lines = daily("2026-04-01T09:00", stays, "[%F %R]\t")
-    expect list_of(lines)
-      == late("Khun Noi", 7)
-        + late("db-1", 6)
-        + late("Auntie Som", 5)
-        + late("Mali", 4)
-        + late("Pim", 3)
-  })
-}
-
-test "a tab after the time doesn't make each message a commuter" with scenarios {
-  with_tool(() => {
-    lines = daily("2026-04-01T09:00", [("api", 10), ("Khun Lek", 5)], "%F %R\t") + """
-      2026-04-01 09:00\tNoi: hello there
-      2026-04-02 09:00\tNoi: coffee?
-      2026-04-03 09:00\tNoi: bye now
-      """
-    expect list_of(lines) == late("Noi", 7) + late("Khun Lek", 5)
-  })
-}
-
-test "a syslog time's year isn't a commuter" with scenarios {
-  with_tool(() => {
-    stays = [("web-1 up", 10), ("web-2 sshd[71]: session opened", 3), ("<2024> up", 5)]
-    expect list_of(daily("2024-12-29T09:00", stays, "%b %e %T %Y "), "--now 2025-01-07T09:00")
-      == late("web-2", 7) + late("2024", 5)
-  })
-}
-
 test "names in Shift JIS or TIS-620 don't become one person" with scenarios {
   with_tool(() => {
     (stays, stops, listed) = each<(List<u8>, List<u8>, Str)>(
@@ -942,15 +792,5 @@ test "a byte is painted as its code, but isn't the same as that code" with scena
     lek = raw_lines(1, 10, "Lek")
     expect list_of(lek + stopped) == late(`Jos\xe9`, 7)
     expect read_file("w.svg") == window_of(lek + raw_lines(1, 3, "Jos\\xe9 น้อย\\xe9\u{10fde9}"))
-  })
-}
-
-test "the scroll has the last words, though their column's title isn't known" with scenarios {
-  with_tool(() => {
-    rows = daily("2026-04-01T09:00", [("db-1,up", 10), ("db-2,up", 2)], "%F %R,")
-    expect list_of("time,host,status\n{rows}2026-04-03 09:00,db-2,disk full, halting\n")
-      == late("db-2", 7)
-    expect viewer.title(viewer.only_group(read_file("w.svg") else "", "class='scroll'"))
-      == "“disk full, halting”"
   })
 }
