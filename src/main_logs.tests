@@ -1,5 +1,5 @@
 // Runs the command on each form of log, and on lines that it can't read.
-import server/scenarios { read_file, run_command }
+import server/scenarios { CommandResult, read_file, run_command, write_file }
 import ./commands { late, list_of, log, refusal, window_of, with_tool }
 import ./samples { daily }
 import ./viewer { summary_of }
@@ -146,5 +146,56 @@ test "a chat export is read with --chat and --time-format" with scenarios {
     chat = "1/4/2026 - Khun Bo: hi\n2/4/2026 - Khun Bo: bye\n13/4/2026 - Khun Ann: hi\n"
     expect run_command("--chat --time-format %d/%m/%Y", input: chat).stdout
       .contains("3 events from 2 names. The elephant looks at Khun Bo.")
+  })
+}
+
+test "one name's events may come in seven forms" with scenarios {
+  with_tool(() => {
+    lines = """
+      2026-04-01 09:00 Émile: hi
+      [2026-04-02T16:00:00+07:00] <éMILE> hi
+      1775206800 émile hi
+      2026-04-04 09:00:00,000 - WARNING - ÉMILE slow
+      Émile,2026-04-05 09:00,hi
+      2026-04-06 09:00\tÉmile\thi
+      1775552400000 | Émi\u{200b}le | hi
+      {daily("2026-04-01T09:00", [("api up", 12)], "%F %R ")}
+      """
+    expect list_of(lines) == late("Émile", 5)
+  })
+}
+
+test "a heading's best title wins, wherever its column is" with scenarios {
+  with_tool(() => {
+    lines = "host,Message,User,Timestamp\n"
+      + daily("2026-04-01T09:00", [("", 10)], "db-1,ok,root,%F %R")
+      + daily("2026-04-01T09:00", [("", 3)], `db-1,"done, thanks","Lee, Ann",%F %R`)
+    expect list_of(lines) == late("Lee, Ann", 7)
+  })
+}
+
+test "a row whose cells have slipped stops the run" with scenarios {
+  with_tool(() => {
+    write_file("table", "time,text,name\n2026-04-01 09:00,hi,Noi\n2026-04-02 09:00,yes, soon,Noi\n")
+    expect run_command("table -o w.svg --overdue -") == refusal(
+      1,
+      "line 3: it has more cells than the heading, so its words may need quotes (--skip-unreadable leaves such lines out)",
+    )
+    expect read_file("w.svg") is none
+  })
+}
+
+test "a chat may have a 12-hour clock, and a message of two lines" with scenarios {
+  with_tool(() => {
+    pattern = "%d/%m/%Y, 9:00 pm - "
+    lines = daily("2026-04-01", [("Auntie Noi: note: coffee", 4)], pattern)
+      + "and bring a bucket\n"
+      + daily("2026-04-01", [("Khun Lek: hi", 10)], pattern)
+    write_file("chat", lines)
+    options = "--chat --time-format '%d/%m/%Y, %I:%M %p' --skip-unreadable"
+    expect run_command("chat {options} -o w.svg --overdue -") == CommandResult {
+      stdout: late("Auntie Noi", 6),
+      stderr: "still-dry: skipped 1 line, starting with line 5: no time could be read\n",
+    }
   })
 }
