@@ -1,9 +1,9 @@
 // Reads a roster's text.
-import ./events { cut_word, is_invisible, tidy }
 import ./leaves { Leave }
 import ./rhythm { Habit }
 import ./roster { Entry, Line, Mistake, Problem, Roster }
 import ./times { day, hour, minute }
+import ./words { cut_enclosed, cut_word, is_invisible, tidy }
 
 const longest_span = 3650 * day
 
@@ -40,7 +40,7 @@ fn without_remark(text: Str) -> Str {
   var rest = text
   while not rest.is_empty() {
     if is_enclosed(rest) {
-      (_, after) = events.cut_enclosed(rest) else break
+      (_, after) = cut_enclosed(rest) else break
       rest = cut_word(after).1
     } else {
       (word, after) = cut_word(rest)
@@ -109,7 +109,7 @@ fn left(text: Str) -> Entry {
 // open is refused, since each word after it would become a name.
 fn cut_name(text: Str) -> (Str, Str) {
   (name, rest) = if is_enclosed(text) {
-    (inside, after) = events.cut_enclosed(text) else fail Problem.bad_name
+    (inside, after) = cut_enclosed(text) else fail Problem.bad_name
     (stray, next) = cut_word(after)
     if not tidy(stray).is_empty() { fail Problem.bad_name }
     (inside, next)

@@ -1,6 +1,7 @@
 // Reads one line of a log as an event.
 import unicode
 import ./times { Time }
+import ./words { cut_enclosed, cut_word, is_invisible, is_padding, tidy }
 
 pub data Event { time: Time, name: Text, words: Text }
 
@@ -51,16 +52,6 @@ pub fn event(time: Time, name: Str, words: Str) -> Event {
   if is_invisible(name) { fail Problem.no_name }
   Event { time, name: tidy(name), words: if is_invisible(words) { "" } else { tidy(words) } }
 }
-
-pub fn is_invisible(text: Str) -> Bool {
-  text.chars.all(c => c.is_space() or c.is_unsafe_to_print() or unicode.is_default_ignorable(c))
-}
-
-// Chat exports put invisible direction marks around their fields, and where two logs were joined, a
-// line may begin with a byte-order mark.
-pub fn tidy(text: Str) -> Str { unicode.trim_where(text, c => is_padding(c)) }
-
-inline fn is_padding(c: Char) -> Bool { c.is_space() or c.is_unsafe_to_print() or c == '\u{feff}' }
 
 // Returns the time that starts the line, and what follows it.
 fn Style.leading_time(self, line: Str) -> (Time, Str)? {
@@ -120,12 +111,6 @@ fn iso_size(line: Str) -> Size {
 
 fn word_after(line: Str, at: Size) -> Str { line[at..].trim_prefix(" ").cut(' ').0 }
 
-// Returns the first word, and the text from the next one on.
-pub fn cut_word(text: Str) -> (Str, Str) {
-  (word, rest) = unicode.split_prefix_where(text, c => not c.is_space())
-  (word, tidy(rest))
-}
-
 fn is_level(word: Str) -> Bool {
   marked = word.trim_suffix(":")
   level = marked.strip_prefix("[")?.strip_suffix("]") else marked
@@ -161,13 +146,6 @@ fn cut_name(line: Str, text: Str, follows_bar: Bool) -> (Str, Str) {
   at_bar = if follows_bar { cut_at_bar(text) } else { none }
   (name, words) = at_bar else cut_between_tabs(line, text) else cut_word(text)
   (name.trim_suffix(":"), words)
-}
-
-// Returns what's in the angle brackets or quotes that start the text, and what follows them.
-pub fn cut_enclosed(text: Str) -> (Str, Str)? {
-  if text.starts_with("<") and text[1..].cut('>') is (name, some(after)) { return (name, after) }
-  if text.starts_with("\"") and text[1..].cut('"') is (name, some(after)) { return (name, after) }
-  none
 }
 
 // Returns what's on each side of the first lone bar. `text` is tidy.

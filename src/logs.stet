@@ -1,6 +1,7 @@
 // Reads a log a line at a time, whether it's plain text or a table with commas or tabs.
 import ./events { Event, Problem, Style }
 import ./times
+import ./words { tidy }
 
 type Separator = comma | tab
 
@@ -21,17 +22,17 @@ pub fn Reader.set_today(edit self, today: Moment) { @style.today = today }
 // Returns none for a blank line or a heading.
 pub fn Reader.read(edit self, line: Str) -> Event? {
   // No other line is passed over in silence, and a log that began plain has no headings.
-  claim if succeeds and result is none and not events.tidy(line).is_empty() {
+  claim if succeeds and result is none and not tidy(line).is_empty() {
     (old @columns is not none or not old @has_events)
       and (heading(:comma, line) is not none or heading(:tab, line) is not none)
   }
 
   // What's passed over is never several lines, so no row is lost along with a heading.
-  claim if succeeds and result is none { not events.tidy(line).has('\r') }
+  claim if succeeds and result is none { not tidy(line).has('\r') }
 
   claim if succeeds and result is not none { @has_events }
 
-  if events.tidy(line).is_empty() { return none }
+  if tidy(line).is_empty() { return none }
 
   // Otherwise a log whose lines end in CR alone would be one event, with the rest as its words.
   if line.has('\r') and line.split('\r').filter(part => @is_event(part)).size > 1 {
@@ -41,7 +42,7 @@ pub fn Reader.read(edit self, line: Str) -> Event? {
   // Only a single line with no time can be a heading, and a log that began plain stays plain.
   event = @event(line) catch problem {
     if @has_events and @columns is none { fail problem }
-    if problem is not :no_time or events.tidy(line).has('\r') { fail problem }
+    if problem is not :no_time or tidy(line).has('\r') { fail problem }
     if @has_number_for_time(line) { fail problem }
     @columns =
       Separator.all.filter_map(separator => heading(separator, line)).first() else fail problem
@@ -63,8 +64,8 @@ fn Reader.event(self, line: Str) -> Event {
 fn has_tab_for_space(style: Style, line: Str) -> Bool {
   (before, some(after)) = line.cut('\t') else return false
   not after.has('\t')
-    and events.starts_with_speaker(events.tidy(after))
-    and style.whole_time(events.tidy(before)) is not none
+    and events.starts_with_speaker(tidy(after))
+    and style.whole_time(tidy(before)) is not none
 }
 
 // Reads a line that's under no heading.
@@ -93,7 +94,7 @@ fn Reader.has_number_for_time(self, line: Str) -> Bool {
 
 // A year or a column's number may be a title.
 fn starts_with_long_number(cell: Str) -> Bool {
-  events.tidy(cell).trim_prefix("[").bytes.skip(0, digits) >= 7
+  tidy(cell).trim_prefix("[").bytes.skip(0, digits) >= 7
 }
 
 fn Separator.mark(self) -> u8 {
@@ -125,12 +126,12 @@ fn cut_quoted(text: Str) -> (Text, Str?)? {
   var end = try inside.find('"')
   while inside[end..].starts_with(`""`) { end += 2 + try inside[end + 2..].find('"') }
   (stray, after) = inside[end + 1..].cut(',')
-  if not events.tidy(stray).is_empty() { return none }
+  if not tidy(stray).is_empty() { return none }
   (inside[..end].replace(`""`, `"`), after)
 }
 
 fn heading(separator: Separator, line: Str) -> Columns? {
-  titles = separator.cells(line).map(cell => events.tidy(cell).lower_ascii())
+  titles = separator.cells(line).map(cell => tidy(cell).lower_ascii())
   Columns {
     separator,
     count: titles.size,
@@ -148,7 +149,7 @@ fn row(style: Style, columns: Columns, line: Str) -> Event? {
   words_at = columns.words else (max(columns.time, columns.name) + 1)
   ends_in_words = columns.words is none or words_at == columns.count - 1
   cells = columns.separator.cells(line, if ends_in_words { words_at } else { none })
-  time = try style.whole_time(events.tidy(try cells.get(columns.time)))
+  time = try style.whole_time(tidy(try cells.get(columns.time)))
 
   // An extra cell may be half of an earlier one. That's harmless if the time and the name come
   // first, and all the rest is words.
@@ -172,8 +173,8 @@ fn bare_row(style: Style, line: Str, time_at: Int) -> Event? {
     if not line.has(separator.mark()) { continue }
     cells = separator.cells(line, words_at: 2)
     if cells.size < 2 or (separator is :comma and splits_seconds(cells[0], cells[1])) { continue }
-    time = style.whole_time(events.tidy(cells[time_at])) else continue
-    name = events.tidy(cells[1 - time_at])
+    time = style.whole_time(tidy(cells[time_at])) else continue
+    name = tidy(cells[1 - time_at])
     if times.is_when(name) { continue }
     return events.event(time, name, cells.get(2) else "")
   }
