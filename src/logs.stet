@@ -1,6 +1,6 @@
 // Reads a log a line at a time, whether it's plain text or a table with commas or tabs.
 import ./events { Event, Problem, Style }
-import ./tables { Columns, Separator, bare_row, heading, row }
+import ./tables { Columns, Separator, bare_row, heading }
 import ./words { tidy }
 
 pub type Reader { style: Style, columns: Columns? = none, has_events: Bool = false }
@@ -45,7 +45,7 @@ pub fn Reader.read(edit self, line: Str) -> Event? {
 }
 
 fn Reader.event(self, line: Str) -> Event {
-  if @columns is some(columns) { return row(@style, columns, line) else fail Problem.no_time }
+  if @columns is some(columns) { return columns.row(@style, line) else fail Problem.no_time }
   if has_tab_for_space(@style, line) { return bare_event(@style, line.replace("\t", " ")) }
   bare_event(@style, line)
 }

@@ -5,8 +5,28 @@ import ./words { tidy }
 
 pub type Separator = comma | tab
 
-// What a table's heading says. With no title for words, they follow both the time and the name.
-pub data Columns { separator: Separator, count: Size, time: Size, name: Size, words: Size? }
+// Where a heading puts the words, and whether it has a title for them. Words that run on go to the
+// end of the line, since they may have separators of their own. A row with more cells than its
+// heading is refused where a stray separator may have pushed other cells out of their columns.
+table Layout     | words_run_on: Bool | refuses_extra_cells: Bool {
+  titled_last    | true               | false  // id,time,name,text
+  titled_earlier | false              | true   // time,text,name
+  untitled_third | true               | false  // time,host,status
+  untitled_later | true               | true   // id,time,host,status
+}
+
+// What a table's heading says.
+pub type Columns {
+  separator: Separator,
+  layout: Layout,
+  count: Size,
+  time: Size,
+  name: Size,
+  words: Size,
+}
+
+// `onward` is the line from this cell to its end, unless this is the last cell.
+data Cell { text: Text, onward: Str? }
 
 const time_headings: List<Text> = ["time", "timestamp", "datetime", "when", "ts", "date"]
 const name_headings: List<Text> = ["name", "who", "user", "author", "sender", "from", "host"]
@@ -16,11 +36,11 @@ const words_headings: List<Text> = ["words", "message", "msg", "text", "content"
 // read, even if its words look like titles.
 pub fn has_number_for_time(under: Columns?, line: Str) -> Bool {
   if under is some(columns) {
-    return starts_with_long_number(columns.separator.cells(line).get(columns.time) else "")
+    return starts_with_long_number(columns.separator.cells(line).get(columns.time)?.text else "")
   }
 
   Separator.all.any(separator => {
-    separator.cells(line).first_items(2).any(cell => starts_with_long_number(cell))
+    separator.cells(line).first_items(2).any(cell => starts_with_long_number(cell.text))
   })
 }
 
@@ -33,16 +53,22 @@ fn Separator.mark(self) -> u8 {
   if self is :tab { '\t' } else { ',' }
 }
 
-// The cell at `words_at` runs to the end of the line, since words may have separators of their own.
-// Each cell's quotes are judged by themselves, so a stray one can't spoil the rest of the row.
-fn Separator.cells(self, line: Str, words_at: Size? = none) -> List<Text> {
-  var cells = List<Text>(), rest = line.trim_prefix("\u{feff}")
+// Cuts a line into its cells, and stops after `most` of them. Each cell's quotes are judged by
+// themselves, so a stray one can't spoil the rest of the row.
+fn Separator.cells(self, line: Str, most: Size? = none) -> List<Cell> {
+  var cells = List<Cell>(), rest = line.trim_prefix("\u{feff}")
   loop {
-    (cell, after) = @cut(rest)
-    if cells.size == words_at and after is not none { return cells + [Text(rest)] }
-    cells.push(cell)
+    (text, after) = @cut(rest)
+    cells.push(Cell { text, onward: if after is none { none } else { rest } })
+    if cells.size == most { return cells }
     rest = after else return cells
   }
+}
+
+// The words that begin in the cell at `at`, if a row has one.
+fn words_from(cells: [Cell], at: Size, run_on: Bool) -> Str {
+  cell = cells.get(at) else return ""
+  if run_on and cell.onward is some(rest) { rest } else { cell.text }
 }
 
 // Returns the first cell, and what follows its separator.
@@ -63,52 +89,51 @@ fn cut_quoted(text: Str) -> (Text, Str?)? {
 }
 
 pub fn heading(separator: Separator, line: Str) -> Columns? {
-  titles = separator.cells(line).map(cell => tidy(cell).lower_ascii())
-  Columns {
-    separator,
-    count: titles.size,
-    time: try column(titles, time_headings),
-    name: try column(titles, name_headings),
-    words: column(titles, words_headings),
+  titles = separator.cells(line).map(cell => tidy(cell.text).lower_ascii())
+  (time, name) = (try column(titles, time_headings), try column(titles, name_headings))
+  titled = column(titles, words_headings)
+
+  // With no title, the words are whatever follows both the time and the name.
+  words = titled else (max(time, name) + 1)
+  layout: Layout = if titled is none {
+    if words == 2 { :untitled_third } else { :untitled_later }
+  } else {
+    if words == titles.size - 1 { :titled_last } else { :titled_earlier }
   }
+
+  Columns { separator, layout, count: titles.size, time, name, words }
 }
 
 fn column(titles: [Text], headings: [Text]) -> Size? {
   headings.filter_map(wanted => titles.find(wanted)).first()
 }
 
-pub fn row(style: Style, columns: Columns, line: Str) -> Event? {
-  words_at = columns.words else (max(columns.time, columns.name) + 1)
-  ends_in_words = columns.words is none or words_at == columns.count - 1
-  cells = columns.separator.cells(line, if ends_in_words { words_at } else { none })
-  time = try style.whole_time(tidy(try cells.get(columns.time)))
-
-  // An extra cell may be half of an earlier one. That's harmless if the time and the name come
-  // first, and all the rest is words.
-  may_have_slipped = if columns.words is none {
-    words_at > 2 and columns.is_overfull(columns.separator.cells(line))
-  } else {
-    columns.is_overfull(cells)
-  }
-
-  if may_have_slipped { fail Problem.extra_cells }
-  events.event(time, cells.get(columns.name) else "", cells.get(words_at) else "")
+// Reads a row under this heading. Returns none if it has no time in the time's column.
+pub fn Columns.row(self, style: Style, line: Str) -> Event? {
+  cells = @separator.cells(line, most: if @layout.refuses_extra_cells { none } else { @words + 1 })
+  time = try style.whole_time(tidy(try cells.get(@time)?.text))
+  if @layout.refuses_extra_cells and @is_overfull(cells) { fail Problem.extra_cells }
+  name = cells.get(@name)?.text else ""
+  events.event(time, name, words_from(cells, @words, @layout.words_run_on))
 }
 
-fn Columns.is_overfull(self, cells: [Text]) -> Bool {
-  cells[min(@count, cells.size)..].any(cell => not cell.is_blank())
+fn Columns.is_overfull(self, cells: [Cell]) -> Bool {
+  cells[min(@count, cells.size)..].any(cell => not cell.text.is_blank())
 }
 
 // Reads a row of a table that has no heading: a time and a name, in either order, and then words.
 pub fn bare_row(style: Style, line: Str, time_at: Int) -> Event? {
   for separator in [Separator.tab, Separator.comma] {
     if not line.has(separator.mark()) { continue }
-    cells = separator.cells(line, words_at: 2)
-    if cells.size < 2 or (separator is :comma and splits_seconds(cells[0], cells[1])) { continue }
-    time = style.whole_time(tidy(cells[time_at])) else continue
-    name = tidy(cells[1 - time_at])
+    cells = separator.cells(line, most: 3)
+    if cells.size < 2 or (separator is :comma and splits_seconds(cells[0].text, cells[1].text)) {
+      continue
+    }
+
+    time = style.whole_time(tidy(cells[time_at].text)) else continue
+    name = tidy(cells[1 - time_at].text)
     if times.is_when(name) { continue }
-    return events.event(time, name, cells.get(2) else "")
+    return events.event(time, name, words_from(cells, 2, run_on: true))
   }
 
   none
