@@ -1,5 +1,6 @@
 // Reads a log a line at a time, whether it's plain text or a table with commas or tabs.
 import ./events { Event, Problem, Style }
+import ./plain_lines
 import ./tables { Columns, Separator, bare_row, heading }
 import ./words { tidy }
 
@@ -55,15 +56,17 @@ fn Reader.event(self, line: Str) -> Event {
 fn has_tab_for_space(style: Style, line: Str) -> Bool {
   (before, some(after)) = line.cut('\t') else return false
   not after.has('\t')
-    and events.starts_with_speaker(tidy(after))
+    and plain_lines.starts_with_speaker(tidy(after))
     and style.whole_time(tidy(before)) is not none
 }
 
 // Reads a line that's under no heading.
 fn bare_event(style: Style, line: Str) -> Event {
-  if style.is_chat { return style.parse(line) }
+  if style.is_chat { return plain_lines.parse(style, line) }
   if bare_row(style, line, time_at: 0) is some(event) { return event }
-  style.parse(line) catch problem { bare_row(style, line, time_at: 1) else fail problem }
+  plain_lines.parse(style, line) catch problem {
+    bare_row(style, line, time_at: 1) else fail problem
+  }
 }
 
 pub fn Reader.is_event(self, line: Str) -> Bool {
