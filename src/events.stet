@@ -1,7 +1,6 @@
 // Says what an event is, and finds its time in a log's text.
-import unicode
 import ./times { Time }
-import ./words { cut_word, is_invisible, tidy }
+import ./words { cut_before_gap, cut_margin, is_invisible, tidy }
 
 pub data Event { time: Time, name: Text, words: Text }
 
@@ -25,7 +24,8 @@ pub data Style {
   is_chat: Bool = false,       // a name runs to a colon, and may have spaces
 }
 
-// Returns the time that starts the line, and what follows it.
+// Returns the time that starts the line, and what follows it. That includes the whole gap after the
+// time, since a tab there has a meaning.
 pub fn Style.leading_time(self, line: Str) -> (Time, Str)? {
   if line.strip_prefix("[")?.cut(']') is some((inside, some(rest))) {
     if @whole_time(inside) is some(time) { return (time, rest) }
@@ -41,7 +41,7 @@ pub fn Style.leading_time(self, line: Str) -> (Time, Str)? {
 // The same, for a syslog time and any year that follows it.
 fn Style.leading_syslog(self, line: Str) -> (Time, Str)? {
   end = syslog_size(line)
-  (word, rest) = cut_word(tidy(line[end..]))
+  (word, rest) = cut_before_gap(tidy(line[end..]))
   if not @is_chat and times.is_year(word) {
     return (try times.parse_syslog_with_year("{line[..end]} {word}"), rest)
   }
@@ -52,7 +52,7 @@ fn Style.leading_syslog(self, line: Str) -> (Time, Str)? {
 // The clock is the word that follows a date such as "Apr 13 ".
 fn syslog_size(line: Str) -> Size {
   date = line.first_bytes(7)
-  date.size + unicode.split_prefix_where(line[date.size..], c => not c.is_space()).0.size
+  date.size + cut_before_gap(line[date.size..]).0.size
 }
 
 pub fn Style.whole_time(self, text: Str) -> Time? {
@@ -65,7 +65,10 @@ pub fn Style.whole_time(self, text: Str) -> Time? {
 fn Style.leading_match(self, pattern: Str, line: Str) -> (Time, Str)? {
   for end in reverse 1..=min(line.size, 16 * pattern.size) {
     if end < line.size and not line[end].is_space() { continue }
-    if times.parse_as(pattern, line[..end], @today) is some(time) { return (time, line[end..]) }
+    time = times.parse_as(pattern, line[..end], @today) else continue
+
+    // The match may have taken in part of the gap.
+    return (time, line[cut_margin(line[..end]).0.size..])
   }
 
   none

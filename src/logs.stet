@@ -1,7 +1,8 @@
 // Reads a log a line at a time, whether it's plain text or a table with commas or tabs.
 import ./events { Event, Problem, Style }
 import ./plain_lines
-import ./tables { Columns, Separator, bare_row, heading }
+import ./tables { Columns, Order, Separator, heading }
+import ./tabs
 import ./words { tidy }
 
 pub type Reader { style: Style, columns: Columns? = none, has_events: Bool = false }
@@ -47,26 +48,21 @@ pub fn Reader.read(edit self, line: Str) -> Event? {
 
 fn Reader.event(self, line: Str) -> Event {
   if @columns is some(columns) { return columns.row(@style, line) else fail Problem.no_time }
-  if has_tab_for_space(@style, line) { return bare_event(@style, line.replace("\t", " ")) }
+  if tabs.stands_for_space(@style, line) { return bare_event(@style, line.replace("\t", " ")) }
   bare_event(@style, line)
-}
-
-// Whether the line's only tab is between its time and a word that ends in a colon. As a table's
-// row, its whole message would be the name.
-fn has_tab_for_space(style: Style, line: Str) -> Bool {
-  (before, some(after)) = line.cut('\t') else return false
-  not after.has('\t')
-    and plain_lines.starts_with_speaker(tidy(after))
-    and style.whole_time(tidy(before)) is not none
 }
 
 // Reads a line that's under no heading.
 fn bare_event(style: Style, line: Str) -> Event {
   if style.is_chat { return plain_lines.parse(style, line) }
-  if bare_row(style, line, time_at: 0) is some(event) { return event }
+  if bare_row(style, line, :time_then_name) is some(event) { return event }
   plain_lines.parse(style, line) catch problem {
-    bare_row(style, line, time_at: 1) else fail problem
+    bare_row(style, line, :name_then_time) else fail problem
   }
+}
+
+fn bare_row(style: Style, line: Str, order: Order) -> Event? {
+  tabs.row(style, line, order) else tables.bare_row(style, line, :comma, order)
 }
 
 pub fn Reader.is_event(self, line: Str) -> Bool {

@@ -121,22 +121,20 @@ fn Columns.is_overfull(self, cells: [Cell]) -> Bool {
   cells[min(@count, cells.size)..].any(cell => not cell.text.is_blank())
 }
 
-// Reads a row of a table that has no heading: a time and a name, in either order, and then words.
-pub fn bare_row(style: Style, line: Str, time_at: Int) -> Event? {
-  for separator in [Separator.tab, Separator.comma] {
-    if not line.has(separator.mark()) { continue }
-    cells = separator.cells(line, most: 3)
-    if cells.size < 2 or (separator is :comma and splits_seconds(cells[0].text, cells[1].text)) {
-      continue
-    }
+// The first two cells of a row that's under no heading. Any words follow them.
+pub type Order = time_then_name | name_then_time
 
-    time = style.whole_time(tidy(cells[time_at].text)) else continue
-    name = tidy(cells[1 - time_at].text)
-    if times.is_when(name) { continue }
-    return events.event(time, name, words_from(cells, 2, run_on: true))
-  }
-
-  none
+// Returns none unless the line is such a row.
+pub fn bare_row(style: Style, line: Str, separator: Separator, order: Order) -> Event? {
+  if not line.has(separator.mark()) { return none }
+  cells = separator.cells(line, most: 3)
+  [first, second, ..] = cells else return none
+  if separator is :comma and splits_seconds(first.text, second.text) { return none }
+  (time_at, name_at) = if order is :time_then_name { (0, 1) } else { (1, 0) }
+  time = try style.whole_time(tidy(cells[time_at].text))
+  name = tidy(cells[name_at].text)
+  if times.is_when(name) { return none }
+  events.event(time, name, words_from(cells, 2, run_on: true))
 }
 
 const digits = ascii_set("0123456789")
