@@ -24,8 +24,19 @@ pub data Style {
   is_chat: Bool = false,       // a name runs to a colon, and may have spaces
 }
 
+// A syslog time begins with its month, such as Apr, and an ISO or a Unix time never begins with a
+// letter. So the first byte says which to try, and other logs are spared the slow search for a
+// year.
+fn looks_like_syslog(text: Str) -> Bool { text.bytes is ['A'..='Z', ..] }
+
+// Reads text that's a time and nothing more, such as a table's cell.
+pub fn Style.whole_time(self, text: Str) -> Time? {
+  if @time_pattern is some(pattern) { return times.parse_as(pattern, text, @today) }
+  if looks_like_syslog(text) { times.parse_syslog(text, @today) } else { times.parse(text) }
+}
+
 // Returns the time that starts the line, and what follows it. That includes the whole gap after the
-// time, since a tab there has a meaning.
+// time, since a tab there has a meaning. A time in square brackets is tried first.
 pub fn Style.leading_time(self, line: Str) -> (Time, Str)? {
   if line.strip_prefix("[")?.cut(']') is some((inside, some(rest))) {
     if @whole_time(inside) is some(time) { return (time, rest) }
@@ -33,7 +44,7 @@ pub fn Style.leading_time(self, line: Str) -> (Time, Str)? {
   }
 
   if @time_pattern is some(pattern) { return @leading_match(pattern, line) }
-  if line.bytes is ['A'..='Z', ..] { return @leading_syslog(line) }
+  if looks_like_syslog(line) { return @leading_syslog(line) }
   end = iso_size(line)
   (try times.parse(line[..end]), line[end..])
 }
@@ -53,11 +64,6 @@ fn Style.leading_syslog(self, line: Str) -> (Time, Str)? {
 fn syslog_size(line: Str) -> Size {
   date = line.first_bytes(7)
   date.size + cut_before_gap(line[date.size..]).0.size
-}
-
-pub fn Style.whole_time(self, text: Str) -> Time? {
-  if @time_pattern is some(pattern) { return times.parse_as(pattern, text, @today) }
-  if text.bytes is ['A'..='Z', ..] { times.parse_syslog(text, @today) } else { times.parse(text) }
 }
 
 // Finds the longest run of words that matches. No directive stands for more than 16 bytes for each

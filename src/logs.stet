@@ -1,4 +1,11 @@
-// Reads a log a line at a time, whether it's plain text or a table with commas or tabs.
+// Reads a log a line at a time, and chooses each line's form. A blank line is passed over, and one
+// with several events is refused. Any other takes the first of these forms that it fits:
+//
+// 1. Once there's been a heading, a row under it. Forms 2 to 4 are then never tried.
+// 2. A row that starts with its time, with tabs or else with commas.
+// 3. A plain line. With --chat, neither form 2 nor form 4 is tried.
+// 4. A row that starts with its name, with tabs or else with commas.
+// 5. A heading, with commas or else with tabs, unless the log began with an event.
 import ./events { Event, Problem, Style }
 import ./plain_lines
 import ./tables { Columns, Order, Separator, heading }
@@ -32,11 +39,8 @@ pub fn Reader.read(edit self, line: Str) -> Event? {
     fail Problem.run_together
   }
 
-  // Only a single line with no time can be a heading, and a log that began plain stays plain.
   event = @event(line) catch problem {
-    if @has_events and @columns is none { fail problem }
-    if problem is not :no_time or tidy(line).has('\r') { fail problem }
-    if tables.has_number_for_time(@columns, line) { fail problem }
+    if problem is not :no_time or not @may_be_heading(line) { fail problem }
     @columns =
       Separator.all.filter_map(separator => heading(separator, line)).first() else fail problem
     return none
@@ -46,13 +50,23 @@ pub fn Reader.read(edit self, line: Str) -> Event? {
   event
 }
 
+// Whether a line that has no time may be a heading. A log that began plain stays plain.
+fn Reader.may_be_heading(self, line: Str) -> Bool {
+  (@columns is not none or not @has_events)
+    and not tidy(line).has('\r')
+    and not tables.has_number_for_time(@columns, line)
+}
+
+// Tries forms 1 to 4.
 fn Reader.event(self, line: Str) -> Event {
   if @columns is some(columns) { return columns.row(@style, line) else fail Problem.no_time }
   if tabs.stands_for_space(@style, line) { return bare_event(@style, line.replace("\t", " ")) }
   bare_event(@style, line)
 }
 
-// Reads a line that's under no heading.
+// Tries forms 2 to 4. A row that starts with its time goes first, since a plain line would take
+// its tab for a gap. One that starts with its name goes last, since a plain line's words may have
+// a comma and then a date.
 fn bare_event(style: Style, line: Str) -> Event {
   if style.is_chat { return plain_lines.parse(style, line) }
   if bare_row(style, line, :time_then_name) is some(event) { return event }
