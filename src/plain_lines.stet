@@ -11,7 +11,7 @@ data Tail { follows_bar: Bool, gap: Str, text: Str }
 pub fn parse(style: Style, line: Str) -> Event {
   (body, margin) = cut_margin(line)
   (time, after_time) = style.leading_time(cut_gap(body).1) else fail Problem.no_time
-  rest = tidy(tidy(after_time).trim_prefix("- "))
+  rest = cut_gap(cut_gap(after_time).1.trim_prefix("- ")).1
 
   // A time that's only partly read would be wrong, and the rest of it would become a commuter.
   if style.time_pattern is none and continues_time(rest) { fail Problem.no_time }

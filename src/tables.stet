@@ -26,7 +26,17 @@ pub type Columns {
 }
 
 // `onward` is the line from this cell to its end, unless this is the last cell.
-data Cell { text: Text, onward: Str? }
+data Cell { contents: Contents, onward: Str? }
+
+// Only a cell that was in quotes needs a copy of its text.
+type Contents = bare(Str) | unquoted(Text)
+
+fn Cell.text(self) -> Str {
+  match @contents {
+    :bare(text) => text
+    :unquoted(text) => text
+  }
+}
 
 const time_headings: List<Text> = ["time", "timestamp", "datetime", "when", "ts", "date"]
 const name_headings: List<Text> = ["name", "who", "user", "author", "sender", "from", "host"]
@@ -36,11 +46,11 @@ const words_headings: List<Text> = ["words", "message", "msg", "text", "content"
 // read, even if its words look like titles.
 pub fn has_number_for_time(under: Columns?, line: Str) -> Bool {
   if under is some(columns) {
-    return starts_with_long_number(columns.separator.cells(line).get(columns.time)?.text else "")
+    return starts_with_long_number(columns.separator.cells(line).get(columns.time)?.text() else "")
   }
 
   Separator.all.any(separator => {
-    separator.cells(line).first_items(2).any(cell => starts_with_long_number(cell.text))
+    separator.cells(line).first_items(2).any(cell => starts_with_long_number(cell.text()))
   })
 }
 
@@ -57,9 +67,10 @@ fn Separator.mark(self) -> u8 {
 // themselves, so a stray one can't spoil the rest of the row.
 fn Separator.cells(self, line: Str, most: Size? = none) -> List<Cell> {
   var cells = List<Cell>(), rest = line.trim_prefix("\u{feff}")
+  cells.reserve(4)  // Few rows need more.
   loop {
-    (text, after) = @cut(rest)
-    cells.push(Cell { text, onward: if after is none { none } else { rest } })
+    (contents, after) = @cut(rest)
+    cells.push(Cell { contents, onward: if after is none { none } else { rest } })
     if cells.size == most { return cells }
     rest = after else return cells
   }
@@ -68,28 +79,28 @@ fn Separator.cells(self, line: Str, most: Size? = none) -> List<Cell> {
 // The words that begin in the cell at `at`, if a row has one.
 fn words_from(cells: [Cell], at: Size, run_on: Bool) -> Str {
   cell = cells.get(at) else return ""
-  if run_on and cell.onward is some(rest) { rest } else { cell.text }
+  if run_on and cell.onward is some(rest) { rest } else { cell.text() }
 }
 
 // Returns the first cell, and what follows its separator.
-fn Separator.cut(self, text: Str) -> (Text, Str?) {
+fn Separator.cut(self, text: Str) -> (Contents, Str?) {
   if self is :comma and cut_quoted(text) is some(found) { return found }
   (cell, after) = text.cut(@mark())
-  (cell, after)
+  (:bare(cell), after)
 }
 
 // Returns none unless the first cell is wholly in quotes, inside which "" is a quote.
-fn cut_quoted(text: Str) -> (Text, Str?)? {
+fn cut_quoted(text: Str) -> (Contents, Str?)? {
   inside = try text.trim_start().strip_prefix("\"")
   var end = try inside.find('"')
   while inside[end..].starts_with(`""`) { end += 2 + try inside[end + 2..].find('"') }
   (stray, after) = inside[end + 1..].cut(',')
   if not tidy(stray).is_empty() { return none }
-  (inside[..end].replace(`""`, `"`), after)
+  (:unquoted(inside[..end].replace(`""`, `"`)), after)
 }
 
 pub fn heading(separator: Separator, line: Str) -> Columns? {
-  titles = separator.cells(line).map(cell => tidy(cell.text).lower_ascii())
+  titles = separator.cells(line).map(cell => tidy(cell.text()).lower_ascii())
   (time, name) = (try column(titles, time_headings), try column(titles, name_headings))
   titled = column(titles, words_headings)
 
@@ -111,14 +122,14 @@ fn column(titles: [Text], headings: [Text]) -> Size? {
 // Reads a row under this heading. Returns none if it has no time in the time's column.
 pub fn Columns.row(self, style: Style, line: Str) -> Event? {
   cells = @separator.cells(line, most: if @layout.refuses_extra_cells { none } else { @words + 1 })
-  time = try style.whole_time(tidy(try cells.get(@time)?.text))
+  time = try style.whole_time(tidy(try cells.get(@time)?.text()))
   if @layout.refuses_extra_cells and @is_overfull(cells) { fail Problem.extra_cells }
-  name = cells.get(@name)?.text else ""
+  name = cells.get(@name)?.text() else ""
   events.event(time, name, words_from(cells, @words, @layout.words_run_on))
 }
 
 fn Columns.is_overfull(self, cells: [Cell]) -> Bool {
-  cells[min(@count, cells.size)..].any(cell => not cell.text.is_blank())
+  cells[min(@count, cells.size)..].any(cell => not cell.text().is_blank())
 }
 
 // The first two cells of a row that's under no heading. Any words follow them.
@@ -129,10 +140,10 @@ pub fn bare_row(style: Style, line: Str, separator: Separator, order: Order) -> 
   if not line.has(separator.mark()) { return none }
   cells = separator.cells(line, most: 3)
   [first, second, ..] = cells else return none
-  if separator is :comma and splits_seconds(first.text, second.text) { return none }
+  if separator is :comma and splits_seconds(first.text(), second.text()) { return none }
   (time_at, name_at) = if order is :time_then_name { (0, 1) } else { (1, 0) }
-  time = try style.whole_time(tidy(cells[time_at].text))
-  name = tidy(cells[name_at].text)
+  time = try style.whole_time(tidy(cells[time_at].text()))
+  name = tidy(cells[name_at].text())
   if times.is_when(name) { return none }
   events.event(time, name, words_from(cells, 2, run_on: true))
 }

@@ -8,17 +8,21 @@ pub fn tidy(text: Str) -> Str { unicode.trim_where(text, c => is_padding(c)) }
 inline fn is_padding(c: Char) -> Bool { c.is_space() or c.is_unsafe_to_print() or c == '\u{feff}' }
 
 // Returns the padding that starts the text, and the rest.
-pub fn cut_gap(text: Str) -> (Str, Str) { unicode.split_prefix_where(text, c => is_padding(c)) }
+pub inline fn cut_gap(text: Str) -> (Str, Str) {
+  unicode.split_prefix_where(text, c => is_padding(c))
+}
 
 // Returns the text up to the padding that ends it, and that padding.
-pub fn cut_margin(text: Str) -> (Str, Str) { unicode.split_suffix_where(text, c => is_padding(c)) }
+pub inline fn cut_margin(text: Str) -> (Str, Str) {
+  unicode.split_suffix_where(text, c => is_padding(c))
+}
 
 pub fn is_invisible(text: Str) -> Bool {
   text.chars.all(c => c.is_space() or c.is_unsafe_to_print() or unicode.is_default_ignorable(c))
 }
 
 // Returns the first word, and all that follows it.
-pub fn cut_before_gap(text: Str) -> (Str, Str) {
+pub inline fn cut_before_gap(text: Str) -> (Str, Str) {
   unicode.split_prefix_where(text, c => not c.is_space())
 }
 
