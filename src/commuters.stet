@@ -3,6 +3,7 @@ import markup
 import ./crowd { Crowd, Person, Standing }
 import ./glass { Tint, chip, leaded, piece, tint }
 import ./lettering
+import ./overdue
 import ./places { Places }
 import ./rhythm { Dryness }
 import ./shapes { point }
@@ -24,8 +25,7 @@ pub fn draw(everyone: Crowd, layout: Places) -> Html {
 
 // What a viewer shows when the pointer rests on a figure.
 fn summary(person: Person) -> Text {
-  habit = if person.rhythm.habit is some(wait) { person.terms.describe(wait) } else { "one visit" }
-
+  habit = overdue.describe_habit(person) else "one visit"
   last_seen = if person.seen.last() is some(time) {
     "last seen {times.describe(time)} UTC"
   } else {

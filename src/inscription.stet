@@ -6,6 +6,7 @@ import ./encodings
 import ./frame { left, middle, right }
 import ./glass { leaded, piece }
 import ./lettering
+import ./overdue
 import ./places { Places }
 import ./shapes { box, point }
 import ./times
@@ -22,17 +23,6 @@ const smallest_size: F64 = 17
 
 data Scroll { words: Text, footnote: Text }
 
-// The scroll's last line, for someone who's overdue.
-pub fn footnote_for(person: Person) -> Text {
-  habit = person.rhythm.habit else panic("whoever is overdue has a habit")
-  var quiet = times.describe_span(person.rhythm.silence)
-  if person.rhythm.excused > 0 {
-    quiet.add(" ({times.describe_span(person.rhythm.excused)} excused)")
-  }
-
-  "{person.shown_name()} · quiet for {quiet}, {person.terms.describe(habit)}"
-}
-
 fn scroll_for(person: Person) -> Scroll {
   Scroll {
     words: if person.seen.is_empty() {
@@ -42,7 +32,7 @@ fn scroll_for(person: Person) -> Scroll {
     } else {
       "“{encodings.spell(person.last_words)}”"
     },
-    footnote: footnote_for(person),
+    footnote: overdue.line_for(person),
   }
 }
 

@@ -53,6 +53,7 @@ test "any line of a list is known for one, whatever its name" (text: Text, habit
     == ["Zed", lettering.plain(name)]
 }
 
+// If the line is reworded, keep these rows, since earlier lists have such lines.
 test name_on {
   ""                                => none
   "2026-04-13 Ann hello"            => none

@@ -82,9 +82,3 @@ pub proof fn old_excuses_hide_nobody(
 
   adds_up(terms.leaves, seen.last() else start, back, now)
 }
-
-// The words for the wait that someone is allowed.
-pub fn Terms.describe(self, wait: Habit) -> Text {
-  lead = if @expected is none { "usually back within" } else { "expected every" }
-  "{lead} {times.describe_span(wait)}"
-}

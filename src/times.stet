@@ -142,7 +142,8 @@ const units: List<(Int, Text)> = [
   (1000, "second"),
 ]
 
-// Rounds to the largest unit that fits twice, so that 36 hours isn't called two days.
+// Rounds to the largest unit that fits twice, so that 36 hours isn't called two days. It's always
+// two words, which `overdue.name_on` relies on to know last night's list.
 pub fn describe_span(span: Span) -> Text {
   for (size, unit) in units {
     if span >= 2 * size { return "{((span + size / 2) / size).with_commas()} {unit}s" }
