@@ -4,12 +4,13 @@ part sparing
 import cli
 import io
 import system
-import ./crowd { Roll }
+import ./crowd
 import ./encodings
 import ./entries
 import ./events
 import ./logs
 import ./overdue
+import ./roll { Roll }
 import ./roster { Roster }
 import ./times { Time }
 import ./window
@@ -121,11 +122,11 @@ fn run(options: Options) {
   claim before io.save_or_print(_, _) { read_roster returned _ }
 
   // Or if the log has no events, or has one after now.
-  claim before io.save_or_print(_, _) { crowd.Roll.judge returned _ }
+  claim before io.save_or_print(_, _) { crowd.judge returned _ }
   claim never uses files except [files.read, io.save_or_print]
 
   // With --now now, silences are judged at a moment when the whole log had been read.
-  claim before crowd.Roll.judge(_, now) {
+  claim before crowd.judge(_, now) {
     options.now != "now" or after read_log returned _ {
       any Clock.now returned moment { now is some(time) and time == moment.ms() }
     }
@@ -136,7 +137,7 @@ fn run(options: Options) {
   // A bad --now is refused at once, but "now" is only known when a live log has ended.
   _ = chosen_now(options)
   roll = read_log(options, read_roster(options))
-  everyone = roll.judge(chosen_now(options)) catch crowd.Refusal(refusal) {
+  everyone = crowd.judge(roll, chosen_now(options)) catch crowd.Refusal(refusal) {
     fail match refusal {
       :no_events => Failure.bad_log("the log has no events")
       :event_after_now(last) =>

@@ -1,10 +1,11 @@
 // Small logs for the tests of several modules.
 import markup
 import zone
-import ./crowd { Crowd, Roll }
+import ./crowd { Crowd }
 import ./entries
 import ./events { Event }
 import ./places { Places }
+import ./roll { Roll }
 import ./times { Time, day }
 
 pub const songkran = 1_776_070_800_000  // 13 April 2026, 09:00 UTC
@@ -31,7 +32,7 @@ pub fn on_days(name: Str, days: [Int]) -> List<Event> {
 pub fn crowd_of(log: [Event], now: Time? = none, roster: [Text] = []) -> Crowd {
   var roll = Roll.new(entries.read(roster))
   for event in log { roll.add(event) }
-  roll.judge(now)
+  crowd.judge(roll, now)
 }
 
 // The layer of a log's window that `draw` makes.
