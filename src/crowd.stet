@@ -31,7 +31,7 @@ pub type Crowd {
   claim every person in @people {
     every time in person.seen { @start <= time <= @now }
   }
-  claim every person in @people { person.rhythm.silence == absence(person, @start, @now) }
+  claim every person in @people { person.rhythm.silence == silence_of(person, @start, @now) }
   claim every person in @people {
     person.rhythm.excused == time_away(person.terms.leaves, person.seen.last() else @start, @now)
   }
@@ -50,14 +50,14 @@ pub type Crowd {
   // Unless they're expected, nobody dries before they've been away for as long as they always are.
   claim every person in @people {
     if rhythm.waits_between(person.seen)
-        .all(wait => wait == 0 or absence(person, @start, @now) <= wait) {
+        .all(wait => wait == 0 or silence_of(person, @start, @now) <= wait) {
       person.terms.expected is not none or person.rhythm.dryness() is none
     }
   }
 
   // Nor during a break that they took at this time on the last two days, or weeks.
   claim every person in @people {
-    if rhythm.is_usually_away(person.seen, absence(person, @start, @now)) {
+    if rhythm.is_usually_away(person.seen, silence_of(person, @start, @now)) {
       person.terms.expected is not none or person.rhythm.dryness() is none
     }
   }
@@ -92,7 +92,7 @@ pub type Crowd {
   claim every person in @people { (person.rhythm.habit is none) == is_guest(person, @people) }
   claim if @watched is some(at) { at < @people.size and not is_guest(@people[at], @people) }
 
-spec fn absence(person: Person, start: Int, now: Int) -> Int {
+spec fn silence_of(person: Person, start: Int, now: Int) -> Int {
   now - (person.seen.last() else start)
 }
 
@@ -207,7 +207,7 @@ pub fn judge(gathered: Roll, chosen_now: Time?) -> Crowd {
   })
 
   prove every at, one in everyone { people[at].seen == one.seen }
-  prove every one in people { one.rhythm.silence == absence(one, start, now) }
+  prove every one in people { one.rhythm.silence == silence_of(one, start, now) }
   prove every one in everyone {
     are_last_words(
       one.last_spoke?.words else "",
@@ -253,7 +253,7 @@ pub fn Crowd.standing(self, person: Person) -> Standing {
   }
 
   if person.rhythm.dryness() is some(dryness) { return :drying(dryness) }
-  if person.seen.is_empty() or person.rhythm.is_late() { return :pale }
+  if person.seen.is_empty() or person.rhythm.is_quiet_too_long() { return :pale }
   came_lately = 10 * person.rhythm.silence <= @now - @start
   if person.rhythm.habit is none and not came_lately { :pale } else { :drenched }
 }

@@ -14,58 +14,58 @@ pub data Rhythm { habit: Habit?, silence: Span, excused: Span = 0, has_left: Boo
 // The part of the silence that counts toward drying.
 pub fn Rhythm.unexcused(self) -> Span { @silence - @excused }
 
-spec fn time_in_gaps_over(gaps: [Int], wait: Int) -> Int {
-  gaps.sum(gap => if gap > wait { gap } else { 0 })
+spec fn time_in_waits_over(waits: [Int], length: Int) -> Int {
+  waits.sum(wait => if wait > length { wait } else { 0 })
 }
 
 // Returns the shortest wait that accounts for four fifths of the time spent between events.
 //
-// The gaps are weighed by their length and not by their number. Otherwise a weekly visitor who
+// The waits are weighed by their length and not by their number. Otherwise a weekly visitor who
 // chatters for an hour would have a habit of seconds, and an office worker would dry every weekend.
-pub fn usual_wait(gaps: [Span]) -> Span {
-  claim result == 0 or gaps.has(result)
-  claim 5 * time_in_gaps_over(gaps, result) <= gaps.sum()
-  claim result == 0 or 5 * time_in_gaps_over(gaps, result - 1) > gaps.sum()
+pub fn usual_wait(waits: [Span]) -> Span {
+  claim result == 0 or waits.has(result)
+  claim 5 * time_in_waits_over(waits, result) <= waits.sum()
+  claim result == 0 or 5 * time_in_waits_over(waits, result - 1) > waits.sum()
 
-  rising = gaps.sorted()
+  rising = waits.sorted()
   total = rising.sum()
   var covered = 0
-  for at, gap in rising {
+  for at, wait in rising {
     invariant covered == rising[..at].sum() and (at == 0 or 5 * covered < 4 * total)
 
-    covered += gap
+    covered += wait
     if 5 * covered >= 4 * total {
       proof splits_at(rising, at)
-      proof permutation_sum(gaps, rising, other => if other > gap { other } else { 0 })
-      proof permutation_sum(gaps, rising, other => if other > gap - 1 { other } else { 0 })
-      return gap
+      proof permutation_sum(waits, rising, other => if other > wait { other } else { 0 })
+      proof permutation_sum(waits, rising, other => if other > wait - 1 { other } else { 0 })
+      return wait
     }
   }
 
   0
 }
 
-// In a sorted list, the longer gaps come after `at`, and the shorter ones before it.
+// In a sorted list, the longer waits come after `at`, and the shorter ones before it.
 proof fn splits_at(rising: [Span], at: Int) {
   require 0 <= at < rising.size, rising.is_sorted()
-  claim time_in_gaps_over(rising, rising[at]) <= rising.sum() - rising[..at + 1].sum()
-  claim time_in_gaps_over(rising, rising[at] - 1) >= rising.sum() - rising[..at].sum()
+  claim time_in_waits_over(rising, rising[at]) <= rising.sum() - rising[..at + 1].sum()
+  claim time_in_waits_over(rising, rising[at] - 1) >= rising.sum() - rising[..at].sum()
 
   prove rising == rising[..at + 1] + rising[at + 1..]
-  prove time_in_gaps_over(rising[at + 1..], rising[at]) <= rising[at + 1..].sum()
-  prove time_in_gaps_over(rising[..at], rising[at] - 1) >= 0
+  prove time_in_waits_over(rising[at + 1..], rising[at]) <= rising[at + 1..].sum()
+  prove time_in_waits_over(rising[..at], rising[at] - 1) >= 0
 }
 
-// Whether the gap at `at` is over five times each of the others, and no longer than all of them.
-spec fn is_outage(gaps: [Int], at: Int) -> Bool {
-  0 <= at < gaps.size
-    and gaps[at] <= gaps.without(at).sum()
-    and every other in 0..gaps.size { other == at or gaps[at] > 5 * gaps[other] }
+// Whether the wait at `at` is over five times each of the others, and no longer than all of them.
+spec fn is_outage(waits: [Int], at: Int) -> Bool {
+  0 <= at < waits.size
+    and waits[at] <= waits.without(at).sum()
+    and every other in 0..waits.size { other == at or waits[at] > 5 * waits[other] }
 }
 
-// Whether `wait` is the shortest that accounts for four fifths of the time in `gaps`.
-spec fn is_usual(wait: Int, gaps: [Int]) -> Bool {
-  5 * time_in_gaps_over(gaps, wait) <= gaps.sum() < 5 * time_in_gaps_over(gaps, wait - 1)
+// Whether `wait` is the shortest that accounts for four fifths of the time in `waits`.
+spec fn is_usual(wait: Int, waits: [Int]) -> Bool {
+  5 * time_in_waits_over(waits, wait) <= waits.sum() < 5 * time_in_waits_over(waits, wait - 1)
 }
 
 // Whether `habit` is one of these waits, and is the usual one of them all, or of all but an outage.
@@ -113,22 +113,23 @@ pub spec fn is_habit_or_break(wait: Int, seen: [Time]) -> Bool {
   }
 }
 
-fn gaps_between(seen: [Time]) -> List<Span> {
+// The claims say `waits_between`, which is kept apart from this so that it can check it.
+fn list_waits(seen: [Time]) -> List<Span> {
   require not seen.is_empty()
   claim result.size == seen.size - 1
-  claim every at, gap in result { gap == seen[at + 1] - seen[at] }
+  claim every at, wait in result { wait == seen[at + 1] - seen[at] }
   claim result == waits_between(seen)
 
   List<Span>.filled_by(seen.size - 1, at => seen[at + 1] - seen[at])
 }
 
-// Leaves out the longest gap if it dwarfs each of the others. It stays if it's longer than all of
+// Leaves out the longest wait if it dwarfs each of the others. It stays if it's longer than all of
 // them together, as the week between a weekly visitor's first two visits is.
-fn without_outage(take gaps: List<Span>) -> List<Span> {
-  at = gaps.find_max_by(gap => gap) else return gaps
-  var others = copy gaps
+fn without_outage(take waits: List<Span>) -> List<Span> {
+  at = waits.find_max_by(wait => wait) else return waits
+  var others = copy waits
   longest = others.remove(at)
-  if others.all(gap => longest > 5 * gap) and longest <= others.sum() { others } else { gaps }
+  if others.all(wait => longest > 5 * wait) and longest <= others.sum() { others } else { waits }
 }
 
 // Returns the habit of a name that has come more than once, whatever the time of day.
@@ -145,7 +146,7 @@ fn habit_of(seen: [Time]) -> Habit {
     if 2 * wait > waits.sum() { wait <= result }
   }
 
-  usual_wait(without_outage(gaps_between(seen)))
+  usual_wait(without_outage(list_waits(seen)))
 }
 
 // Returns the longest wait that began within an hour of `moment`, or 0 if none did.
@@ -237,10 +238,13 @@ pub fn measure(seen: [Time], sitting: Span, now: Time) -> Rhythm {
   Rhythm { habit: regular_break(seen, habit) else habit, silence }
 }
 
-// Anyone may be late by half their habit.
-pub fn Rhythm.is_late(self) -> Bool { @habit is some(habit) and 2 * @unexcused() > 3 * habit }
+// Whether the silence would dry someone who hadn't left. Anyone may be late by half their habit.
+pub fn Rhythm.is_quiet_too_long(self) -> Bool {
+  @habit is some(habit) and 2 * @unexcused() > 3 * habit
+}
 
-pub fn Rhythm.is_overdue(self) -> Bool { @is_late() and not @has_left }
+// To be overdue is to be drying. Whoever has left never is, however long they're quiet.
+pub fn Rhythm.is_overdue(self) -> Bool { @is_quiet_too_long() and not @has_left }
 
 // Returns none for someone who isn't drying.
 pub fn Rhythm.dryness(self) -> Dryness? {
@@ -279,7 +283,7 @@ pub proof fn later_is_never_wetter(seen: [Time], sitting: Span, earlier: Time, l
 }
 
 // Whether `a` has been quiet for more multiples of its habit than `b`.
-fn is_later(a: Rhythm, b: Rhythm) -> Bool {
+fn has_missed_more(a: Rhythm, b: Rhythm) -> Bool {
   claim if a.habit is some(a_habit) and b.habit is some(b_habit) {
     result == (a.unexcused() * b_habit > b.unexcused() * a_habit)
   }
@@ -308,7 +312,7 @@ pub fn most_overdue(rhythms: [Rhythm]) -> Size? {
   claim (result is none) == rhythms.all(rhythm => rhythm.dryness() is none)
   claim if result is some(at) { at < rhythms.size and rhythms[at].dryness() is not none }
   claim if result is some(at) {
-    every other in rhythms { other.has_left or not is_later(other, rhythms[at]) }
+    every other in rhythms { other.has_left or not has_missed_more(other, rhythms[at]) }
   }
 
   claim if result is some(at) { is_most_overdue(rhythms, at) }
@@ -325,7 +329,7 @@ pub fn most_overdue(rhythms: [Rhythm]) -> Size? {
   var found: Size? = none
   for at, rhythm in rhythms {
     if not rhythm.is_overdue() { continue }
-    if found is some(best) and not is_later(rhythm, rhythms[best]) { continue }
+    if found is some(best) and not has_missed_more(rhythm, rhythms[best]) { continue }
     found = at
   }
 
@@ -363,8 +367,8 @@ pub fn rank_overdue(rhythms: [Rhythm]) -> List<Size> {
     if rhythm.is_overdue() { ranked.push(at) }
   }
 
-  prove is_strict_weak_order(ranked, (a, b) => is_later(rhythms[a], rhythms[b]))
+  prove is_strict_weak_order(ranked, (a, b) => has_missed_more(rhythms[a], rhythms[b]))
 
-  ranked.sort_with((a, b) => is_later(rhythms[a], rhythms[b]))
+  ranked.sort_with((a, b) => has_missed_more(rhythms[a], rhythms[b]))
   ranked
 }
