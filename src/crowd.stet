@@ -1,7 +1,9 @@
 // Judges everyone on a roll, and says how each stands and whom the elephant watches.
 import ./encodings
+import ./habits
 import ./leaves { time_away }
 import ./names { name_key }
+import ./ranking
 import ./rhythm { Dryness, Rhythm }
 import ./roll { Roll, are_last_words, events_of, extent, is_history, words_of_last_spoken }
 import ./terms { Terms }
@@ -43,13 +45,13 @@ pub type Crowd {
     if person.terms.expected is some(span) {
       person.rhythm.habit == span
     } else if person.rhythm.habit is some(habit) {
-      rhythm.is_habit_or_break(habit, person.seen)
+      habits.is_habit_or_break(habit, person.seen)
     }
   }
 
   // Unless they're expected, nobody dries before they've been away for as long as they always are.
   claim every person in @people {
-    if rhythm.waits_between(person.seen)
+    if habits.waits_between(person.seen)
         .all(wait => wait == 0 or silence_of(person, @start, @now) <= wait) {
       person.terms.expected is not none or person.rhythm.dryness() is none
     }
@@ -57,7 +59,7 @@ pub type Crowd {
 
   // Nor during a break that they took at this time on the last two days, or weeks.
   claim every person in @people {
-    if rhythm.is_usually_away(person.seen, silence_of(person, @start, @now)) {
+    if habits.is_usually_away(person.seen, silence_of(person, @start, @now)) {
       person.terms.expected is not none or person.rhythm.dryness() is none
     }
   }
@@ -68,7 +70,7 @@ pub type Crowd {
     if person.terms.expected is none
         and person.rhythm.habit is not none
         and not person.rhythm.has_left {
-      if rhythm.waits_between(person.seen)
+      if habits.waits_between(person.seen)
           .all(wait => person.rhythm.silence - person.rhythm.excused >= 2 * wait) {
         person.rhythm.dryness() is not none
       }
@@ -82,7 +84,7 @@ pub type Crowd {
   }
 
   claim if @watched is some(at) {
-    rhythm.is_most_overdue(@people.map(person => person.rhythm), at)
+    ranking.is_most_overdue(@people.map(person => person.rhythm), at)
   }
 
   // Whoever has left never takes its eye.
@@ -236,7 +238,7 @@ pub fn judge(gathered: Roll, chosen_now: Time?) -> Crowd {
     one_visit(one, people, start, end)
   }
 
-  Crowd { start, now, people, watched: rhythm.most_overdue(people.map(person => person.rhythm)) }
+  Crowd { start, now, people, watched: ranking.most_overdue(people.map(person => person.rhythm)) }
 }
 
 pub fn Crowd.standing(self, person: Person) -> Standing {
@@ -269,11 +271,11 @@ pub fn Crowd.overdue(self) -> List<Size> {
   claim result.first() == @watched
   claim every line in 0..result.size {
     every above in 0..line {
-      rhythm.ranks_above(@people.map(person => person.rhythm), result[above], result[line])
+      ranking.ranks_above(@people.map(person => person.rhythm), result[above], result[line])
     }
   }
 
-  rhythm.rank_overdue(@people.map(person => person.rhythm))
+  ranking.rank_overdue(@people.map(person => person.rhythm))
 }
 
 pub fn Crowd.event_count(self) -> Int { @people.sum(person => person.seen.size) }

@@ -1,6 +1,6 @@
 // Reads a roster's text.
+import ./habits { Habit }
 import ./leaves { Leave }
-import ./rhythm { Habit }
 import ./roster { Entry, Line, Mistake, Problem, Roster }
 import ./times { day, hour, minute }
 import ./words { cut_enclosed, cut_word, is_invisible, tidy }

@@ -1,7 +1,7 @@
 // Holds what the log can't know.
+import ./habits { Habit }
 import ./leaves { Leave }
 import ./names { name_key }
-import ./rhythm { Habit }
 import ./terms { Terms }
 import ./times { Time }
 

@@ -1,6 +1,7 @@
 // Judges a silence on the terms that the roster sets.
+import ./habits { Habit }
 import ./leaves { Leave, adds_up, excused }
-import ./rhythm { Habit, Rhythm }
+import ./rhythm { Rhythm }
 import ./times { Span, Time }
 
 // What the roster says of one commuter.
@@ -16,7 +17,7 @@ pub fn Terms.measure(self, seen: [Time], sitting: Span, start: Time, now: Time) 
 
   // A regular who hasn't left is noticed within twice their longest wait, of unexcused time.
   claim if @expected is none and result.habit is not none and not result.has_left {
-    if rhythm.waits_between(seen).all(wait => result.silence - result.excused >= 2 * wait) {
+    if habits.waits_between(seen).all(wait => result.silence - result.excused >= 2 * wait) {
       result.dryness() is not none
     }
   }
