@@ -4,6 +4,7 @@ import markup
 import random
 import ./frame { both_sides }
 import ./glass { Tint, chip, leaded, piece, stroke, tint }
+import ./places
 import ./shapes { Curve, Point, circle, flower, fraction, mix, petal, point }
 import ./spray
 
@@ -201,7 +202,7 @@ const right_eye = point(frame.width - left_eye.x, left_eye.y)
 // side is exaggerated, or nobody could see it.
 fn glance(watching: Point?) -> Point {
   target = watching else return point(0, 0)
-  point((target.x - frame.middle) / 375 * 17, 16)
+  point((target.x - frame.middle) / places.half_breadth * 17, 16)
 }
 
 fn eyes(watching: Point?) -> Html {

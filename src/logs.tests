@@ -358,7 +358,7 @@ test "however a time is spelled, its line is read rightly or refused" {
   expect found == [Event { time: songkran, name: "Noi", words: "hi" }]
 }
 
-// The ticket's rule, worked out on the digits as text. 2100 begins at 4102444800.
+// README.md's rule for a bare number, worked out on the digits as text. 2100 begins at 4102444800.
 fn meaning_of(number: Str, has_half: Bool) -> Int? {
   if number.size is not 10 | 13 or number.starts_with("0") or number[..10] >= "4102444800" {
     return none

@@ -13,6 +13,9 @@ pub const top: F64 = 1870
 pub const bottom: F64 = 2325
 const breadth: F64 = 750
 
+// How far the lanes may reach on each side of the window's middle.
+pub const half_breadth: F64 = breadth / 2
+
 pub type Count = Size where it > 0
 
 // Row 0 is the front one, and `front_lane` is in it.

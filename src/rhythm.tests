@@ -72,7 +72,7 @@ test "a weekly visitor who stays for days isn't a ghost after two more" {
   expect after_silence(weekly_stays(each(3, 10), each(55, 56, 96)), 2 * day).dryness() is none
 }
 
-// NOTES.md asks about this. It's the same log as a server's that had one outage.
+// README.md has this among its limits. It's the same log as a server's that had one outage.
 test "the wait between just two stays of 56 hours is taken for an outage" {
   expect after_silence(weekly_stays(2, 56), 0).habit == hour
 }

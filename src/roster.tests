@@ -71,7 +71,7 @@ fn standing_of(found: Crowd, name: Str) -> Standing? {
   found.standing(try found.people.first_where(person => person.name == name))
 }
 
-// How someone looks by the ticket's words, counting a day at a time. Only their own habit is taken
+// How someone looks by README.md's rules, counting a day at a time. Only their own habit is taken
 // from the program, as it is with no roster.
 fn Story.look(self, commuter: Str) -> Text {
   notes = @allowed_notes().filter(note => @commuter(note.name()) == commuter)

@@ -28,7 +28,7 @@ fn Ribbon.at(self, across: F64, along: F64) -> Point {
   lane_width = @layout.lane_width()
   breadth = min(lane_width * 0.72, 20 + lane_width * mix(0.1, 0.34, along))
   x = @layout.feet(@lane).x - frame.middle + (across - 0.5) * breadth
-  spread = x / 375
+  spread = x / places.half_breadth
   direction = shapes.toward(180 - 112 * spread)
   path = Curve {
     start: nozzle + direction * burst_radius,
