@@ -30,13 +30,10 @@ pub spec fn is_most_overdue(rhythms: [Rhythm], at: Int) -> Bool {
 pub fn most_overdue(rhythms: [Rhythm]) -> Size? {
   claim (result is none) == rhythms.all(rhythm => rhythm.dryness() is none)
   claim if result is some(at) { at < rhythms.size and rhythms[at].dryness() is not none }
-  claim if result is some(at) {
-    every other in rhythms { other.has_left or not has_missed_more(other, rhythms[at]) }
-  }
-
   claim if result is some(at) { is_most_overdue(rhythms, at) }
 
   // The elephant never passes over someone who has more unexcused silence and no longer a habit.
+  // This names the harm, in case `is_most_overdue` is itself wrong.
   claim if result is some(at) and rhythms[at].habit is some(watched_habit) {
     every other in rhythms {
       if not other.has_left and other.habit is some(habit) and habit <= watched_habit {

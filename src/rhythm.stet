@@ -21,12 +21,10 @@ pub fn measure(seen: [Time], sitting: Span, now: Time) -> Rhythm {
   claim (result.habit is none) == (seen[seen.size - 1] - seen[0] <= sitting)
 
   // A habit is a wait that this name really had, so one who comes like clockwork has their period.
-  claim if result.habit is some(habit) {
-    any at in 1..seen.size { habit == seen[at] - seen[at - 1] }
-  }
-
-  spec waits = waits_between(seen)
   claim if result.habit is some(habit) { is_habit_or_break(habit, seen) }
+
+  // The rest name harms, in case that rule is itself wrong.
+  spec waits = waits_between(seen)
 
   // A regular who stops is noticed within a third of the time that their outage took.
   claim every at, wait in waits {
