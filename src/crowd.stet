@@ -1,4 +1,5 @@
-// Judges everyone on a roll, and says how each stands and whom the elephant watches.
+// Judges everyone on a roll, and says how each stands and whom the elephant watches. The spec
+// functions and the lemma that its claims use come last.
 import ./encodings
 import ./habits
 import ./leaves { time_away }
@@ -94,61 +95,18 @@ pub type Crowd {
   claim every person in @people { (person.rhythm.habit is none) == is_guest(person, @people) }
   claim if @watched is some(at) { at < @people.size and not is_guest(@people[at], @people) }
 
-spec fn silence_of(person: Person, start: Int, now: Int) -> Int {
-  now - (person.seen.last() else start)
-}
-
-// The time from the first event of `from` to the last event of `to`.
-spec fn time_spanned(from: Person, to: Person) -> Int {
-  (to.seen.last() else 0) - (from.seen.first() else 0)
-}
-
-spec fn came_once(person: Person, people: [Person]) -> Bool {
-  history = time_spanned(person, person)
-  is_brief = history <= 30 * times.minute or (person.seen.size < 100 and history <= 12 * times.hour)
-  is_brief and any from in people {
-    any to in people {
-      not from.seen.is_empty()
-        and not to.seen.is_empty()
-        and 100 * history <= time_spanned(from, to)
-    }
-  }
-}
-
-spec fn is_guest(person: Person, people: [Person]) -> Bool {
-  person.terms.expected is none and came_once(person, people)
-}
-
 pub type Refusal = no_events | event_after_now(Time)
 
-// A name's whole history is one visit if it's this short. It's less for a name with many events, or
-// in a brief log, where a few hours could be a long and steady record.
-fn sitting(event_count: Size, log_span: Span) -> Span {
-  min(log_span / 100, if event_count < 100 { 12 * times.hour } else { 30 * times.minute })
-}
-
-proof fn one_visit(person: Person, people: [Person], start: Time, end: Time) {
-  require start <= end
-  require any from in people { from.seen.first() == start }
-  require any to in people { to.seen.last() == end }
-  require every one in people {
-    start <= (one.seen.first() else start) and (one.seen.last() else end) <= end
-  }
-
-  claim came_once(person, people)
-    == (time_spanned(person, person) <= sitting(person.seen.size, end - start))
-}
-
 // Judges everyone as of `chosen_now`, or else as of the last event.
-pub fn judge(gathered: Roll, chosen_now: Time?) -> Crowd {
+pub fn judge(roll: Roll, chosen_now: Time?) -> Crowd {
   claim fails
-    == (gathered.log.is_empty()
-      or (chosen_now is some(time) and gathered.log.any(event => event.time > time)))
+    == (roll.log.is_empty()
+      or (chosen_now is some(time) and roll.log.any(event => event.time > time)))
 
   // The ribbons run from the log's first event to the chosen time, or else to its last.
-  claim if succeeds { gathered.log.any(event => event.time == result.start) }
+  claim if succeeds { roll.log.any(event => event.time == result.start) }
   claim if succeeds and chosen_now is some(time) { result.now == time }
-  claim if succeeds and chosen_now is none { gathered.log.any(event => event.time == result.now) }
+  claim if succeeds and chosen_now is none { roll.log.any(event => event.time == result.now) }
 
   // People stand in order of name, and no name is there twice.
   claim if succeeds {
@@ -159,42 +117,36 @@ pub fn judge(gathered: Roll, chosen_now: Time?) -> Crowd {
 
   // Each has all of their own events and no others. Those add up to the log, so no name is lost.
   claim if succeeds {
-    every person in result.people {
-      is_history(person.name, person.seen, gathered.log, gathered.roster)
-    }
+    every person in result.people { is_history(person.name, person.seen, roll.log, roll.roster) }
   }
 
   claim if succeeds {
-    result.people.sum(person => person.seen.size) == gathered.log.size
+    result.people.sum(person => person.seen.size) == roll.log.size
   }
 
   // Their last words are their own, and the latest that they had.
   claim if succeeds {
     every person in result.people {
-      are_last_words(
-        person.last_words,
-        events_of(gathered.log, gathered.roster, name_key(person.name)),
-      )
+      are_last_words(person.last_words, events_of(roll.log, roll.roster, name_key(person.name)))
     }
   }
 
   // Everyone who's expected is there, even with no events.
   claim if succeeds {
-    every key, _ in gathered.roster.expected {
+    every key, _ in roll.roster.expected {
       result.people.any(person => name_key(person.name) == key)
     }
   }
 
   // Each is judged on the roster's terms for their own name.
   claim if succeeds {
-    every person in result.people { person.terms == gathered.roster.terms(person.name) }
+    every person in result.people { person.terms == roll.roster.terms(person.name) }
   }
 
-  everyone = gathered.in_order()
+  everyone = roll.in_order()
   (start, end) = extent(everyone) else fail Refusal.no_events
-  prove gathered.log.any(event => event.time == start)
-    and gathered.log.any(event => event.time == end)
-  prove every event in gathered.log { event.time <= end }
+  prove roll.log.any(event => event.time == start) and roll.log.any(event => event.time == end)
+  prove every event in roll.log { event.time <= end }
 
   now = chosen_now else end
   if now < end { fail Refusal.event_after_now(end) }
@@ -203,8 +155,8 @@ pub fn judge(gathered: Roll, chosen_now: Time?) -> Crowd {
     name: one.name,
     seen: one.seen,
     last_words: one.last_spoke?.words else "",
-    terms: gathered.roster.terms(one.name),
-    rhythm: gathered.roster.terms(one.name)
+    terms: roll.roster.terms(one.name),
+    rhythm: roll.roster.terms(one.name)
       .measure(one.seen, sitting(one.seen.size, end - start), start, now),
   })
 
@@ -213,13 +165,10 @@ pub fn judge(gathered: Roll, chosen_now: Time?) -> Crowd {
   prove every one in everyone {
     are_last_words(
       one.last_spoke?.words else "",
-      events_of(gathered.log, gathered.roster, name_key(one.name)),
+      events_of(roll.log, roll.roster, name_key(one.name)),
     )
   } by {
-    words_of_last_spoken(
-      one.last_spoke,
-      events_of(gathered.log, gathered.roster, name_key(one.name)),
-    )
+    words_of_last_spoken(one.last_spoke, events_of(roll.log, roll.roster, name_key(one.name)))
   }
 
   prove any from in people { from.seen.first() == start }
@@ -239,6 +188,12 @@ pub fn judge(gathered: Roll, chosen_now: Time?) -> Crowd {
   }
 
   Crowd { start, now, people, watched: ranking.most_overdue(people.map(person => person.rhythm)) }
+}
+
+// A name's whole history is one visit if it's this short. It's less for a name with many events, or
+// in a brief log, where a few hours could be a long and steady record.
+fn sitting(event_count: Size, log_span: Span) -> Span {
+  min(log_span / 100, if event_count < 100 { 12 * times.hour } else { 30 * times.minute })
 }
 
 pub fn Crowd.standing(self, person: Person) -> Standing {
@@ -279,3 +234,40 @@ pub fn Crowd.overdue(self) -> List<Size> {
 }
 
 pub fn Crowd.event_count(self) -> Int { @people.sum(person => person.seen.size) }
+
+spec fn silence_of(person: Person, start: Int, now: Int) -> Int {
+  now - (person.seen.last() else start)
+}
+
+// The time from the first event of `from` to the last event of `to`.
+spec fn time_spanned(from: Person, to: Person) -> Int {
+  (to.seen.last() else 0) - (from.seen.first() else 0)
+}
+
+spec fn came_once(person: Person, people: [Person]) -> Bool {
+  history = time_spanned(person, person)
+  is_brief = history <= 30 * times.minute or (person.seen.size < 100 and history <= 12 * times.hour)
+  is_brief and any from in people {
+    any to in people {
+      not from.seen.is_empty()
+        and not to.seen.is_empty()
+        and 100 * history <= time_spanned(from, to)
+    }
+  }
+}
+
+spec fn is_guest(person: Person, people: [Person]) -> Bool {
+  person.terms.expected is none and came_once(person, people)
+}
+
+proof fn one_visit(person: Person, people: [Person], start: Time, end: Time) {
+  require start <= end
+  require any from in people { from.seen.first() == start }
+  require any to in people { to.seen.last() == end }
+  require every one in people {
+    start <= (one.seen.first() else start) and (one.seen.last() else end) <= end
+  }
+
+  claim came_once(person, people)
+    == (time_spanned(person, person) <= sitting(person.seen.size, end - start))
+}

@@ -1,5 +1,5 @@
 // Finds a name's habit, and any regular break, from its waits. A wait is the time from one of its
-// events to the next. The terms and lemmas that the claims use come last.
+// events to the next. The spec functions and lemmas that the claims use come last.
 import ./times { Span, Time, day, hour }
 
 pub type Habit = Span where it > 0

@@ -1,4 +1,4 @@
-// Gathers a log's events by name. The terms and lemmas that its claims use come last.
+// Gathers a log's events by name. The spec functions and lemmas that its claims use come last.
 import ./events { Event }
 import ./names { name_key }
 import ./roster { Roster }
