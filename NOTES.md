@@ -55,9 +55,9 @@
 - A date with no year, from syslog or `--time-format`, is the latest such time up to a day from the
   clock's now, which keeps up with a piped log. A `--time-format` with no date at all puts every event
   on 1 January 1970.
-- An event is one line. The later lines of a message, and a chat's notices, are unreadable lines unless
-  they look like events. So is a line that has several events, or a heading and a row, with only
-  carriage returns between them.
+- An event is one line, so a message's later lines and a chat's notices are unreadable, within README.md's
+  limits. So is a line that has several events, or a heading and a row, with only carriage returns between
+  them.
 - A name that has only invisible characters is no name, so its line is unreadable. Words that
   are wholly invisible are no words.
 - A name that isn't UTF-8 stands in order by how it's painted, and then by its bytes.
@@ -77,5 +77,5 @@
 - In the overdue list, as on the scroll, each run of gaps or control characters in a name is one space.
 - The window is written before the list. So it's still there if the list can't be written, and if the
   window can't be, an earlier list stays as it was.
-- `--overdue` is refused if it's the window's own file. If that only shows once the window exists, as
-  with a dangling link, the window stays saved. For either option, `/dev/stdout` counts as `-`.
+- If `--overdue` only turns out to be the window's own file once the window exists, as with a dangling
+  link, it's refused then and the window stays saved. For either option, `/dev/stdout` counts as `-`.
